@@ -1,0 +1,6 @@
+// Lengths, which are whole millimeters everywhere outside the drawings.
+
+// The limit of 100 m is what lets the triangles be solved exactly in integers.
+pub const max_length = 100_000
+
+pub type Length = Int where 0 <= it <= max_length

@@ -1,0 +1,62 @@
+// The two right triangles that solve a rolling offset.
+//
+// The first lies across the run. Its legs are the sideways and the vertical offset, and its long
+// side is the *true offset*. The second lies along the run. Its legs are the true offset and the
+// *advance*, and its long side is the *travel*, from one elbow's center to the other's.
+import ./angle { Angle, cosine, sine, trillion }
+import ./length { Length, max_length }
+
+// Where the far pipe is, for someone who stands at the near one and looks along the run.
+pub data Offset { sideways: Length, vertical: Length, is_left: Bool = false, is_down: Bool = false }
+
+// Says that `length` is √square × top ÷ bottom, to the nearest millimeter, without taking a root.
+spec fn is_nearest(length: Int, square: Int, top: Int, bottom: Int) -> Bool {
+  (below, above) = (2 * length - 1, 2 * length + 1)
+  length >= 0
+    and (length == 0 or below * below * (bottom * bottom) <= 4 * square * (top * top))
+    and 4 * square * (top * top) < above * above * (bottom * bottom)
+}
+
+spec fn Offset.pythagoras(self) -> Int { @sideways * @sideways + @vertical * @vertical }
+
+pub fn Offset.is_zero(self) -> Bool { @sideways == 0 and @vertical == 0 }
+
+pub fn Offset.true_offset(self) -> Size {
+  claim is_nearest(result, @pythagoras(), trillion, trillion)
+
+  @scaled(trillion, trillion)
+}
+
+pub fn Offset.travel(self, angle: Angle) -> Size {
+  claim is_nearest(result, @pythagoras(), trillion, sine(angle))
+
+  @scaled(trillion, sine(angle))
+}
+
+pub fn Offset.advance(self, angle: Angle) -> Size {
+  claim is_nearest(result, @pythagoras(), cosine(angle), sine(angle))
+
+  @scaled(cosine(angle), sine(angle))
+}
+
+// Returns the true offset × top ÷ bottom. It rounds only once, since a shallow elbow would multiply
+// the error of a true offset that had been rounded first.
+fn Offset.scaled(self, top: angle.Cosine, bottom: angle.Sine) -> Size {
+  claim is_nearest(result, @pythagoras(), top, bottom)
+
+  square = @sideways * @sideways + @vertical * @vertical
+  doubled = Int(4 * i128(square) * (i128(top) * top) / (i128(bottom) * bottom)).isqrt()
+  (doubled + 1) / 2
+}
+
+// How far to rotate the first elbow from pointing straight up, toward the far pipe's side. It's in
+// degrees, from 0 to 180.
+pub fn Offset.roll(self) -> F64 { F64(@sideways).atan2(F64(@upward())).to_degrees() }
+
+pub fn Offset.rightward(self) -> Int {
+  if @is_left { -@sideways } else { @sideways }
+}
+
+pub fn Offset.upward(self) -> Int {
+  if @is_down { -@vertical } else { @vertical }
+}
