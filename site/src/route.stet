@@ -1,0 +1,142 @@
+// Decides whether a pair of elbows can make the offset, and what to cut if they can.
+//
+//                          ┌──── last ──── B
+//                        middle
+//     A ──── first ────┘
+//     ├──────────────── room ──────────────┤
+import ./elbow { Elbow }
+import ./length { Length }
+import ./offset { Offset }
+
+// The new pipe starts at A and ends at B, which are `room` apart along the run. `end_socket` is how
+// deep it goes into the coupling at each of them, and is 0 if there are none.
+pub data Job { offset: Offset, room: Length, end_socket: Length }
+
+// One length of pipe, with the allowance for the fitting at each of its ends.
+pub data Piece { start_allowance: Int, cut: Int, end_allowance: Int, center_to_center: Int }
+
+pub type Route {
+  pub readonly job: Job,
+  pub readonly elbow: Elbow,
+  pub readonly advance: Size,
+  pub readonly first: Piece,
+  pub readonly middle: Piece,
+  pub readonly last: Piece,
+}
+  // Each cut length and its allowances add up to the center-to-center distance.
+  claim adds_up(@first) and adds_up(@middle) and adds_up(@last)
+  // There's an allowance wherever a piece meets an elbow, and none at A or B.
+  claim @first.start_allowance == 0 and @last.end_allowance == 0
+  claim every allowance in [
+    @first.end_allowance,
+    @middle.start_allowance,
+    @middle.end_allowance,
+    @last.start_allowance,
+  ] {
+    allowance == @elbow.center_to_mouth - @elbow.socket
+  }
+  // The route makes the offset, and takes up exactly the room that there is.
+  claim @middle.center_to_center == @job.offset.travel(@elbow.angle)
+  claim @advance == @job.offset.advance(@elbow.angle)
+  claim @first.center_to_center + @advance + @last.center_to_center == @job.room
+  // Each piece is long enough to fill the sockets at both of its ends.
+  claim @middle.cut >= 2 * @elbow.socket
+  claim @first.cut >= @job.end_socket + @elbow.socket
+  claim @last.cut >= @elbow.socket + @job.end_socket
+
+spec fn adds_up(piece: Piece) -> Bool {
+  piece.start_allowance + piece.cut + piece.end_allowance == piece.center_to_center
+}
+
+// What must never happen on site, whatever the rules above say.
+pub proof fn can_be_built(route: Route) {
+  spec mouth = route.elbow.center_to_mouth
+
+  // Nobody is told to cut a piece of no length.
+  claim route.first.cut > 0 and route.middle.cut > 0 and route.last.cut > 0
+
+  // The two elbows don't run into each other.
+  claim route.middle.center_to_center >= 2 * mouth
+
+  // Neither elbow runs into a coupling, or sticks out past A or B.
+  claim route.first.center_to_center - mouth >= route.job.end_socket
+  claim route.first.center_to_center + route.advance + mouth
+    <= route.job.room - route.job.end_socket
+}
+
+pub type Reason = in_line | too_long(room_needed: Int) | too_tight(middle_cut: Int, sockets: Int)
+
+pub type Verdict = offered(Route) | rejected(List<Reason>)
+
+spec fn least_room(job: Job, elbow: Elbow) -> Int {
+  job.offset.advance(elbow.angle) + 2 * (elbow.center_to_mouth + job.end_socket)
+}
+
+spec fn pipe_between(job: Job, elbow: Elbow) -> Int {
+  job.offset.travel(elbow.angle) - 2 * (elbow.center_to_mouth - elbow.socket)
+}
+
+pub spec fn works(job: Job, elbow: Elbow) -> Bool {
+  not job.offset.is_zero()
+    and least_room(job, elbow) <= job.room
+    and pipe_between(job, elbow) >= 2 * elbow.socket
+}
+
+spec fn is_true(reason: Reason, job: Job, elbow: Elbow) -> Bool {
+  match reason {
+    :in_line => job.offset.sideways == 0 and job.offset.vertical == 0
+    :too_long(needed) => needed == least_room(job, elbow) and needed > job.room
+    :too_tight(cut, sockets) =>
+      cut == pipe_between(job, elbow) and cut < sockets == 2 * elbow.socket
+  }
+}
+
+// An elbow that's offered has its offset in the middle of the room.
+pub fn judge(job: Job, elbow: Elbow) -> Verdict {
+  claim (result is :offered(_)) == works(job, elbow)
+  claim match result {
+    :offered(route) =>
+      route.job == job and route.elbow == elbow and 0 <= route.last.cut - route.first.cut <= 1
+    :rejected(reasons) => reasons.size > 0
+      and every reason in reasons { is_true(reason, job, elbow) }
+  }
+
+  if job.offset.is_zero() { return :rejected([:in_line]) }
+
+  allowance = elbow.allowance()
+  advance = job.offset.advance(elbow.angle)
+  middle = piece(job.offset.travel(elbow.angle), allowance, allowance)
+  room_needed = advance + 2 * (allowance + elbow.socket + job.end_socket)
+
+  var reasons = List<Reason>()
+  if room_needed > job.room { reasons.push(:too_long(room_needed)) }
+  if middle.cut < 2 * elbow.socket { reasons.push(:too_tight(middle.cut, 2 * elbow.socket)) }
+  if not reasons.is_empty() { return :rejected(reasons) }
+
+  straight = job.room - advance
+  first = piece(straight / 2, 0, allowance)
+  last = piece(straight - straight / 2, allowance, 0)
+  :offered(Route { job, elbow, advance, first, middle, last })
+}
+
+fn piece(center_to_center: Int, start_allowance: Int, end_allowance: Int) -> Piece {
+  cut = center_to_center - start_allowance - end_allowance
+  Piece { start_allowance, cut, end_allowance, center_to_center }
+}
+
+// The two straight pieces can trade length, which slides the offset along the run.
+pub fn Route.shortest_straight(self) -> Int { @elbow.socket + @job.end_socket }
+pub fn Route.longest_straight(self) -> Int { @first.cut + @last.cut - @shortest_straight() }
+
+// Returns the route with its first piece as near to `wanted` as the sockets allow.
+pub fn Route.with_first_cut(self, wanted: Int) -> Route {
+  claim result.job == @job and result.elbow == @elbow
+  claim result.first.cut == wanted.clamp(@shortest_straight(), @longest_straight())
+
+  shift = wanted.clamp(@shortest_straight(), @longest_straight()) - @first.cut
+  first = piece(@first.center_to_center + shift, 0, @elbow.allowance())
+  last = piece(@last.center_to_center - shift, @elbow.allowance(), 0)
+  Route { ..self, first, last }
+}
+
+pub fn Route.total_cut(self) -> Int { @first.cut + @middle.cut + @last.cut }
