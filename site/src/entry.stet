@@ -1,0 +1,54 @@
+// Reads what's typed. The forms keep their text as it is, so that a half-typed number is never
+// mistaken for the one that was there before.
+import json { Json }
+import unicode
+import ./length { Length }
+import ./offset { Offset }
+import ./route { Job }
+
+pub type Field = sideways | vertical | room | end_socket
+
+pub data JobForm {
+  sideways: Text = "200",
+  vertical: Text = "150",
+  is_left: Bool = false,
+  is_down: Bool = false,
+  room: Text = "700",
+  end_socket: Text = "22",
+}
+
+pub JobForm is Json
+
+pub fn JobForm.text(self, field: Field) -> edit Text {
+  match field {
+    :sideways => @sideways
+    :vertical => @vertical
+    :room => @room
+    :end_socket => @end_socket
+  }
+}
+
+// Returns none unless every field can be read.
+pub fn JobForm.job(self) -> Job? {
+  offset = Offset {
+    sideways: try read_length(@sideways),
+    vertical: try read_length(@vertical),
+    is_left: @is_left,
+    is_down: @is_down,
+  }
+
+  Job { offset, room: try read_length(@room), end_socket: try read_length(@end_socket) }
+}
+
+// Only digits are accepted, since "1.200" and "1,200" could each be either of two lengths.
+pub fn read_length(typed: Str) -> Length? { Length.of(try in_ascii(typed).parse_digits(10)) }
+
+// An Arabic keyboard has digits of its own.
+fn in_ascii(typed: Str) -> Text {
+  var text: Text = unicode.trim(typed)
+  for digit, arabic in ["٠", "١", "٢", "٣", "٤", "٥", "٦", "٧", "٨", "٩"] {
+    text = text.replace(arabic, "{digit}")
+  }
+
+  text
+}

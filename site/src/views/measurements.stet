@@ -1,0 +1,54 @@
+import ../entry { Field, read_length }
+import ../length { max_length }
+import ../state
+import ../words { say }
+import ./number_field { NumberField }
+
+pub view Measurements() {
+  <section class="panel measurements">
+    <h2>{say(:measure)}</h2>
+    <p class="hint">{say(:measure_hint)}</p>
+    <div class="fields">
+      <LengthField field={:sideways} label={say(:sideways_offset)}/>
+      <Either
+        label={say(:which_side)}
+        first={say(:left)}
+        second={say(:right)}
+        is_first={state.form.is_left}
+        on.choose={state.set_left(value)}
+      />
+      <LengthField field={:vertical} label={say(:vertical_offset)}/>
+      <Either
+        label={say(:which_level)}
+        first={say(:down)}
+        second={say(:up)}
+        is_first={state.form.is_down}
+        on.choose={state.set_down(value)}
+      />
+      <LengthField field={:room} label={say(:room_along_run)} hint={say(:room_hint)}/>
+      <LengthField field={:end_socket} label={say(:coupling_socket)} hint={say(:coupling_hint)}/>
+    </div>
+  </section>
+}
+
+view LengthField(field: Field, label: Str, hint: Str = "") {
+  live text = state.form.text(field)
+
+  <NumberField
+    label={label}
+    unit={say(:mm)}
+    inputmode="numeric"
+    text={@text}
+    hint={hint}
+    problem={if read_length(@text) is none { say(:bad_length(max_length)) } else { none }}
+    on.enter={state.enter(field, value)}
+  />
+}
+
+// Left stays on the left, whichever way the page's language is read.
+view Either(label: Str, first: Str, second: Str, is_first: Bool, on.choose: Bool) {
+  <div class="segmented" role="group" aria-label={label} dir="ltr">
+    <button aria-pressed={is_first} on.click={on.choose(true)}>{first}</button>
+    <button aria-pressed={not is_first} on.click={on.choose(false)}>{second}</button>
+  </div>
+}
