@@ -1,5 +1,6 @@
 import site
 import ./state
+import ./views/elbow_list { ElbowList }
 import ./views/measurements { Measurements }
 import ./words { say }
 
@@ -11,7 +12,7 @@ view Page() {
       <hgroup><h1>{say(:title)}</h1><p>{say(:tagline)}</p></hgroup>
     </header>
     <main class="workbench">
-      <div class="inputs"><Measurements/></div>
+      <div class="inputs"><Measurements/><ElbowList/></div>
       <div class="results">
         if state.job is none {
           <p class="panel notice" role="status">{say(:unfinished)}</p>

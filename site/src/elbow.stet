@@ -1,4 +1,5 @@
 // A stock elbow, as it's measured with a tape.
+import json { Json }
 import ./angle { Angle }
 import ./length { Length }
 
@@ -6,6 +7,8 @@ import ./length { Length }
 // goes in, and `center_to_mouth` is measured to the rim of either socket.
 pub data Elbow { angle: Angle, socket: Length, center_to_mouth: Length }
   where 1 <= socket <= center_to_mouth
+
+pub Elbow is Json
 
 // How far short of the elbow's center a pipe stops when it's pushed fully home.
 pub fn Elbow.allowance(self) -> Length {

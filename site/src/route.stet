@@ -139,4 +139,11 @@ pub fn Route.with_first_cut(self, wanted: Int) -> Route {
   Route { ..self, first, last }
 }
 
+// The least room in which these elbows would still fit.
+pub fn Route.room_needed(self) -> Int {
+  claim result == least_room(@job, @elbow)
+
+  @advance + 2 * (@elbow.center_to_mouth + @job.end_socket)
+}
+
 pub fn Route.total_cut(self) -> Int { @first.cut + @middle.cut + @last.cut }

@@ -1,9 +1,11 @@
 // The elbows that the plumber has, and which of them the page plans with.
+import json { Json }
 import ./elbow { Elbow }
 import ./route { Job, Route, judge, works }
 
 // An elbow is known by its three measurements, so the stock has each kind only once.
 pub data Stock { elbows: List<Elbow> }
+pub Stock is Json
 
 // These are typical of 32 mm plastic pipe.
 pub const example_stock = Stock {

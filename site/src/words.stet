@@ -1,27 +1,36 @@
 // Everything that the page says.
 import messages
 
-pub table Say           | text: Literal? {
-  title                 | `Pipe Around the Corner`
-  tagline               | `Join two pipes that don’t line up, with two elbows and three cuts.`
-  mm                    | `mm`
+pub table Say                          | text: Literal? {
+  title                                | `Pipe Around the Corner`
+  tagline                              | `Join two pipes that don’t line up, with two elbows and three cuts.`
+  mm                                   | `mm`
 
-  measure               | `Measure the gap`
-  measure_hint          | `Stand at pipe A and look toward pipe B. Measure from center line to center line.`
-  sideways_offset       | `Sideways offset`
-  vertical_offset       | `Vertical offset`
-  which_side            | `Which side B is on`
-  which_level           | `Whether B is higher or lower`
-  left                  | `Left`
-  right                 | `Right`
-  up                    | `Up`
-  down                  | `Down`
-  room_along_run        | `Room along the run`
-  room_hint             | `From the end of A to the end of B`
-  coupling_socket       | `Coupling socket`
-  coupling_hint         | `Its depth at A and at B, or 0 for none`
-  bad_length(most: Int) | `Enter whole millimeters, from 0 to {most}.`
-  unfinished            | `Finish the measurements to see the route.`
+  measure                              | `Measure the gap`
+  measure_hint                         | `Stand at pipe A and look toward pipe B. Measure from center line to center line.`
+  sideways_offset                      | `Sideways offset`
+  vertical_offset                      | `Vertical offset`
+  which_side                           | `Which side B is on`
+  which_level                          | `Whether B is higher or lower`
+  left                                 | `Left`
+  right                                | `Right`
+  up                                   | `Up`
+  down                                 | `Down`
+  room_along_run                       | `Room along the run`
+  room_hint                            | `From the end of A to the end of B`
+  coupling_socket                      | `Coupling socket`
+  coupling_hint                        | `Its depth at A and at B, or 0 for none`
+  bad_length(most: Int)                | `Enter whole millimeters, from 0 to {most}.`
+  unfinished                           | `Finish the measurements to see the route.`
+
+  choose_elbow                         | `Choose an elbow`
+  elbow_name(angle: Text)              | `{angle}° elbow`
+  elbow_sizes(socket: Int, mouth: Int) | `Socket {socket} · center to mouth {mouth}`
+  fits(needed: Int, room: Int)         | `Fits: needs {needed} of the {room} mm.`
+  too_long(needed: Int, over: Int)     | `Too long: needs {needed} mm of room, {over} more than you have.`
+  too_tight(cut: Int, sockets: Int)    | `Too tight: the middle piece would be {cut} mm, and its two sockets need {sockets}.`
+  no_pipe(sockets: Int)                | `Too tight: there would be no pipe between the elbows, and their two sockets need {sockets} mm.`
+  in_line                              | `Not needed: the pipes are already in line.`
 }
 
 pub Say is translated

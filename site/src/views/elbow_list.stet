@@ -1,0 +1,66 @@
+import ../angle { Angle, angle_text, radians }
+import ../elbow { Elbow }
+import ../length { Length }
+import ../route { Reason, judge }
+import ../state
+import ../words { say }
+
+pub view ElbowList() {
+  <section class="panel elbows">
+    <h2>{say(:choose_elbow)}</h2>
+    <ul>
+      for elbow in state.elbows key "{elbow.angle} {elbow.socket} {elbow.center_to_mouth}" {
+        <ElbowRow elbow={elbow}/>
+      }
+    </ul>
+  </section>
+}
+
+view ElbowRow(elbow: Elbow) {
+  live verdict = state.job.map(job => judge(job, elbow))
+  live is_chosen = state.route?.elbow == elbow
+
+  <li class.chosen={@is_chosen} class.rejected={@verdict is some(:rejected(_))}>
+    <button
+      class="plain choice"
+      aria-pressed={@is_chosen}
+      disabled={@verdict is not some(:offered(_))}
+      on.click={state.choose(elbow)}
+    >
+      <ElbowIcon angle={elbow.angle}/>
+      <span class="about">
+        <strong>{say(:elbow_name(angle_text(elbow.angle)))}</strong>
+        <small>{say(:elbow_sizes(elbow.socket, elbow.center_to_mouth))}</small>
+        if state.job is some(job) and @verdict is some(verdict) {
+          match verdict {
+            :offered(route) => <span class="verdict">
+              {say(:fits(route.room_needed(), job.room))}
+            </span>
+            :rejected(reasons) => for i, reason in reasons key i {
+              <span class="verdict">{explain(reason, job.room)}</span>
+            }
+          }
+        }
+      </span>
+    </button>
+  </li>
+}
+
+fn explain(reason: Reason, room: Length) -> Text {
+  match reason {
+    :in_line => say(:in_line)
+    :too_long(needed) => say(:too_long(needed, needed - room))
+    :too_tight(cut, sockets) if cut > 0 => say(:too_tight(cut, sockets))
+    :too_tight(_, sockets) => say(:no_pipe(sockets))
+  }
+}
+
+view ElbowIcon(angle: Angle) {
+  (x, y) = (radians(angle).cos(), -radians(angle).sin())
+
+  // The bend is shifted so that it's in the middle of the icon at any angle.
+  <svg viewBox="{-20.0 + 7.0 * (x - 1.0)} {-20.0 + 7.0 * y} 40 40" aria-hidden="true">
+    <path d="M-15 0H0L{15.0 * x} {15.0 * y}" stroke-width="9"/>
+    <path d="M-16 0H-8M{8.0 * x} {8.0 * y}L{16.0 * x} {16.0 * y}" stroke-width="13"/>
+  </svg>
+}
