@@ -6,6 +6,8 @@
   --radius: 10px;
   --bench: light-dark(#f3f0e8, #141513);
   --sheet: light-dark(#fffefb, #1e201d);
+  --pipe: light-dark(#4fb98c, #46ad82);
+  --fitting: light-dark(#1b7355, #237f5f);
   --refused: light-dark(#b3261e, #ff9c92);
 }
 
@@ -33,6 +35,7 @@ body { background: var(--bench); }
 }
 .panel h2 { font-size: 1.05rem; }
 .hint { color: var(--muted-foreground); font-size: 0.85rem; line-height: 1.4; }
+.notice { padding: 24px; font-size: 1.05rem; }
 
 @media screen and (max-width: 800px) {
   .page { padding: 12px 10px 24px; }

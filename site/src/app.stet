@@ -1,5 +1,6 @@
 import site
 import ./state
+import ./views/cut_list { CutList }
 import ./views/elbow_list { ElbowList }
 import ./views/measurements { Measurements }
 import ./words { say }
@@ -14,10 +15,18 @@ view Page() {
     <main class="workbench">
       <div class="inputs"><Measurements/><ElbowList/></div>
       <div class="results">
-        if state.job is none {
-          <p class="panel notice" role="status">{say(:unfinished)}</p>
-        }
+        if state.route is some(route) { <CutList route={route}/> } else { <NoRoute/> }
       </div>
     </main>
   </div>
+}
+
+view NoRoute() {
+  <p class="panel notice" role="status">
+    match state.job {
+      none => "{say(:unfinished)}"
+      some(job) if job.offset.is_zero() => "{say(:straight_through(job.room))}"
+      some(_) => "{say(:none_works)}"
+    }
+  </p>
 }

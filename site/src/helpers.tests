@@ -11,3 +11,5 @@ pub fn choose(tab: BrowserTab, angle: Str) {
 }
 
 pub fn chosen(tab: BrowserTab) -> List<Text> { tab.texts(css(".choice[aria-pressed=true] strong")) }
+
+pub fn cuts(tab: BrowserTab) -> List<Text> { tab.texts(css(".cut-list .length b")) }

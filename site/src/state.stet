@@ -3,9 +3,11 @@ import json { Json }
 import storage
 import ./elbow { Elbow }
 import ./entry { Field, JobForm }
+import ./route { Route }
 import ./stock { example_stock }
 
-data Choice { elbow: Elbow? = none }
+// With no `first_cut`, the offset is in the middle of the room.
+pub data Choice { elbow: Elbow? = none, first_cut: Int? = none }
 Choice is Json
 
 live saved_form = storage.slot("pipe-corner.job", JobForm {})
@@ -15,16 +17,17 @@ live saved_choice = storage.slot("pipe-corner.choice", Choice {})
 pub live form = @saved_form.value
 pub live job = @form.job()
 pub live elbows = @saved_stock.value.elbows
-pub live wanted_elbow = @saved_choice.value.elbow
+pub live choice = @saved_choice.value
+pub live route = planned_route()
 
-pub live route = if @job is some(job) {
-  @saved_stock.value.choose(job, @wanted_elbow)
-} else {
-  none
+fn planned_route() -> Route? {
+  centered = try @saved_stock.value.choose(try @job, @choice.elbow)
+  if @choice.first_cut is some(cut) { centered.with_first_cut(cut) } else { centered }
 }
 
 pub fn enter(field: Field, typed: Str) { @saved_form.change(it => it.text(field) = typed) }
 pub fn set_left(is_left: Bool) { @saved_form.change(it => it.is_left = is_left) }
 pub fn set_down(is_down: Bool) { @saved_form.change(it => it.is_down = is_down) }
 
-pub fn choose(elbow: Elbow) { @saved_choice.set(Choice { elbow }) }
+pub fn choose(elbow: Elbow) { @saved_choice.change(it => it.elbow = elbow) }
+pub fn slide(first_cut: Int?) { @saved_choice.change(it => it.first_cut = first_cut) }

@@ -31,6 +31,18 @@ pub table Say                          | text: Literal? {
   too_tight(cut: Int, sockets: Int)    | `Too tight: the middle piece would be {cut} mm, and its two sockets need {sockets}.`
   no_pipe(sockets: Int)                | `Too tight: there would be no pipe between the elbows, and their two sockets need {sockets} mm.`
   in_line                              | `Not needed: the pipes are already in line.`
+
+  cut_list                             | `Cut list`
+  for_elbows(angle: Text)              | `For two {angle}° elbows`
+  fell_back(angle: Text)               | `The {angle}° elbow that you chose doesn’t work here, so this list is for another.`
+  first_piece                          | `A to the first elbow`
+  middle_piece                         | `Between the elbows`
+  last_piece                           | `Second elbow to B`
+  total(length: Int)                   | `{length} mm of pipe in all, before saw cuts`
+  slide                                | `Slide the offset along the run`
+  center_it                            | `Center it`
+  straight_through(room: Int)          | `The pipes are in line, so they need no elbows. There are {room} mm between them.`
+  none_works                           | `None of your elbows works here. A sharper one needs less room, and a gentler one leaves more pipe between the sockets.`
 }
 
 pub Say is translated

@@ -1,0 +1,29 @@
+header { display: flex; flex-wrap: wrap; align-items: center; justify-content: space-between; gap: 8px; }
+
+ol { display: grid; gap: 6px; margin: 0; padding: 0; list-style: none; }
+li { display: grid; grid-template-columns: auto minmax(0, 1fr) minmax(7rem, auto); align-items: center; gap: 10px; margin: 0; }
+
+.piece-number {
+  display: grid;
+  place-items: center;
+  width: 1.6rem;
+  height: 1.6rem;
+  border-radius: 50%;
+  background: var(--foreground);
+  color: var(--sheet);
+  font-size: 0.85rem;
+  font-weight: 700;
+}
+.name { display: grid; gap: 3px; font-size: 0.875rem; }
+.length { color: var(--muted-foreground); text-align: end; white-space: nowrap; }
+.length b { color: var(--foreground); font-size: 2rem; line-height: 1.2; font-variant-numeric: tabular-nums; }
+
+.bar { width: 100%; height: 9px; fill: var(--pipe); }
+.bar:dir(rtl) { transform: scaleX(-1); }
+.socket { fill: var(--fitting); }
+
+.total { text-align: end; }
+
+.slider { display: grid; grid-template-columns: 1fr auto; align-items: center; padding-top: 6px; border-top: 1px solid var(--border); }
+.slider label { font-size: 0.875rem; }
+.slider input { grid-column: 1 / -1; width: 100%; }

@@ -1,0 +1,72 @@
+import ../angle { angle_text }
+import ../route { Route }
+import ../state
+import ../words { say }
+
+pub view CutList(route: Route) {
+  (socket, end_socket) = (route.elbow.socket, route.job.end_socket)
+  longest = max(route.middle.cut, route.longest_straight())
+
+  <section class="panel cut-list">
+    <header>
+      <h2>{say(:cut_list)}</h2>
+      <span class="badge primary">{say(:for_elbows(angle_text(route.elbow.angle)))}</span>
+    </header>
+    if state.choice.elbow is some(wanted) and wanted != route.elbow {
+      <p class="alert warning" role="status">{say(:fell_back(angle_text(wanted.angle)))}</p>
+    }
+    <ol>
+      <Cut number={1} name={say(:first_piece)} length={route.first.cut}>
+        <Bar length={route.first.cut} start={end_socket} end={socket} longest={longest}/>
+      </Cut>
+      <Cut number={2} name={say(:middle_piece)} length={route.middle.cut}>
+        <Bar length={route.middle.cut} start={socket} end={socket} longest={longest}/>
+      </Cut>
+      <Cut number={3} name={say(:last_piece)} length={route.last.cut}>
+        <Bar length={route.last.cut} start={socket} end={end_socket} longest={longest}/>
+      </Cut>
+    </ol>
+    <p class="hint total">{say(:total(route.total_cut()))}</p>
+    <Slider route={route}/>
+  </section>
+}
+
+view Cut(number: Int, name: Str, length: Int, children: view()) {
+  <li>
+    <span class="piece-number">"{number}"</span>
+    <span class="name">{name} children()</span>
+    <span class="length"><b>"{length}"</b> " {say(:mm)}"</span>
+  </li>
+}
+
+// A piece to scale, with the ends that go into sockets in a darker color.
+view Bar(length: Int, start: Int, end: Int, longest: Int) {
+  <svg class="bar" viewBox="0 0 {longest} 1" preserveAspectRatio="none" aria-hidden="true">
+    <rect width={length} height="1"/>
+    <rect class="socket" width={start} height="1"/>
+    <rect class="socket" x={length - end} width={end} height="1"/>
+  </svg>
+}
+
+view Slider(route: Route) {
+  <div class="slider screen-only">
+    <label for="slide">{say(:slide)}</label>
+    <button
+      class="small ghost"
+      disabled={state.choice.first_cut is none}
+      on.click={state.slide(none)}
+    >
+      {say(:center_it)}
+    </button>
+    <input
+      id="slide"
+      type="range"
+      dir="ltr"
+      min={route.shortest_straight()}
+      max={route.longest_straight()}
+      disabled={route.shortest_straight() == route.longest_straight()}
+      value={route.first.cut}
+      on.input={state.slide(value)}
+    />
+  </div>
+}

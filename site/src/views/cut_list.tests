@@ -1,0 +1,76 @@
+import test_tabs { css, open_tab }
+import ../helpers { choose, cuts, measure }
+
+with test_tabs
+
+const slider = "Slide the offset along the run"
+
+test "the cut list follows the measurements and the elbow" {
+  tab = open_tab("/")
+  measure(tab, 300, 400, 1201)
+
+  // At 45° the advance is 500, the travel is 707 and each allowance is 8.
+  expect cuts(tab) == ["342", "691", "343"]
+  expect tab.texts(css(".total")) == ["1376 mm of pipe in all, before saw cuts"]
+
+  // At 30° they're 866, 1000 and 6.
+  choose(tab, "30")
+  expect cuts(tab) == ["161", "988", "162"]
+  expect tab.texts(css(".cut-list .badge")) == ["For two 30° elbows"]
+}
+
+test "each bar shows its piece and the depth of its sockets" {
+  tab = open_tab("/")
+  tab.type("Coupling socket", "15")
+  for piece, widths in [["217", "15", "22"], ["338", "22", "22"], ["217", "22", "15"]] {
+    for part, width in widths {
+      rect = css(".cut-list li:nth-child({piece + 1}) rect:nth-child({part + 1})")
+      expect tab.attribute(rect, "width") == width
+    }
+  }
+}
+
+test "sliding the offset trades length between the straight pieces" {
+  tab = open_tab("/")
+  expect tab.attribute(slider, "min") == "44" and tab.attribute(slider, "max") == "390"
+  tab.type(slider, "100")
+  expect cuts(tab) == ["100", "338", "334"]
+  tab.reload()
+  expect cuts(tab) == ["100", "338", "334"]
+  tab.click("Center it")
+  expect cuts(tab) == ["217", "338", "217"] and tab.value(slider) == "217"
+}
+
+test "an offset that was slid still leaves pipe for the sockets when the room shrinks" {
+  tab = open_tab("/")
+  tab.type(slider, "390")
+  tab.type("Room along the run", "400")
+  expect cuts(tab) == ["90", "338", "44"] and tab.value(slider) == "90"
+  tab.type("Room along the run", "2000")
+  expect cuts(tab) == ["390", "338", "1344"] and tab.value(slider) == "390"
+  tab.type("Room along the run", "354")
+  expect cuts(tab) == ["44", "338", "44"] and tab.is_disabled(slider)
+}
+
+test "the list says so when it isn't for the elbow that was chosen" {
+  tab = open_tab("/")
+  choose(tab, "30")
+  expect tab.count(css(".cut-list .alert")) == 0
+  tab.type("Room along the run", "500")
+  expect tab.texts(css(".cut-list .alert"))
+    == ["The 30° elbow that you chose doesn’t work here, so this list is for another."]
+  expect tab.texts(css(".cut-list .badge")) == ["For two 45° elbows"]
+}
+
+test "there's nothing to cut when there's no route" {
+  tab = open_tab("/")
+  tab.type("Room along the run", "121")
+  expect cuts(tab).is_empty() and tab.has_text(css(".notice"), "None of your elbows works here.")
+  tab.type("Room along the run", "70x")
+  expect cuts(tab).is_empty() and tab.is_visible("Finish the measurements to see the route.")
+  measure(tab, 0, 0, 650)
+  expect cuts(tab).is_empty()
+  expect tab.is_visible(
+    "The pipes are in line, so they need no elbows. There are 650 mm between them."
+  )
+}
