@@ -8,6 +8,7 @@
   --sheet: light-dark(#fffefb, #1e201d);
   --pipe: light-dark(#4fb98c, #46ad82);
   --fitting: light-dark(#1b7355, #237f5f);
+  --across: light-dark(#b4530a, #f5ab52);
   --refused: light-dark(#b3261e, #ff9c92);
 }
 
@@ -34,6 +35,7 @@ body { background: var(--bench); }
   background: var(--sheet);
 }
 .panel h2 { font-size: 1.05rem; }
+.panel :is(h2, p) { margin: 0; }
 .hint { color: var(--muted-foreground); font-size: 0.85rem; line-height: 1.4; }
 .notice { padding: 24px; font-size: 1.05rem; }
 

@@ -3,6 +3,7 @@ import ./state
 import ./views/cut_list { CutList }
 import ./views/elbow_list { ElbowList }
 import ./views/measurements { Measurements }
+import ./views/rotation { Rotation }
 import ./words { say }
 
 const config = site.Config { base: "./" }
@@ -15,7 +16,12 @@ view Page() {
     <main class="workbench">
       <div class="inputs"><Measurements/><ElbowList/></div>
       <div class="results">
-        if state.route is some(route) { <CutList route={route}/> } else { <NoRoute/> }
+        if state.route is some(route) {
+          <CutList route={route}/>
+          <Rotation offset={route.job.offset}/>
+        } else {
+          <NoRoute/>
+        }
       </div>
     </main>
   </div>

@@ -6,7 +6,7 @@ import ./length { Length }
 import ./offset { Offset }
 import ./route { Job }
 
-pub type Field = sideways | vertical | room | end_socket
+pub type Field = sideways | vertical | room | end_socket | diameter
 
 pub data JobForm {
   sideways: Text = "200",
@@ -15,6 +15,7 @@ pub data JobForm {
   is_down: Bool = false,
   room: Text = "700",
   end_socket: Text = "22",
+  diameter: Text = "32",
 }
 
 pub JobForm is Json
@@ -25,10 +26,11 @@ pub fn JobForm.text(self, field: Field) -> edit Text {
     :vertical => @vertical
     :room => @room
     :end_socket => @end_socket
+    :diameter => @diameter
   }
 }
 
-// Returns none unless every field can be read.
+// Returns none unless every field can be read, apart from the diameter, which no cut depends on.
 pub fn JobForm.job(self) -> Job? {
   offset = Offset {
     sideways: try read_length(@sideways),

@@ -53,6 +53,11 @@ fn Offset.scaled(self, top: angle.Cosine, bottom: angle.Sine) -> Size {
 // degrees, from 0 to 180.
 pub fn Offset.roll(self) -> F64 { F64(@sideways).atan2(F64(@upward())).to_degrees() }
 
+// The same turn, as a distance around the outside of a pipe.
+pub fn Offset.roll_around(self, diameter: Length) -> Int {
+  (@roll().to_radians() * F64(diameter) / 2.0).round().to_int() else panic("the roll isn't finite")
+}
+
 pub fn Offset.rightward(self) -> Int {
   if @is_left { -@sideways } else { @sideways }
 }

@@ -43,6 +43,17 @@ pub table Say                          | text: Literal? {
   center_it                            | `Center it`
   straight_through(room: Int)          | `The pipes are in line, so they need no elbows. There are {room} mm between them.`
   none_works                           | `None of your elbows works here. A sharper one needs less room, and a gentler one leaves more pipe between the sockets.`
+
+  rotate                               | `Rotate the first elbow`
+  clockwise                            | `clockwise`
+  counterclockwise                     | `counterclockwise`
+  straight_up                          | `straight up`
+  straight_down                        | `straight down`
+  rotate_hint                          | `Start with its open end pointing up, as you look from A toward B.`
+  dial(degrees: Text, way: Text)       | `The first elbow, seen from A: {degrees}° {way}`
+  pipe_diameter                        | `Pipe’s outside diameter`
+  mark(length: Int)                    | `With a tape, that’s <b>{length} mm</b> around the pipe from its top.`
+  mark_hint                            | `Give the diameter, to measure the turn with a tape.`
 }
 
 pub Say is translated

@@ -8,7 +8,7 @@ li.chosen {
   box-shadow: 0 0 0 1px var(--primary);
 }
 
-.choice { display: flex; align-items: center; gap: 10px; width: 100%; padding: 8px 10px; border-radius: 9px; }
+.choice { display: flex; justify-content: start; align-items: center; gap: 10px; width: 100%; padding: 8px 10px; border-radius: 9px; }
 
 /* A rejected elbow can't be pressed, but its reason still has to be easy to read. */
 .choice:disabled { opacity: 1; color: inherit; }

@@ -31,7 +31,7 @@ pub view Measurements() {
   </section>
 }
 
-view LengthField(field: Field, label: Str, hint: Str = "") {
+pub view LengthField(field: Field, label: Str, hint: Str = "") {
   live text = state.form.text(field)
 
   <NumberField
