@@ -22,6 +22,15 @@ body { background: var(--bench); }
 
 .workbench { display: grid; grid-template-columns: 22rem minmax(0, 1fr); gap: 14px; align-items: start; }
 .inputs, .results { display: grid; grid-template-columns: minmax(0, 1fr); gap: 14px; }
+.answer, .pair { display: grid; grid-template-columns: repeat(2, minmax(0, 1fr)); gap: 14px; }
+
+@media screen and (min-width: 1200px) {
+  .answer { grid-template-columns: minmax(0, 1fr) 24rem; }
+  .corner { grid-row: span 2; }
+}
+@media not (screen and (min-width: 1200px)) {
+  .corner { grid-column: 1 / -1; }
+}
 
 .panel {
   display: flex;
@@ -39,6 +48,16 @@ body { background: var(--bench); }
 .hint { color: var(--muted-foreground); font-size: 0.85rem; line-height: 1.4; }
 .notice { padding: 24px; font-size: 1.05rem; }
 
+/* The drawings are on squared paper. */
+.sheet {
+  --rule: color-mix(in srgb, var(--foreground) 4%, transparent);
+  background-image: linear-gradient(var(--rule) 1px, transparent 0), linear-gradient(90deg, var(--rule) 1px, transparent 0);
+  background-size: 20px 20px;
+}
+
+@media screen and (max-width: 1050px) {
+  .answer, .pair { grid-template-columns: minmax(0, 1fr); }
+}
 @media screen and (max-width: 800px) {
   .page { padding: 12px 10px 24px; }
   .workbench { grid-template-columns: minmax(0, 1fr); }

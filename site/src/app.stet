@@ -1,9 +1,11 @@
 import site
+import ./route { Route }
 import ./state
 import ./views/cut_list { CutList }
 import ./views/elbow_list { ElbowList }
 import ./views/measurements { Measurements }
 import ./views/rotation { Rotation }
+import ./views/route_views { CornerView, FlatViews }
 import ./words { say }
 
 const config = site.Config { base: "./" }
@@ -16,15 +18,19 @@ view Page() {
     <main class="workbench">
       <div class="inputs"><Measurements/><ElbowList/></div>
       <div class="results">
-        if state.route is some(route) {
-          <CutList route={route}/>
-          <Rotation offset={route.job.offset}/>
-        } else {
-          <NoRoute/>
-        }
+        if state.route is some(route) { <Results route={route}/> } else { <NoRoute/> }
       </div>
     </main>
   </div>
+}
+
+view Results(route: Route) {
+  <div class="answer">
+    <CornerView route={route}/>
+    <CutList route={route}/>
+    <Rotation offset={route.job.offset}/>
+  </div>
+  <div class="pair"><FlatViews route={route}/></div>
 }
 
 view NoRoute() {

@@ -20,11 +20,11 @@ test "a measurement that can't be read is pointed out until it's mended" {
 test "the measurements are still there after a reload" {
   tab = open_tab("/")
   tab.type("Sideways offset", "310")
-  tab.click("Left")
+  tab.click("Right")
   tab.click("Down")
   tab.reload()
   expect tab.value("Sideways offset") == "310"
-  expect tab.texts(css(".segmented [aria-pressed=true]")) == ["Left", "Down"]
+  expect tab.texts(css(".segmented [aria-pressed=true]")) == ["Right", "Down"]
 }
 
 test "the page still takes measurements when the browser can't save them" {

@@ -11,7 +11,7 @@ pub type Field = sideways | vertical | room | end_socket | diameter
 pub data JobForm {
   sideways: Text = "200",
   vertical: Text = "150",
-  is_left: Bool = false,
+  is_left: Bool = true,
   is_down: Bool = false,
   room: Text = "700",
   end_socket: Text = "22",

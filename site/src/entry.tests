@@ -9,7 +9,7 @@ test "anything but a whole number of millimeters is refused" {
 }
 
 test "a form gives a job only if all that the cuts depend on can be read" {
-  offset = Offset { sideways: 200, vertical: 150, is_down: true }
+  offset = Offset { sideways: 200, vertical: 150, is_left: true, is_down: true }
   expect JobForm { is_down: true }.job() == Job { offset, room: 700, end_socket: 22 }
   for field in Field.all {
     var form = JobForm {}

@@ -54,6 +54,11 @@ pub table Say                          | text: Literal? {
   pipe_diameter                        | `Pipe’s outside diameter`
   mark(length: Int)                    | `With a tape, that’s <b>{length} mm</b> around the pipe from its top.`
   mark_hint                            | `Give the diameter, to measure the turn with a tape.`
+
+  from_corner                          | `From the corner`
+  from_top                             | `From the top`
+  from_side                            | `From the side`
+  shortened                            | `The straight pieces are drawn shorter than they are.`
 }
 
 pub Say is translated

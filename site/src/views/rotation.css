@@ -4,6 +4,7 @@
 
 .tape { display: grid; grid-template-columns: 10.5rem minmax(0, 1fr); align-items: end; gap: 14px; padding-top: 10px; border-top: 1px solid var(--border); }
 .mark { font-size: 0.875rem; line-height: 1.35; }
+.mark b { white-space: nowrap; }
 
 .dial { width: 100%; }
 .face { fill: var(--bench); stroke: var(--border); }

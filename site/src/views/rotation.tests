@@ -9,6 +9,7 @@ fn reading(tab: BrowserTab) -> (Text, Text?) {
 
 test "the first elbow turns toward B, in each of the four directions" {
   tab = open_tab("/")
+  tab.click("Right")
 
   // The tangent is 200 over 150.
   expect reading(tab) == ("53.1° clockwise", "rotate(53.1)")
@@ -24,6 +25,7 @@ test "the first elbow turns toward B, in each of the four directions" {
 
 test "an offset in one direction needs no turn, a quarter or a half" {
   tab = open_tab("/")
+  tab.click("Right")
   measure(tab, 0, 200, 700)
   expect reading(tab) == ("0.0° straight up", "rotate(0.0)")
   tab.click("Down")

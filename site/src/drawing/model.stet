@@ -1,0 +1,72 @@
+// Puts a route together in space.
+import vectors { vec3 }
+import ../route { Route }
+import ./camera { Point }
+import ./scene { Material, Solid }
+
+// `first` and `second` are the centers of the elbows, and `radius` is the pipe's.
+pub data Model { route: Route, a: Point, first: Point, second: Point, b: Point, radius: F64 }
+
+pub fn Model.new(route: Route) -> Model {
+  offset = route.job.offset
+  first = vec3(drawn_length(route, route.first.center_to_center), 0.0, 0.0)
+  second = first + vec3(F64(route.advance), F64(offset.upward()), F64(offset.rightward()))
+  b = second + along(drawn_length(route, route.last.center_to_center))
+
+  // A socket is usually about two thirds as deep as its pipe is wide.
+  Model { route, a: along(0.0), first, second, b, radius: 0.7 * F64(route.elbow.socket) }
+}
+
+pub fn along(distance: F64) -> Point { vec3(distance, 0.0, 0.0) }
+
+// In a long room the offset would be a speck, so the bare parts of the straight pieces are shrunk.
+pub fn is_shortened(route: Route) -> Bool { bare_length(route) > most_bare_length(route) }
+
+fn bare_length(route: Route) -> Int { route.job.room - route.room_needed() }
+fn most_bare_length(route: Route) -> Int { 2 * route.middle.center_to_center }
+
+fn drawn_length(route: Route, center_to_center: Int) -> F64 {
+  if not is_shortened(route) { return F64(center_to_center) }
+  covered = route.elbow.center_to_mouth + route.job.end_socket
+  F64(covered)
+    + F64((center_to_center - covered) * most_bare_length(route)) / F64(bare_length(route))
+}
+
+// Only what shows is modeled, so each pipe stops at the mouth of its socket.
+pub fn Model.solids(self) -> List<Solid> {
+  mouth = F64(@route.elbow.center_to_mouth)
+  (run, diagonal) = (along(mouth), (@second - @first).normalize_or_zero() * mouth)
+  (coupling, stub) = (along(F64(@route.job.end_socket)), along(@stub_length()))
+
+  var solids: List<Solid> = [
+    @solid(:existing, [@a - stub, @a - coupling]),
+    @solid(:pipe, [@a + coupling, @first - run]),
+    @solid(:fitting, [@first - run, @first, @first + diagonal]),
+    @solid(:pipe, [@first + diagonal, @second - diagonal]),
+    @solid(:fitting, [@second - diagonal, @second, @second + run]),
+    @solid(:pipe, [@second + run, @b - coupling]),
+    @solid(:existing, [@b + coupling, @b + stub]),
+  ]
+  if @route.job.end_socket > 0 {
+    for end in [@a, @b] {
+      solids.push(@solid(:fitting, [end - coupling, end + coupling]))
+    }
+  }
+
+  solids
+}
+
+// How much of the pipes that are already there is drawn.
+pub fn Model.stub_length(self) -> F64 { F64(@route.job.end_socket) + 0.1 * (@b - @a).length() }
+
+fn Model.solid(self, material: Material, spine: [Point]) -> Solid {
+  Solid { material, spine, radius: if material == :fitting { 1.32 * @radius } else { @radius } }
+}
+
+// The edges of the box that has A and B at opposite corners.
+pub fn Model.box(self) -> List<List<Point>> {
+  rim = [@a, vec3(0.0, @b.y, 0.0), vec3(0.0, @b.y, @b.z), vec3(0.0, 0.0, @b.z), @a]
+  var edges: List<List<Point>> = [rim, rim.map(corner => corner + along(@b.x))]
+  for corner in rim[..4] { edges.push([corner, corner + along(@b.x)]) }
+  edges
+}
