@@ -9,6 +9,7 @@
   --pipe: light-dark(#4fb98c, #46ad82);
   --fitting: light-dark(#1b7355, #237f5f);
   --across: light-dark(#b4530a, #f5ab52);
+  --along: light-dark(#1f5fbf, #86b8ff);
   --refused: light-dark(#b3261e, #ff9c92);
 }
 

@@ -59,6 +59,15 @@ pub table Say                          | text: Literal? {
   from_top                             | `From the top`
   from_side                            | `From the side`
   shortened                            | `The straight pieces are drawn shorter than they are.`
+
+  sideways_is(length: Int)             | `sideways {length}`
+  up_is(length: Int)                   | `up {length}`
+  down_is(length: Int)                 | `down {length}`
+  true_offset_is(length: Int)          | `true offset {length}`
+  advance_is(length: Int)              | `advance {length}`
+  travel_is(length: Int)               | `travel {length}`
+  to_center_is(length: Int)            | `{length} to center`
+  room_is(length: Int)                 | `room {length}`
 }
 
 pub Say is translated

@@ -2,7 +2,7 @@
 import vectors { vec3 }
 import ../route { Route }
 import ./camera { Point }
-import ./scene { Material, Solid }
+import ./scene { Material, Solid, Triangle }
 
 // `first` and `second` are the centers of the elbows, and `radius` is the pipe's.
 pub data Model { route: Route, a: Point, first: Point, second: Point, b: Point, radius: F64 }
@@ -70,3 +70,18 @@ pub fn Model.box(self) -> List<List<Point>> {
   for corner in rim[..4] { edges.push([corner, corner + along(@b.x)]) }
   edges
 }
+
+// This triangle stands across the run at the first elbow. It starts at its lower end, so that its
+// sideways leg is along the bottom.
+pub fn Model.across_triangle(self) -> Triangle {
+  opposite = @opposite_first()
+  (start, end) = if opposite.y < @first.y { (opposite, @first) } else { (@first, opposite) }
+  Triangle { ink: :across, start, corner: vec3(end.x, start.y, end.z), end }
+}
+
+pub fn Model.along_triangle(self) -> Triangle {
+  Triangle { ink: :along, start: @first, corner: @opposite_first(), end: @second }
+}
+
+// The point on B's center line that's straight across from the first elbow.
+fn Model.opposite_first(self) -> Point { vec3(@first.x, @second.y, @second.z) }

@@ -1,14 +1,18 @@
 // Flattens a scene into shapes that fit a frame of pixels.
 import vectors { Vec2, vec2, vec3 }
 import ./camera { Camera, Point }
-import ./scene { Scene, Solid }
+import ./labels { Placed, place_labels }
+import ./scene { Ink, Label, Scene, Solid, Triangle }
 import ./tube { Tube, points_text }
 
 const margin = 26.0
 const thinnest_radius = 2.5
 
+// `right_angle` is the small square that marks one.
+pub data Face { ink: Ink, points: Text, right_angle: Text }
+
 // The tubes are in the order to paint them, from the back to the front.
-pub data Picture { guides: List<Text>, tubes: List<Tube> }
+pub data Picture { guides: List<Text>, faces: List<Face>, tubes: List<Tube>, labels: List<Placed> }
 
 pub fn Picture.new(scene: Scene, camera: Camera, frame: Vec2<F64>) -> Picture {
   lens = Lens(scene, camera, frame)
@@ -17,13 +21,31 @@ pub fn Picture.new(scene: Scene, camera: Camera, frame: Vec2<F64>) -> Picture {
 
   Picture {
     guides: scene.guides.map(line => lens.outline(line)),
+    faces: scene.triangles.map(triangle => lens.face(triangle)),
     tubes: solids.map(solid => Tube(solid)),
+    labels: place_labels(
+      scene.labels.map(label => lens.label(label)),
+      solids.flat_map(spots_on),
+      frame,
+    ),
   }
 }
 
 // An elbow goes by its center, so it's behind just those pipes that leave it toward the viewer.
 fn depth(solid: Solid) -> F64 {
   solid.spine[(solid.spine.size - 1) / 2].z + solid.spine[solid.spine.size / 2].z
+}
+
+// Points every few pixels along a solid, for the labels to keep off.
+fn spots_on(solid: Solid) -> List<Vec2<F64>> {
+  var spots = List<Vec2<F64>>()
+  for i in 1..solid.spine.size {
+    (from, to) = (solid.spine[i - 1].xy(), solid.spine[i].xy())
+    steps = ((to - from).length() / 8.0).to_int_clamped(1, 200)
+    for step in 0..=steps { spots.push(from.mix(to, F64(step) / F64(steps))) }
+  }
+
+  spots
 }
 
 // A camera, with the scale and the shift that put all of a scene in the middle of its frame.
@@ -45,6 +67,7 @@ fn Lens.new(scene: Scene, camera: Camera, frame: Vec2<F64>) -> Lens {
 fn extremes(scene: Scene) -> List<(Point, F64)> {
   scene.solids.flat_map(solid => solid.spine.map(point => (point, solid.radius)))
     + scene.guides.flat_map(line => line.map(point => (point, 0.0)))
+    + scene.triangles.flat_map(triangle => triangle.points().map(point => (point, 0.0)))
 }
 
 fn Lens.place(self, point: Point) -> Point {
@@ -58,4 +81,18 @@ fn Lens.outline(self, points: [Point]) -> Text {
 fn Lens.solid(self, solid: Solid) -> Solid {
   spine = solid.spine.map(point => @place(point))
   Solid { ..solid, spine, radius: max(solid.radius * @scale, thinnest_radius) }
+}
+
+fn Lens.face(self, triangle: Triangle) -> Face {
+  corner = triangle.corner
+  (back, on) = (triangle.start - corner, triangle.end - corner)
+  size = min(14.0 / @scale, 0.4 * min(back.length(), on.length()))
+  (one, other) = (back.normalize_or_zero() * size, on.normalize_or_zero() * size)
+  right_angle = @outline([corner + one, corner + one + other, corner + other])
+  Face { ink: triangle.ink, points: @outline(triangle.points()), right_angle }
+}
+
+fn Lens.label(self, label: Label) -> Label {
+  away_from = label.away_from.map(point => @place(point))
+  Label { ..label, from: @place(label.from), to: @place(label.to), away_from }
 }

@@ -6,4 +6,29 @@ pub type Material = existing | pipe | fitting
 // A round tube that follows the points of its spine.
 pub data Solid { material: Material, spine: List<Point>, radius: F64 }
 
-pub data Scene { solids: List<Solid> = [], guides: List<List<Point>> = [] }
+// The first two are the colors of the triangles across and along the run.
+pub type Ink = across | along | ruler | piece | end
+
+// The right angle is at `corner`.
+pub data Triangle { ink: Ink, start: Point, corner: Point, end: Point }
+
+pub fn Triangle.points(self) -> List<Point> { [@start, @corner, @end] }
+pub fn Triangle.center(self) -> Point { (@start + @corner + @end) / 3.0 }
+
+// A label names the line from `from` to `to`. It goes on that line, unless it has a point to keep
+// away from.
+pub data Label { text: Text, ink: Ink, from: Point, to: Point, away_from: Point? = none }
+
+pub data Scene {
+  solids: List<Solid> = [],
+  guides: List<List<Point>> = [],
+  triangles: List<Triangle> = [],
+  labels: List<Label> = [],
+}
+
+// Measures along the run, on a line through `level`.
+pub fn Scene.measure(edit self, text: Str, from: Point, to: Point, level: Point) {
+  (start, end) = (Point { ..level, x: from.x }, Point { ..level, x: to.x })
+  @guides.push([from, start, end, to])
+  @labels.push(Label { text, ink: :ruler, from: start, to: end })
+}

@@ -1,7 +1,92 @@
 // Chooses what goes in each of the page's drawings.
-import ./model { Model }
-import ./scene { Scene }
+import vectors { vec3 }
+import ../words { say }
+import ./camera { Point }
+import ./model { Model, along }
+import ./scene { Label, Scene, Triangle }
 
-pub fn corner_scene(model: Model) -> Scene { Scene { solids: model.solids(), guides: model.box() } }
-pub fn top_scene(model: Model) -> Scene { Scene { solids: model.solids() } }
-pub fn side_scene(model: Model) -> Scene { Scene { solids: model.solids() } }
+pub fn corner_scene(model: Model) -> Scene {
+  sides = across_labels(model) + along_labels(model, model.along_triangle())
+  Scene {
+    solids: model.solids(),
+    guides: model.box(),
+    triangles: triangles(model),
+    labels: names(model) + sides,
+  }
+}
+
+// Below the route, a ruler shows how the room is shared out.
+pub fn top_scene(model: Model) -> Scene {
+  route = model.route
+  level = vec3(0.0, 0.0, max(model.b.z, 0.0) + ruler_gap(model))
+  var scene = flat_scene(model, sideways_label(model))
+  scene.measure(say(:to_center_is(route.first.center_to_center)), model.a, model.first, level)
+  scene.measure(say(:advance_is(route.advance)), model.first, model.second, level)
+  scene.measure(say(:to_center_is(route.last.center_to_center)), model.second, model.b, level)
+  scene
+}
+
+pub fn side_scene(model: Model) -> Scene {
+  level = vec3(0.0, min(model.b.y, 0.0) - ruler_gap(model), 0.0)
+  var scene = flat_scene(model, vertical_label(model))
+  scene.measure(say(:room_is(model.route.job.room)), model.a, model.b, level)
+  scene
+}
+
+fn flat_scene(model: Model, offset: List<Label>) -> Scene {
+  // The triangle across the run is seen edge on, so its label keeps clear of the other one.
+  labels = names(model) + offset.map(label => Label { ..label, away_from: model.second })
+  Scene { solids: model.solids(), triangles: triangles(model), labels }
+}
+
+fn ruler_gap(model: Model) -> F64 { model.radius + 0.1 * model.b.length() }
+
+fn triangles(model: Model) -> List<Triangle> { [model.along_triangle(), model.across_triangle()] }
+
+// The pipes that are there already, and the pieces by their numbers in the cut list.
+fn names(model: Model) -> List<Label> {
+  (before, after) = (model.a - along(model.stub_length()), model.b + along(model.stub_length()))
+  [
+    Label { text: "A", ink: :end, from: before, to: before },
+    Label { text: "B", ink: :end, from: after, to: after },
+    Label { text: "1", ink: :piece, from: model.a, to: model.first },
+    Label { text: "2", ink: :piece, from: model.first, to: model.second },
+    Label { text: "3", ink: :piece, from: model.second, to: model.b },
+  ]
+}
+
+fn across_labels(model: Model) -> List<Label> {
+  triangle = model.across_triangle()
+  true_offset = say(:true_offset_is(model.route.job.offset.true_offset()))
+  sideways_label(model)
+    + vertical_label(model)
+    + side(triangle, true_offset, triangle.start, triangle.end)
+}
+
+fn sideways_label(model: Model) -> List<Label> {
+  triangle = model.across_triangle()
+  side(
+    triangle,
+    say(:sideways_is(model.route.job.offset.sideways)),
+    triangle.start,
+    triangle.corner,
+  )
+}
+
+fn vertical_label(model: Model) -> List<Label> {
+  (triangle, offset) = (model.across_triangle(), model.route.job.offset)
+  text = say(if offset.is_down { :down_is(offset.vertical) } else { :up_is(offset.vertical) })
+  side(triangle, text, triangle.corner, triangle.end)
+}
+
+fn along_labels(model: Model, triangle: Triangle) -> List<Label> {
+  travel = say(:travel_is(model.route.middle.center_to_center))
+  side(triangle, say(:advance_is(model.route.advance)), triangle.corner, triangle.end)
+    + side(triangle, travel, triangle.start, triangle.end)
+}
+
+// A side that has no length gets no label.
+fn side(triangle: Triangle, text: Str, from: Point, to: Point) -> List<Label> {
+  if from == to { return [] }
+  [Label { text, ink: triangle.ink, from, to, away_from: triangle.center() }]
+}

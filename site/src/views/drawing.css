@@ -11,3 +11,24 @@
 .body { fill: var(--paint); stroke-width: 2; paint-order: stroke; }
 .ends { fill: color-mix(in srgb, var(--paint), white 22%); }
 .shine { fill: none; stroke: white; stroke-opacity: 0.3; }
+
+[data-ink] { color: var(--foreground); }
+[data-ink="across"] { color: var(--across); }
+[data-ink="along"] { color: var(--along); }
+
+.face { fill: none; stroke: currentColor; }
+.face polygon { fill: currentColor; fill-opacity: 0.16; stroke-width: 2; }
+
+.leader { fill: currentColor; stroke: currentColor; }
+.tag rect { fill: var(--sheet); stroke: currentColor; }
+.tag text {
+  fill: currentColor;
+  font-size: 12.5px;
+  font-weight: 700;
+  text-anchor: middle;
+  dominant-baseline: central;
+  unicode-bidi: plaintext;
+}
+.tag[data-ink="ruler"] rect { stroke: var(--border); }
+.tag[data-ink="piece"] rect { fill: currentColor; }
+.tag[data-ink="piece"] text { fill: var(--sheet); }

@@ -1,6 +1,7 @@
 import page
 import vectors { vec2 }
 import ../drawing/camera { Camera }
+import ../drawing/labels { Placed, label_height }
 import ../drawing/picture { Picture }
 import ../drawing/scene { Scene }
 import ../drawing/tube { Tube }
@@ -26,7 +27,15 @@ pub view Drawing(scene: Scene, camera: Camera, label: Str, tallest: F64) {
     aria-label={label}
   >
     for i, points in @picture.guides key i { <polyline class="guide" points={points}/> }
+    for i, face in @picture.faces key i {
+      <g class="face" data-ink={face.ink}>
+        <polygon points={face.points}/>
+        <polyline points={face.right_angle}/>
+      </g>
+    }
     for i, tube in @picture.tubes key i { <TubeShape tube={tube}/> }
+    for i, placed in @picture.labels key i { <Leader placed={placed}/> }
+    for i, placed in @picture.labels key i { <Tag placed={placed}/> }
   </svg>
 }
 
@@ -40,5 +49,27 @@ view TubeShape(tube: Tube) {
       transform="translate({-0.2 * tube.radius} {-0.42 * tube.radius})"
     />
     <path class="ends" d={tube.ends}/>
+  </g>
+}
+
+view Leader(placed: Placed) {
+  (anchor, center) = (placed.anchor, placed.center)
+
+  <g class="leader" data-ink={placed.ink}>
+    <line x1={anchor.x} y1={anchor.y} x2={center.x} y2={center.y}/>
+    <circle cx={anchor.x} cy={anchor.y} r="2"/>
+  </g>
+}
+
+view Tag(placed: Placed) {
+  <g class="tag" data-ink={placed.ink} transform="translate({placed.center.x} {placed.center.y})">
+    <rect
+      x={-placed.width / 2.0}
+      y={-label_height / 2.0}
+      width={placed.width}
+      height={label_height}
+      rx={label_height / 2.0}
+    />
+    <text>{placed.text}</text>
   </g>
 }

@@ -25,12 +25,12 @@ pub view FlatViews(route: Route) {
 
   <section class="panel sheet top">
     <h2>{say(:from_top)}</h2>
-    <Drawing scene={top_scene(@model)} camera={from_top} label={say(:from_top)} tallest={250.0}/>
+    <Drawing scene={top_scene(@model)} camera={from_top} label={say(:from_top)} tallest={215.0}/>
     <ScaleNote route={route}/>
   </section>
   <section class="panel sheet side">
     <h2>{say(:from_side)}</h2>
-    <Drawing scene={side_scene(@model)} camera={from_side} label={say(:from_side)} tallest={250.0}/>
+    <Drawing scene={side_scene(@model)} camera={from_side} label={say(:from_side)} tallest={215.0}/>
     <ScaleNote route={route}/>
   </section>
 }

@@ -1,5 +1,5 @@
 import test_tabs { BrowserTab, css, open_tab }
-import ../helpers { measure, points_of }
+import ../helpers { choose, measure, points_of }
 
 with test_tabs
 
@@ -48,4 +48,24 @@ test "a long room is drawn shortened, and each drawing says so" {
 
   // The room is drawn as the 604 that's needed and twice the travel of 707.
   expect steps(tab, ".top")[1] == (248, -149)
+}
+
+test "each drawing names its pipes and gives its lengths" {
+  tab = open_tab("/")
+  measure(tab, 300, 400, 1201)
+  choose(tab, "30")
+  tab.click("Down")
+  names: List<Text> = ["A", "B", "1", "2", "3"]
+  expect tab.texts(css(".corner .tag"))
+    == names + ["sideways 300", "down 400", "true offset 500", "advance 866", "travel 1000"]
+  expect tab.texts(css(".top .tag"))
+    == names + ["sideways 300", "167 to center", "advance 866", "168 to center"]
+  expect tab.texts(css(".side .tag")) == names + ["down 400", "room 1201"]
+}
+
+test "a side that has no length has no label" {
+  tab = open_tab("/")
+  measure(tab, 0, 400, 1000)
+  choose(tab, "90")
+  expect tab.texts(css(".corner .tag"))[5..] == ["up 400", "true offset 400", "travel 400"]
 }
