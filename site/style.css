@@ -44,6 +44,7 @@ body { background: var(--bench); }
   border-radius: 14px;
   background: var(--sheet);
 }
+.panel > header { display: flex; flex-wrap: wrap; align-items: center; justify-content: space-between; gap: 8px; }
 .panel h2 { font-size: 1.05rem; }
 .panel :is(h2, p) { margin: 0; }
 .hint { color: var(--muted-foreground); font-size: 0.85rem; line-height: 1.4; }

@@ -68,6 +68,10 @@ pub table Say                          | text: Literal? {
   travel_is(length: Int)               | `travel {length}`
   to_center_is(length: Int)            | `{length} to center`
   room_is(length: Int)                 | `room {length}`
+
+  turn_drawing                         | `Turn the drawing by dragging, or with the arrow keys`
+  drag_hint                            | `Drag to turn it`
+  reset_view                           | `Reset the view`
 }
 
 pub Say is translated

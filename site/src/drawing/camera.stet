@@ -20,6 +20,11 @@ pub fn from_corner(offset: Offset) -> Camera {
   Camera { yaw: if is_on_left { 180.0 - 44.0 } else { 44.0 }, pitch: 26.0 }
 }
 
+// Turns the scene as if it were dragged to the right and downward, by that many degrees.
+pub fn Camera.turned(self, right: F64, down: F64) -> Camera {
+  Camera { yaw: (@yaw + right).floor_mod(360.0), pitch: (@pitch + down).clamp(-90.0, 90.0) }
+}
+
 pub fn Camera.see(self, point: Point) -> Point {
   (yaw, pitch) = (@yaw.to_radians(), @pitch.to_radians())
   across = point.x * yaw.cos() + point.z * yaw.sin()

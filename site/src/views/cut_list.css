@@ -1,5 +1,3 @@
-header { display: flex; flex-wrap: wrap; align-items: center; justify-content: space-between; gap: 8px; }
-
 ol { display: grid; gap: 6px; margin: 0; padding: 0; list-style: none; }
 li { display: grid; grid-template-columns: auto minmax(0, 1fr) minmax(7rem, auto); align-items: center; gap: 10px; margin: 0; }
 

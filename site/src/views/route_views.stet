@@ -1,21 +1,51 @@
-import ../drawing/camera { from_corner, from_side, from_top }
+import icons { Icon }
+import ../drawing/camera { Camera, from_corner, from_side, from_top }
 import ../drawing/model { Model, is_shortened }
 import ../drawing/sheets { corner_scene, side_scene, top_scene }
 import ../route { Route }
 import ../words { say }
 import ./drawing { Drawing }
 
+const degrees_per_pixel = 0.4
+const degrees_per_key = 8.0
+
 pub view CornerView(route: Route) {
-  live camera = from_corner(route.job.offset)
+  var turned: Camera? = none
+  var dragging_pointer: Int? = none
+  live camera = @turned else from_corner(route.job.offset)
+  live scene = corner_scene(Model(route))
+
+  fn turn(right: F64, down: F64) { @turned = @camera.turned(right, down) }
 
   <section class="panel sheet corner">
-    <h2>{say(:from_corner)}</h2>
-    <Drawing
-      scene={corner_scene(Model(route))}
-      camera={@camera}
-      label={say(:from_corner)}
-      tallest={500.0}
-    />
+    <header>
+      <h2>{say(:from_corner)}</h2>
+      if @turned is none {
+        <span class="hint screen-only"><Icon name={icons.rotate_3d}/>" {say(:drag_hint)}"</span>
+      } else {
+        <button class="small screen-only" on.click={@turned = none}>{say(:reset_view)}</button>
+      }
+    </header>
+    <div
+      class="turntable"
+      role="group"
+      tabindex="0"
+      aria-label={say(:turn_drawing)}
+      on.pointerdown={if event.button == 0 { @dragging_pointer = event.id }}
+      on.pointermove={
+        if @dragging_pointer == event.id {
+          turn(degrees_per_pixel * event.dx, degrees_per_pixel * event.dy)
+        }
+      }
+      on.pointerup={@dragging_pointer = none}
+      on.pointercancel={@dragging_pointer = none}
+      on.keydown.left.prevent={turn(-degrees_per_key, 0.0)}
+      on.keydown.right.prevent={turn(degrees_per_key, 0.0)}
+      on.keydown.up.prevent={turn(0.0, -degrees_per_key)}
+      on.keydown.down.prevent={turn(0.0, degrees_per_key)}
+    >
+      <Drawing scene={@scene} camera={@camera} label={say(:from_corner)} tallest={480.0}/>
+    </div>
     <ScaleNote route={route}/>
   </section>
 }

@@ -1,4 +1,4 @@
-import test_tabs { BrowserTab, css, open_tab }
+import test_tabs { BrowserTab, css, open_blank_tab, open_tab }
 import ../helpers { choose, measure, points_of }
 
 with test_tabs
@@ -68,4 +68,54 @@ test "a side that has no length has no label" {
   measure(tab, 0, 400, 1000)
   choose(tab, "90")
   expect tab.texts(css(".corner .tag"))[5..] == ["up 400", "true offset 400", "travel 400"]
+}
+
+const turntable = "Turn the drawing by dragging, or with the arrow keys"
+
+fn across_triangle(tab: BrowserTab) -> List<(F64, F64)> {
+  points_of(tab, ".corner .face[data-ink=across] polygon")
+}
+
+test "the corner view turns while it's dragged, and can be put back" {
+  tab = open_tab("/")
+  at_first = across_triangle(tab)
+  tab.point_at(turntable, 100, 100)
+  tab.point_at(turntable, 120, 100)
+  expect across_triangle(tab) == at_first
+
+  // This is 46° around and 26° down, to look straight along the run from A.
+  tab.pointer_down()
+  tab.point_at(turntable, 235, 35)
+  tab.pointer_up()
+  tab.point_at(turntable, 300, 200)
+  [start, corner, end] = across_triangle(tab) else { panic("that's no triangle") }
+  expect start.1 == corner.1 and corner.0 == end.0
+  expect ((start.0 - corner.0) / (corner.1 - end.1)).is_near(200.0 / 150.0, 0.001)
+
+  tab.click("Reset the view")
+  expect across_triangle(tab) == at_first
+}
+
+test "the arrow keys turn the corner view" {
+  tab = open_tab("/")
+  at_first = across_triangle(tab)
+  for (there, back) in [("left", "right"), ("up", "down")] {
+    tab.press_in(turntable, there)
+    expect across_triangle(tab) != at_first
+    tab.press_in(turntable, back)
+    expect across_triangle(tab) == at_first
+  }
+}
+
+test "a finger that goes on to scroll the page stops turning the view" {
+  tab = open_blank_tab()
+  tab.add_touch_screen()
+  tab.visit("/")
+  tab.finger_down(turntable, 100, 200)
+  tab.finger_move(turntable, 100, 60)
+  tab.finger_up()
+  after_scroll = across_triangle(tab)
+  tab.point_at(turntable, 100, 200)
+  tab.point_at(turntable, 200, 250)
+  expect across_triangle(tab) == after_scroll
 }
