@@ -6,6 +6,7 @@ import ./views/elbow_list { ElbowList }
 import ./views/measurements { Measurements }
 import ./views/rotation { Rotation }
 import ./views/route_views { CornerView, FlatViews }
+import ./views/triangles { Triangles }
 import ./words { say }
 
 const config = site.Config { base: "./" }
@@ -30,7 +31,7 @@ view Results(route: Route) {
     <CutList route={route}/>
     <Rotation offset={route.job.offset}/>
   </div>
-  <div class="pair"><FlatViews route={route}/></div>
+  <div class="pair"><FlatViews route={route}/><Triangles route={route}/></div>
 }
 
 view NoRoute() {

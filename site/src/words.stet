@@ -72,6 +72,13 @@ pub table Say                          | text: Literal? {
   turn_drawing                         | `Turn the drawing by dragging, or with the arrow keys`
   drag_hint                            | `Drag to turn it`
   reset_view                           | `Reset the view`
+
+  across_run                           | `The triangle across the run`
+  along_run                            | `The triangle along the run`
+  true_offset                          | `True offset`
+  rotation                             | `Rotation`
+  travel                               | `Travel`
+  advance                              | `Advance`
 }
 
 pub Say is translated

@@ -12,6 +12,7 @@ pub data Camera { yaw: F64, pitch: F64 }
 
 pub const from_top = Camera { yaw: 0.0, pitch: 90.0 }
 pub const from_side = Camera { yaw: 0.0, pitch: 0.0 }
+pub const from_a = Camera { yaw: 90.0, pitch: 0.0 }
 
 // The viewer is behind A, on the side that the route slopes down toward. From the other side she
 // could be looking along that slope, and the route would seem to be straight.

@@ -1,5 +1,6 @@
 // Chooses what goes in each of the page's drawings.
 import vectors { vec3 }
+import ../angle { angle_text }
 import ../words { say }
 import ./camera { Point }
 import ./model { Model, along }
@@ -31,6 +32,24 @@ pub fn side_scene(model: Model) -> Scene {
   var scene = flat_scene(model, vertical_label(model))
   scene.measure(say(:room_is(model.route.job.room)), model.a, model.b, level)
   scene
+}
+
+pub fn across_scene(model: Model) -> Scene {
+  Scene { triangles: [model.across_triangle()], labels: across_labels(model) }
+}
+
+// The triangle along the run is stood upright, so that from the side it has its true shape.
+pub fn along_scene(model: Model) -> Scene {
+  route = model.route
+  true_offset = route.job.offset.true_offset()
+  corner = vec3(0.0, F64(true_offset), 0.0)
+  (start, end) = (along(0.0), corner + along(F64(route.advance)))
+  triangle = Triangle { ink: :along, start, corner, end }
+
+  bend = Label { text: "{angle_text(route.elbow.angle)}°", ink: :ruler, from: end, to: end }
+  shared =
+    side(Triangle { ..triangle, ink: :across }, say(:true_offset_is(true_offset)), start, corner)
+  Scene { triangles: [triangle], labels: [bend] + along_labels(model, triangle) + shared }
 }
 
 fn flat_scene(model: Model, offset: List<Label>) -> Scene {

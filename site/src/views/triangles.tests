@@ -1,0 +1,37 @@
+import test_tabs { BrowserTab, css, open_tab }
+import ../helpers { choose, measure, points_of }
+
+with test_tabs
+
+// The width of a drawn triangle over its height, going from its first corner to its last.
+fn proportion(tab: BrowserTab, sheet: Str) -> Text {
+  points = points_of(tab, "{sheet} polygon")
+  ((points[2].0 - points[0].0) / (points[0].1 - points[2].1)).to_fixed(2)
+}
+
+test "the triangles have their true shapes, and show their working" {
+  tab = open_tab("/")
+  measure(tab, 100, 200, 1000)
+  choose(tab, "22.5")
+  expect tab.texts(css("dd")) == [
+    "√(100² + 200²) = 224",
+    "atan(100 ÷ 200) = 26.6°",
+    "223.61 ÷ sin 22.5° = 584",
+    "223.61 × cot 22.5° = 540",
+  ]
+  expect tab.texts(css(".across .tag")) == ["sideways 100", "up 200", "true offset 224"]
+  expect tab.texts(css(".along .tag")) == ["22.5°", "advance 540", "travel 584", "true offset 224"]
+  expect proportion(tab, ".across") == "-0.50" and proportion(tab, ".along") == "2.41"
+
+  tab.click("Down")
+  expect tab.texts(css("dd"))[1] == "180° − atan(100 ÷ 200) = 153.4°"
+  expect proportion(tab, ".across") == "0.50"
+}
+
+test "triangles that are only lines are still worked out" {
+  tab = open_tab("/")
+  measure(tab, 300, 0, 1000)
+  choose(tab, "90")
+  expect tab.texts(css("dd")) == ["√(300² + 0²) = 300", "300 ÷ sin 90° = 300", "300 × cot 90° = 0"]
+  expect proportion(tab, ".along") == "0.00"
+}
