@@ -6,6 +6,7 @@ import ./views/elbow_list { ElbowList }
 import ./views/measurements { Measurements }
 import ./views/rotation { Rotation }
 import ./views/route_views { CornerView, FlatViews }
+import ./views/sums { Sums }
 import ./views/triangles { Triangles }
 import ./words { say }
 
@@ -32,6 +33,7 @@ view Results(route: Route) {
     <Rotation offset={route.job.offset}/>
   </div>
   <div class="pair"><FlatViews route={route}/><Triangles route={route}/></div>
+  <Sums route={route}/>
 }
 
 view NoRoute() {

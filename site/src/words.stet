@@ -79,6 +79,15 @@ pub table Say                          | text: Literal? {
   rotation                             | `Rotation`
   travel                               | `Travel`
   advance                              | `Advance`
+
+  adds_up                              | `How it adds up`
+  piece                                | `Piece`
+  start_allowance                      | `Allowance at its start`
+  cut                                  | `Cut`
+  end_allowance                        | `Allowance at its end`
+  center_to_center                     | `Center to center`
+  allowance_is(mouth: Int, socket: Int, allowance: Int) | `A pipe stops {allowance} mm short of an elbow’s center: that’s {mouth} from the center to the mouth, less {socket} of socket.`
+  run_is(first: Int, advance: Int, last: Int, room: Int) | `Along the run, {first} + {advance} of advance + {last} make the {room} mm of room.`
 }
 
 pub Say is translated

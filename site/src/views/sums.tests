@@ -1,0 +1,17 @@
+import test_tabs { css, open_tab }
+import ../helpers { choose, measure }
+
+test "the table shows each cut and its allowances adding up" with test_tabs {
+  tab = open_tab("/")
+  measure(tab, 300, 400, 1201)
+  choose(tab, "30")
+  expect tab.texts(css(".sums td")) == [
+    "1. A to the first elbow", "0", "+ 161", "+ 6", "= 167",
+    "2. Between the elbows", "6", "+ 988", "+ 6", "= 1000",
+    "3. Second elbow to B", "6", "+ 162", "+ 0", "= 168",
+  ]
+  expect tab.texts(css(".sums .hint")) == [
+    "A pipe stops 6 mm short of an elbow’s center: that’s 28 from the center to the mouth, less 22 of socket.",
+    "Along the run, 167 + 866 of advance + 168 make the 1201 mm of room.",
+  ]
+}
