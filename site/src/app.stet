@@ -1,4 +1,5 @@
 import site
+import widgets/toasts
 import ./route { Route }
 import ./state
 import ./views/cut_list { CutList }
@@ -23,6 +24,7 @@ view Page() {
         if state.route is some(route) { <Results route={route}/> } else { <NoRoute/> }
       </div>
     </main>
+    <toasts.ToastList/>
   </div>
 }
 
@@ -41,6 +43,7 @@ view NoRoute() {
     match state.job {
       none => "{say(:unfinished)}"
       some(job) if job.offset.is_zero() => "{say(:straight_through(job.room))}"
+      some(_) if state.elbows.is_empty() => "{say(:no_elbows)}"
       some(_) => "{say(:none_works)}"
     }
   </p>

@@ -2,6 +2,8 @@
 // mistaken for the one that was there before.
 import json { Json }
 import unicode
+import ./angle { Angle, Degrees, angle_text }
+import ./elbow { Elbow }
 import ./length { Length }
 import ./offset { Offset }
 import ./route { Job }
@@ -40,6 +42,33 @@ pub fn JobForm.job(self) -> Job? {
   }
 
   Job { offset, room: try read_length(@room), end_socket: try read_length(@end_socket) }
+}
+
+pub data ElbowForm { angle: Text = "", socket: Text = "", center_to_mouth: Text = "" }
+
+pub fn ElbowForm.of(elbow: Elbow) -> ElbowForm {
+  ElbowForm {
+    angle: angle_text(elbow.angle),
+    socket: "{elbow.socket}",
+    center_to_mouth: "{elbow.center_to_mouth}",
+  }
+}
+
+pub fn ElbowForm.elbow(self) -> Elbow? {
+  (socket, center_to_mouth) = (try read_socket(@socket), try read_length(@center_to_mouth))
+  if center_to_mouth < socket { return none }
+  Elbow { angle: try read_angle(@angle), socket, center_to_mouth }
+}
+
+// No angle has thousands, so a comma can only be a decimal mark.
+pub fn read_angle(typed: Str) -> Angle? {
+  text = in_ascii(typed).replace(",", ".").replace("٫", ".")
+  Angle.of(try Degrees.read(text.strip_suffix("°") else text))
+}
+
+pub fn read_socket(typed: Str) -> Length? {
+  depth = try read_length(typed)
+  if depth > 0 { depth } else { none }
 }
 
 // Only digits are accepted, since "1.200" and "1,200" could each be either of two lengths.

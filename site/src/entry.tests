@@ -17,3 +17,17 @@ test "a form gives a job only if all that the cuts depend on can be read" {
     expect (form.job() is none) == (field != :diameter)
   }
 }
+
+test "an angle is read with any decimal mark" {
+  for typed in ["22.5", "22,50", "٢٢٫٥", " 22.5° "] { expect read_angle(typed) == 22.50 }
+  for typed in ["", "0", "0.99", "90.01", "135", "-45", "22.505", "1,2,3"] {
+    expect read_angle(typed) is none
+  }
+}
+
+test "an elbow's form reads back as that elbow" (elbow: Elbow) {
+  expect ElbowForm.of(elbow).elbow() == elbow
+}
+
+expect ElbowForm { angle: "45", socket: "0", center_to_mouth: "9" }.elbow() is none
+expect ElbowForm { angle: "45", socket: "10", center_to_mouth: "9" }.elbow() is none

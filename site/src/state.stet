@@ -1,10 +1,13 @@
 // What the page knows. It's saved in the browser, and everything else is worked out from it.
 import json { Json }
 import storage
+import widgets/toasts
+import ./angle { angle_text }
 import ./elbow { Elbow }
 import ./entry { Field, JobForm }
 import ./route { Route }
 import ./stock { example_stock }
+import ./words { say }
 
 // With no `first_cut`, the offset is in the middle of the room.
 pub data Choice { elbow: Elbow? = none, first_cut: Int? = none }
@@ -31,3 +34,26 @@ pub fn set_down(is_down: Bool) { @saved_form.change(it => it.is_down = is_down) 
 
 pub fn choose(elbow: Elbow) { @saved_choice.change(it => it.elbow = elbow) }
 pub fn slide(first_cut: Int?) { @saved_choice.change(it => it.first_cut = first_cut) }
+
+// If the elbow that's replaced was the chosen one, the choice goes with it.
+pub fn save_elbow(elbow: Elbow, replaced: Elbow?) {
+  @saved_stock.change(stock => {
+    if replaced is some(former) { stock.remove(former) }
+    stock.add(elbow)
+  })
+
+  if replaced is not none and @choice.elbow == replaced { choose(elbow) }
+}
+
+pub action remove_elbow(elbow: Elbow) {
+  overlap if running
+
+  was_chosen = @choice.elbow == elbow
+  @saved_stock.change(stock => stock.remove(elbow))
+  if was_chosen { @saved_choice.change(it => it.elbow = none) }
+
+  if await toasts.show_with_button(say(:removed(angle_text(elbow.angle))), say(:undo)) {
+    @saved_stock.change(stock => stock.add(elbow))
+    if was_chosen and @choice.elbow is none { choose(elbow) }
+  }
+}

@@ -88,6 +88,24 @@ pub table Say                          | text: Literal? {
   center_to_center                     | `Center to center`
   allowance_is(mouth: Int, socket: Int, allowance: Int) | `A pipe stops {allowance} mm short of an elbow’s center: that’s {mouth} from the center to the mouth, less {socket} of socket.`
   run_is(first: Int, advance: Int, last: Int, room: Int) | `Along the run, {first} + {advance} of advance + {last} make the {room} mm of room.`
+
+  stock_hint                           | `Sizes vary by maker, so check them against your own fittings.`
+  no_elbows                            | `You have no elbows. Add one to plan a route.`
+  add_elbow                            | `Add an elbow`
+  edit_elbow(angle: Text)              | `Edit the {angle}° elbow`
+  angle                                | `Angle`
+  socket_depth                         | `Socket depth`
+  center_to_mouth                      | `Center to mouth`
+  elbow_hint                           | `The angle is how far the pipe turns from straight ahead. The center is where the two pipes’ center lines meet.`
+  bad_angle                            | `Enter an angle from 1 to 90, with up to two decimals.`
+  bad_socket(most: Int)                | `Enter whole millimeters, from 1 to {most}.`
+  mouth_too_near                       | `This can’t be less than the socket’s depth.`
+  duplicate                            | `You already have this elbow.`
+  save                                 | `Save`
+  cancel                               | `Cancel`
+  remove                               | `Remove`
+  removed(angle: Text)                 | `Removed the {angle}° elbow.`
+  undo                                 | `Undo`
 }
 
 pub Say is translated

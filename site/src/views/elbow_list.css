@@ -12,6 +12,7 @@ li.chosen {
 
 /* A rejected elbow can't be pressed, but its reason still has to be easy to read. */
 .choice:disabled { opacity: 1; color: inherit; }
+.edit { position: absolute; inset-block-start: 4px; inset-inline-end: 4px; color: var(--muted-foreground); }
 
 .about { display: grid; gap: 1px; line-height: 1.3; }
 small { color: var(--muted-foreground); font-size: 0.78rem; }

@@ -1,22 +1,41 @@
+import icons { Icon }
 import ../angle { Angle, angle_text, radians }
 import ../elbow { Elbow }
 import ../length { Length }
 import ../route { Reason, judge }
 import ../state
 import ../words { say }
+import ./elbow_dialog { ElbowDialog }
+
+type Editing = nothing | new_elbow | stocked(Elbow)
 
 pub view ElbowList() {
-  <section class="panel elbows">
-    <h2>{say(:choose_elbow)}</h2>
+  var editing = Editing.nothing
+
+  <section class="panel elbows" tabindex="-1">
+    <header>
+      <h2>{say(:choose_elbow)}</h2>
+      <button class="small" on.click={@editing = :new_elbow}>
+        <Icon name={icons.plus}/>{say(:add_elbow)}
+      </button>
+    </header>
+    <p class="hint">
+      {say(if state.elbows.is_empty() { :no_elbows } else { :stock_hint })}
+    </p>
     <ul>
       for elbow in state.elbows key "{elbow.angle} {elbow.socket} {elbow.center_to_mouth}" {
-        <ElbowRow elbow={elbow}/>
+        <ElbowRow elbow={elbow} on.open={@editing = :stocked(elbow)}/>
       }
     </ul>
+    match @editing {
+      :nothing => {}
+      :new_elbow => <ElbowDialog original={none} on.close={@editing = :nothing}/>
+      :stocked(elbow) => <ElbowDialog original={elbow} on.close={@editing = :nothing}/>
+    }
   </section>
 }
 
-view ElbowRow(elbow: Elbow) {
+view ElbowRow(elbow: Elbow, on.open) {
   live verdict = state.job.map(job => judge(job, elbow))
   live is_chosen = state.route?.elbow == elbow
 
@@ -42,6 +61,13 @@ view ElbowRow(elbow: Elbow) {
           }
         }
       </span>
+    </button>
+    <button
+      class="ghost icon edit"
+      aria-label={say(:edit_elbow(angle_text(elbow.angle)))}
+      on.click={on.open()}
+    >
+      <Icon name={icons.pencil}/>
     </button>
   </li>
 }

@@ -1,0 +1,99 @@
+import test_tabs { BrowserTab, css, open_tab }
+import ../helpers { choose, chosen, cuts }
+
+with test_tabs
+
+fn fill(tab: BrowserTab, angle: Str, socket: Str, center_to_mouth: Str) {
+  tab.type("Angle", angle)
+  tab.type("Socket depth", socket)
+  tab.type("Center to mouth", center_to_mouth)
+  tab.click("Save")
+}
+
+fn angles(tab: BrowserTab) -> Text {
+  tab.texts(css(".choice strong")).join(" ").replace("° elbow", "")
+}
+
+fn remove(tab: BrowserTab, angle: Str) {
+  tab.click("Edit the {angle}° elbow")
+  tab.click("Remove")
+}
+
+test "a new elbow joins the list, and can be planned with" {
+  tab = open_tab("/")
+  tab.click("Add an elbow")
+  fill(tab, "60", "20", "33")
+  tab.reload()
+  expect angles(tab) == "11.25 22.5 30 45 60 90"
+
+  // The advance is 144, the travel is 289 and each allowance is 13.
+  choose(tab, "60")
+  expect cuts(tab) == ["265", "263", "265"]
+}
+
+test "an elbow stays chosen when it's measured again" {
+  tab = open_tab("/")
+  choose(tab, "30")
+  tab.click("Edit the 30° elbow")
+  expect ["Angle", "Socket depth", "Center to mouth"].map(field => tab.value(field))
+    == ["30", "22", "28"]
+  fill(tab, "30", "18", "28")
+  expect angles(tab) == "11.25 22.5 30 45 90" and chosen(tab) == ["30° elbow"]
+  expect cuts(tab) == ["123", "480", "124"]
+}
+
+test "an impossible elbow isn't saved, and the form says why" {
+  tab = open_tab("/")
+  tab.click("Add an elbow")
+  expect tab.count(css(".problem")) == 0
+  fill(tab, "135", "0", "")
+  expect tab.texts(css(".problem")) == [
+    "Enter an angle from 1 to 90, with up to two decimals.",
+    "Enter whole millimeters, from 1 to 100000.",
+    "Enter whole millimeters, from 1 to 100000.",
+  ]
+  fill(tab, "45", "30", "22")
+  expect tab.texts(css(".problem")) == ["This can’t be less than the socket’s depth."]
+  fill(tab, "45", "22", "30")
+  expect tab.is_visible("You already have this elbow.")
+  tab.click("Cancel")
+  expect angles(tab) == "11.25 22.5 30 45 90"
+}
+
+test "an edit that's abandoned is forgotten" {
+  tab = open_tab("/")
+  tab.click("Edit the 45° elbow")
+  tab.type("Socket depth", "10")
+  tab.press("escape")
+  expect cuts(tab) == ["217", "338", "217"]
+  tab.click("Edit the 45° elbow")
+  expect tab.value("Socket depth") == "22"
+  tab.click("Save")
+  expect tab.count(css("dialog")) == 0 and angles(tab) == "11.25 22.5 30 45 90"
+}
+
+test "undoing a removal brings back the elbow and the choice" {
+  tab = open_tab("/")
+  choose(tab, "30")
+  remove(tab, "30")
+  expect angles(tab) == "11.25 22.5 45 90" and chosen(tab) == ["45° elbow"]
+  expect tab.count(css(".cut-list .alert")) == 0
+  tab.click("Undo")
+  expect angles(tab) == "11.25 22.5 30 45 90" and chosen(tab) == ["30° elbow"]
+}
+
+test "with no elbows, the page asks for one" {
+  tab = open_tab("/")
+  for angle in ["11.25", "22.5", "30", "45", "90"] { remove(tab, angle) }
+  expect tab.texts(css(".notice")) == ["You have no elbows. Add one to plan a route."]
+}
+
+test "two tabs that edit the stock at once keep each other's changes" {
+  (one, other) = (open_tab("/"), open_tab("/"))
+  one.click("Edit the 30° elbow")
+  other.click("Add an elbow")
+  fill(other, "60", "20", "33")
+  remove(other, "90")
+  fill(one, "15", "22", "28")
+  expect angles(one) == "11.25 15 22.5 45 60" and angles(other) == angles(one)
+}
