@@ -17,10 +17,6 @@ body { background: var(--bench); }
 
 .page { max-width: 1500px; margin-inline: auto; padding: 16px 20px 32px; }
 
-.masthead { display: flex; flex-wrap: wrap; align-items: center; gap: 12px; margin-bottom: 16px; }
-.masthead hgroup { flex: 1 1 14rem; }
-.masthead h1 { font-size: 1.5rem; letter-spacing: -0.01em; }
-
 .workbench { display: grid; grid-template-columns: 22rem minmax(0, 1fr); gap: 14px; align-items: start; }
 .inputs, .results { display: grid; grid-template-columns: minmax(0, 1fr); gap: 14px; }
 .answer, .pair { display: grid; grid-template-columns: repeat(2, minmax(0, 1fr)); gap: 14px; }
@@ -63,4 +59,17 @@ body { background: var(--bench); }
 @media screen and (max-width: 800px) {
   .page { padding: 12px 10px 24px; }
   .workbench { grid-template-columns: minmax(0, 1fr); }
+}
+
+@media screen {
+  .paper-only { display: none; }
+}
+@media print {
+  .screen-only { display: none !important; }
+  body { background: none; }
+  .page { padding: 0; print-color-adjust: exact; }
+  .workbench, .results { display: block; }
+  .results > * + * { margin-top: 14px; }
+  .panel { break-inside: avoid; }
+  .sheet { background: none; }
 }

@@ -4,6 +4,7 @@ import ./route { Route }
 import ./state
 import ./views/cut_list { CutList }
 import ./views/elbow_list { ElbowList }
+import ./views/masthead { Masthead }
 import ./views/measurements { Measurements }
 import ./views/rotation { Rotation }
 import ./views/route_views { CornerView, FlatViews }
@@ -15,11 +16,9 @@ const config = site.Config { base: "./" }
 
 view Page() {
   <div class="page">
-    <header class="masthead">
-      <hgroup><h1>{say(:title)}</h1><p>{say(:tagline)}</p></hgroup>
-    </header>
+    <Masthead/>
     <main class="workbench">
-      <div class="inputs"><Measurements/><ElbowList/></div>
+      <div class="inputs screen-only"><Measurements/><ElbowList/></div>
       <div class="results">
         if state.route is some(route) { <Results route={route}/> } else { <NoRoute/> }
       </div>

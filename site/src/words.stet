@@ -1,111 +1,119 @@
 // Everything that the page says.
 import messages
 
-pub table Say                          | text: Literal? {
-  title                                | `Pipe Around the Corner`
-  tagline                              | `Join two pipes that don’t line up, with two elbows and three cuts.`
-  mm                                   | `mm`
+pub table Say                           | text: Literal? {
+  title                                 | `Pipe Around the Corner`
+  tagline                               | `Join two pipes that don’t line up, with two elbows and three cuts.`
+  mm                                    | `mm`
 
-  measure                              | `Measure the gap`
-  measure_hint                         | `Stand at pipe A and look toward pipe B. Measure from center line to center line.`
-  sideways_offset                      | `Sideways offset`
-  vertical_offset                      | `Vertical offset`
-  which_side                           | `Which side B is on`
-  which_level                          | `Whether B is higher or lower`
-  left                                 | `Left`
-  right                                | `Right`
-  up                                   | `Up`
-  down                                 | `Down`
-  room_along_run                       | `Room along the run`
-  room_hint                            | `From the end of A to the end of B`
-  coupling_socket                      | `Coupling socket`
-  coupling_hint                        | `Its depth at A and at B, or 0 for none`
-  bad_length(most: Int)                | `Enter whole millimeters, from 0 to {most}.`
-  unfinished                           | `Finish the measurements to see the route.`
+  measure                               | `Measure the gap`
+  measure_hint                          | `Stand at pipe A and look toward pipe B. Measure from center line to center line.`
+  sideways_offset                       | `Sideways offset`
+  vertical_offset                       | `Vertical offset`
+  which_side                            | `Which side B is on`
+  which_level                           | `Whether B is higher or lower`
+  left                                  | `Left`
+  right                                 | `Right`
+  up                                    | `Up`
+  down                                  | `Down`
+  room_along_run                        | `Room along the run`
+  room_hint                             | `From the end of A to the end of B`
+  coupling_socket                       | `Coupling socket`
+  coupling_hint                         | `Its depth at A and at B, or 0 for none`
+  bad_length(most: Int)                 | `Enter whole millimeters, from 0 to {most}.`
+  unfinished                            | `Finish the measurements to see the route.`
 
-  choose_elbow                         | `Choose an elbow`
-  elbow_name(angle: Text)              | `{angle}° elbow`
-  elbow_sizes(socket: Int, mouth: Int) | `Socket {socket} · center to mouth {mouth}`
-  fits(needed: Int, room: Int)         | `Fits: needs {needed} of the {room} mm.`
-  too_long(needed: Int, over: Int)     | `Too long: needs {needed} mm of room, {over} more than you have.`
-  too_tight(cut: Int, sockets: Int)    | `Too tight: the middle piece would be {cut} mm, and its two sockets need {sockets}.`
-  no_pipe(sockets: Int)                | `Too tight: there would be no pipe between the elbows, and their two sockets need {sockets} mm.`
-  in_line                              | `Not needed: the pipes are already in line.`
+  choose_elbow                          | `Choose an elbow`
+  elbow_name(angle: Text)               | `{angle}° elbow`
+  elbow_sizes(socket: Int, mouth: Int)  | `Socket {socket} · center to mouth {mouth}`
+  fits(needed: Int, room: Int)          | `Fits: needs {needed} of the {room} mm.`
+  too_long(needed: Int, over: Int)      | `Too long: needs {needed} mm of room, {over} more than you have.`
+  too_tight(cut: Int, sockets: Int)     | `Too tight: the middle piece would be {cut} mm, and its two sockets need {sockets}.`
+  no_pipe(sockets: Int)                 | `Too tight: there would be no pipe between the elbows, and their two sockets need {sockets} mm.`
+  in_line                               | `Not needed: the pipes are already in line.`
 
-  cut_list                             | `Cut list`
-  for_elbows(angle: Text)              | `For two {angle}° elbows`
-  fell_back(angle: Text)               | `The {angle}° elbow that you chose doesn’t work here, so this list is for another.`
-  first_piece                          | `A to the first elbow`
-  middle_piece                         | `Between the elbows`
-  last_piece                           | `Second elbow to B`
-  total(length: Int)                   | `{length} mm of pipe in all, before saw cuts`
-  slide                                | `Slide the offset along the run`
-  center_it                            | `Center it`
-  straight_through(room: Int)          | `The pipes are in line, so they need no elbows. There are {room} mm between them.`
-  none_works                           | `None of your elbows works here. A sharper one needs less room, and a gentler one leaves more pipe between the sockets.`
+  cut_list                              | `Cut list`
+  for_elbows(angle: Text)               | `For two {angle}° elbows`
+  fell_back(angle: Text)                | `The {angle}° elbow that you chose doesn’t work here, so this list is for another.`
+  first_piece                           | `A to the first elbow`
+  middle_piece                          | `Between the elbows`
+  last_piece                            | `Second elbow to B`
+  total(length: Int)                    | `{length} mm of pipe in all, before saw cuts`
+  slide                                 | `Slide the offset along the run`
+  center_it                             | `Center it`
+  straight_through(room: Int)           | `The pipes are in line, so they need no elbows. There are {room} mm between them.`
+  none_works                            | `None of your elbows works here. A sharper one needs less room, and a gentler one leaves more pipe between the sockets.`
 
-  rotate                               | `Rotate the first elbow`
-  clockwise                            | `clockwise`
-  counterclockwise                     | `counterclockwise`
-  straight_up                          | `straight up`
-  straight_down                        | `straight down`
-  rotate_hint                          | `Start with its open end pointing up, as you look from A toward B.`
-  dial(degrees: Text, way: Text)       | `The first elbow, seen from A: {degrees}° {way}`
-  pipe_diameter                        | `Pipe’s outside diameter`
-  mark(length: Int)                    | `With a tape, that’s <b>{length} mm</b> around the pipe from its top.`
-  mark_hint                            | `Give the diameter, to measure the turn with a tape.`
+  rotate                                | `Rotate the first elbow`
+  clockwise                             | `clockwise`
+  counterclockwise                      | `counterclockwise`
+  straight_up                           | `straight up`
+  straight_down                         | `straight down`
+  rotate_hint                           | `Start with its open end pointing up, as you look from A toward B.`
+  dial(degrees: Text, way: Text)        | `The first elbow, seen from A: {degrees}° {way}`
+  pipe_diameter                         | `Pipe’s outside diameter`
+  mark(length: Int)                     | `With a tape, that’s <b>{length} mm</b> around the pipe from its top.`
+  mark_hint                             | `Give the diameter, to measure the turn with a tape.`
 
-  from_corner                          | `From the corner`
-  from_top                             | `From the top`
-  from_side                            | `From the side`
-  shortened                            | `The straight pieces are drawn shorter than they are.`
+  from_corner                           | `From the corner`
+  from_top                              | `From the top`
+  from_side                             | `From the side`
+  shortened                             | `The straight pieces are drawn shorter than they are.`
 
-  sideways_is(length: Int)             | `sideways {length}`
-  up_is(length: Int)                   | `up {length}`
-  down_is(length: Int)                 | `down {length}`
-  true_offset_is(length: Int)          | `true offset {length}`
-  advance_is(length: Int)              | `advance {length}`
-  travel_is(length: Int)               | `travel {length}`
-  to_center_is(length: Int)            | `{length} to center`
-  room_is(length: Int)                 | `room {length}`
+  sideways_is(length: Int)              | `sideways {length}`
+  up_is(length: Int)                    | `up {length}`
+  down_is(length: Int)                  | `down {length}`
+  true_offset_is(length: Int)           | `true offset {length}`
+  advance_is(length: Int)               | `advance {length}`
+  travel_is(length: Int)                | `travel {length}`
+  to_center_is(length: Int)             | `{length} to center`
+  room_is(length: Int)                  | `room {length}`
 
-  turn_drawing                         | `Turn the drawing by dragging, or with the arrow keys`
-  drag_hint                            | `Drag to turn it`
-  reset_view                           | `Reset the view`
+  turn_drawing                          | `Turn the drawing by dragging, or with the arrow keys`
+  drag_hint                             | `Drag to turn it`
+  reset_view                            | `Reset the view`
 
-  across_run                           | `The triangle across the run`
-  along_run                            | `The triangle along the run`
-  true_offset                          | `True offset`
-  rotation                             | `Rotation`
-  travel                               | `Travel`
-  advance                              | `Advance`
+  across_run                            | `The triangle across the run`
+  along_run                             | `The triangle along the run`
+  true_offset                           | `True offset`
+  rotation                              | `Rotation`
+  travel                                | `Travel`
+  advance                               | `Advance`
 
-  adds_up                              | `How it adds up`
-  piece                                | `Piece`
-  start_allowance                      | `Allowance at its start`
-  cut                                  | `Cut`
-  end_allowance                        | `Allowance at its end`
-  center_to_center                     | `Center to center`
+  adds_up                               | `How it adds up`
+  piece                                 | `Piece`
+  start_allowance                       | `Allowance at its start`
+  cut                                   | `Cut`
+  end_allowance                         | `Allowance at its end`
+  center_to_center                      | `Center to center`
   allowance_is(mouth: Int, socket: Int, allowance: Int) | `A pipe stops {allowance} mm short of an elbow’s center: that’s {mouth} from the center to the mouth, less {socket} of socket.`
   run_is(first: Int, advance: Int, last: Int, room: Int) | `Along the run, {first} + {advance} of advance + {last} make the {room} mm of room.`
 
-  stock_hint                           | `Sizes vary by maker, so check them against your own fittings.`
-  no_elbows                            | `You have no elbows. Add one to plan a route.`
-  add_elbow                            | `Add an elbow`
-  edit_elbow(angle: Text)              | `Edit the {angle}° elbow`
-  angle                                | `Angle`
-  socket_depth                         | `Socket depth`
-  center_to_mouth                      | `Center to mouth`
-  elbow_hint                           | `The angle is how far the pipe turns from straight ahead. The center is where the two pipes’ center lines meet.`
-  bad_angle                            | `Enter an angle from 1 to 90, with up to two decimals.`
-  bad_socket(most: Int)                | `Enter whole millimeters, from 1 to {most}.`
-  mouth_too_near                       | `This can’t be less than the socket’s depth.`
-  duplicate                            | `You already have this elbow.`
-  save                                 | `Save`
-  cancel                               | `Cancel`
-  remove                               | `Remove`
-  removed(angle: Text)                 | `Removed the {angle}° elbow.`
-  undo                                 | `Undo`
+  stock_hint                            | `Sizes vary by maker, so check them against your own fittings.`
+  no_elbows                             | `You have no elbows. Add one to plan a route.`
+  add_elbow                             | `Add an elbow`
+  edit_elbow(angle: Text)               | `Edit the {angle}° elbow`
+  angle                                 | `Angle`
+  socket_depth                          | `Socket depth`
+  center_to_mouth                       | `Center to mouth`
+  elbow_hint                            | `The angle is how far the pipe turns from straight ahead. The center is where the two pipes’ center lines meet.`
+  bad_angle                             | `Enter an angle from 1 to 90, with up to two decimals.`
+  bad_socket(most: Int)                 | `Enter whole millimeters, from 1 to {most}.`
+  mouth_too_near                        | `This can’t be less than the socket’s depth.`
+  duplicate                             | `You already have this elbow.`
+  save                                  | `Save`
+  cancel                                | `Cancel`
+  remove                                | `Remove`
+  removed(angle: Text)                  | `Removed the {angle}° elbow.`
+  undo                                  | `Undo`
+
+  copy_list                             | `Copy the list`
+  print                                 | `Print`
+  copied                                | `Copied, ready to paste in a message.`
+  not_copied                            | `This browser wouldn’t copy it.`
+  job_is(sideways: Int, side: Text, vertical: Int, level: Text, room: Int) | `{side} {sideways} mm, {level} {vertical} mm, in {room} mm of room`
+  cut_is(number: Int, name: Text, length: Int) | `{number}. {name}: {length} mm`
+  rotation_is(degrees: Text, way: Text) | `Rotate the first elbow from the top, looking from A: {degrees}° {way}`
 }
 
 pub Say is translated

@@ -23,6 +23,7 @@ pub view Drawing(scene: Scene, camera: Camera, label: Str, tallest: F64) {
     id="drawing-{@id}"
     class="drawing"
     viewBox="0 0 {@width} {@height}"
+    style.max-height="{@height}px"
     role="img"
     aria-label={label}
   >

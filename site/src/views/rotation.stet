@@ -1,6 +1,7 @@
 import ../entry { read_length }
 import ../offset { Offset }
 import ../state
+import ../summary { way }
 import ../words { say, say_parts }
 import ./measurements { LengthField }
 
@@ -27,14 +28,6 @@ pub view Rotation(offset: Offset) {
       </p>
     </div>
   </section>
-}
-
-fn way(offset: Offset) -> Text {
-  if offset.sideways == 0 {
-    return say(if offset.is_down { :straight_down } else { :straight_up })
-  }
-
-  say(if offset.is_left { :counterclockwise } else { :clockwise })
 }
 
 // The first elbow as it's seen from A, on a protractor.

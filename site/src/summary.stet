@@ -1,0 +1,38 @@
+// Puts a route into words, for a message or the top of a printout.
+import ./angle { angle_text }
+import ./offset { Offset }
+import ./route { Route }
+import ./words { say }
+
+pub fn as_message(route: Route) -> Text {
+  offset = route.job.offset
+  lines = heading(route) + [
+    say(:cut_is(1, say(:first_piece), route.first.cut)),
+    say(:cut_is(2, say(:middle_piece), route.middle.cut)),
+    say(:cut_is(3, say(:last_piece), route.last.cut)),
+    say(:rotation_is(offset.roll().to_fixed(1), way(offset))),
+  ]
+
+  lines.join("\n")
+}
+
+// Says which job and which elbows the cuts are for.
+pub fn heading(route: Route) -> List<Text> {
+  (offset, elbow) = (route.job.offset, route.elbow)
+  side = say(if offset.is_left { :left } else { :right })
+  level = say(if offset.is_down { :down } else { :up })
+  sizes = say(:elbow_sizes(elbow.socket, elbow.center_to_mouth))
+  [
+    say(:job_is(offset.sideways, side, offset.vertical, level, route.job.room)),
+    "{say(:for_elbows(angle_text(elbow.angle)))} ({sizes})",
+  ]
+}
+
+// Which way the first elbow is rotated.
+pub fn way(offset: Offset) -> Text {
+  if offset.sideways == 0 {
+    return say(if offset.is_down { :straight_down } else { :straight_up })
+  }
+
+  say(if offset.is_left { :counterclockwise } else { :clockwise })
+}

@@ -1,0 +1,41 @@
+import icons { Icon }
+import widgets/toasts
+import ../state
+import ../summary { as_message, heading }
+import ../words { say }
+
+pub view Masthead() {
+  <header>
+    <svg viewBox="0 0 48 48" aria-hidden="true">
+      <rect width="48" height="48" rx="12"/>
+      <path d="M0 33H16L32 15H48" stroke-width="6"/>
+      <path d="M10 33H16L20 28.5M28 19.5L32 15H38" stroke-width="11"/>
+    </svg>
+    <hgroup>
+      <h1>{say(:title)}</h1>
+      <p class="screen-only">{say(:tagline)}</p>
+      if state.route is some(route) {
+        for i, line in heading(route) key i { <p class="paper-only">{line}</p> }
+      }
+    </hgroup>
+    <div class="row screen-only">
+      <button disabled={state.route is none} on.click={copy_list()}>
+        <Icon name={icons.clipboard_copy}/>{say(:copy_list)}
+      </button>
+      <button disabled={state.route is none} on.click={Window.print()}>
+        <Icon name={icons.printer}/>{say(:print)}
+      </button>
+    </div>
+  </header>
+}
+
+action copy_list() {
+  skip if running
+
+  route = state.route else return
+  if await Clipboard.write(as_message(route)) {
+    toasts.show(say(:copied), kind: :success)
+  } else {
+    toasts.show(say(:not_copied), kind: :error)
+  }
+}
