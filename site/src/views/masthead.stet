@@ -1,4 +1,5 @@
 import icons { Icon }
+import locale
 import widgets/toasts
 import ../state
 import ../summary { as_message, heading }
@@ -19,6 +20,7 @@ pub view Masthead() {
       }
     </hgroup>
     <div class="row screen-only">
+      <OtherLanguage/>
       <button disabled={state.route is none} on.click={copy_list()}>
         <Icon name={icons.clipboard_copy}/>{say(:copy_list)}
       </button>
@@ -27,6 +29,16 @@ pub view Masthead() {
       </button>
     </div>
   </header>
+}
+
+// The build writes a document for each language. A static host goes by its name, and Stet's own
+// server goes by `lang`.
+view OtherLanguage() {
+  if locale.language() == "ar" {
+    <a class="button ghost" href="index.html?lang=en" lang="en">"English"</a>
+  } else {
+    <a class="button ghost" href="index.ar.html?lang=ar" lang="ar">"العربية"</a>
+  }
 }
 
 action copy_list() {

@@ -1,5 +1,5 @@
-import test_tabs { open_tab }
-import ../helpers { choose, measure }
+import test_tabs { css, open_tab }
+import ../helpers { choose, cuts, measure }
 
 with test_tabs
 
@@ -25,4 +25,16 @@ test "there's nothing to copy or print without a route" {
   expect not tab.is_disabled("Print")
   tab.type("Room along the run", "5")
   expect tab.is_disabled("Copy the list") and tab.is_disabled("Print")
+}
+
+test "the same job can be carried on in Arabic" {
+  tab = open_tab("/")
+  measure(tab, 300, 400, 1000)
+  tab.click("العربية")
+  expect tab.attribute(css("html"), "dir") == "rtl"
+  tab.type("المسافة المتاحة طوليًا", "١٢٠١")
+  expect cuts(tab) == ["342", "691", "343"]
+  expect tab.texts(css(".turn")) == ["36.9° عكس عقارب الساعة"]
+  tab.click("English")
+  expect tab.is_visible("Cut list") and cuts(tab) == ["342", "691", "343"]
 }

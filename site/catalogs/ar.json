@@ -1,0 +1,143 @@
+{
+  "deps/extra/data_table/data_table.Say.table_search: Search": "بحث",
+  "deps/extra/data_table/data_table.Say.table_filter: Filter by {column}": "تصفية حسب {column}",
+  "deps/extra/data_table/data_table.Say.table_filter_in_use: Filter by {column} ({count, number})": "تصفية حسب {column} ({count, number})",
+  "deps/extra/data_table/data_table.Say.table_yes: Yes": "نعم",
+  "deps/extra/data_table/data_table.Say.table_no: No": "لا",
+  "deps/extra/data_table/data_table.Say.table_number: {n, number}": "{n, number}",
+  "deps/extra/data_table/data_table.Say.table_reset: Reset": "إعادة ضبط",
+  "deps/extra/data_table/data_table.Say.table_columns: Columns": "الأعمدة",
+  "deps/extra/data_table/data_table.Say.table_resize: Resize {column}": "تغيير عرض {column}",
+  "deps/extra/data_table/data_table.Say.table_sort: Sort by": "ترتيب حسب",
+  "deps/extra/data_table/data_table.Say.table_unsorted: Default order": "الترتيب الأصلي",
+  "deps/extra/data_table/data_table.Say.table_ascending: {column}, ascending": "{column}، تصاعديًا",
+  "deps/extra/data_table/data_table.Say.table_descending: {column}, descending": "{column}، تنازليًا",
+  "deps/extra/data_table/data_table.Say.table_sort_rank: {column}, sort {rank, number}": "{column}، الترتيب {rank, number}",
+  "deps/extra/data_table/data_table.Say.table_blank: (blank)": "(فارغ)",
+  "deps/extra/data_table/data_table.Say.table_loading: Loading…": "جارٍ التحميل…",
+  "deps/extra/data_table/data_table.Say.table_no_rows: Nothing here yet": "لا شيء هنا بعد",
+  "deps/extra/data_table/data_table.Say.table_no_matches: No results": "لا نتائج",
+  "deps/extra/data_table/data_table.Say.table_no_matches_hint: Try other words, or fewer filters.": "جرّبي كلمات أخرى أو مرشّحات أقل.",
+  "deps/extra/data_table/data_table.Say.table_clear_filters: Clear filters": "مسح المرشّحات",
+  "deps/extra/data_table/data_table.Say.table_select_row: Select {row}": "تحديد {row}",
+  "deps/extra/data_table/data_table.Say.table_select_page: Select all rows shown": "تحديد كل الصفوف الظاهرة",
+  "deps/extra/data_table/data_table.Say.table_select_all: Select all {total, number}": "تحديد الكل ({total, number})",
+  "deps/extra/data_table/data_table.Say.table_selected: {count, number} of {total, number} selected": "المحدّد {count, number} من {total, number}",
+  "deps/extra/data_table/data_table.Say.table_clear_selection: Clear selection": "إلغاء التحديد",
+  "deps/extra/data_table/data_table.Say.table_showing: {first, number}–{last, number} of {total, number}": "{first, number}–{last, number} من {total, number}",
+  "deps/extra/data_table/data_table.Say.table_page_size: Rows per page": "عدد الصفوف في الصفحة",
+  "site/src/words.Say.title: Pipe Around the Corner": "ماسورة حول الزاوية",
+  "site/src/words.Say.tagline: Join two pipes that don’t line up, with two elbows and three cuts.": "صِلي ماسورتين ليستا على استقامة واحدة، بكوعين وثلاث قطع.",
+  "site/src/words.Say.mm: mm": "مم",
+  "site/src/words.Say.measure: Measure the gap": "قيسي المسافة",
+  "site/src/words.Say.measure_hint: Stand at pipe A and look toward pipe B. Measure from center line to center line.": "قفي عند الماسورة A وانظري نحو الماسورة B. قيسي من المحور إلى المحور.",
+  "site/src/words.Say.sideways_offset: Sideways offset": "الإزاحة الجانبية",
+  "site/src/words.Say.vertical_offset: Vertical offset": "الإزاحة الرأسية",
+  "site/src/words.Say.which_side: Which side B is on": "الجهة التي تقع فيها B",
+  "site/src/words.Say.which_level: Whether B is higher or lower": "هل B أعلى أم أسفل",
+  "site/src/words.Say.left: Left": "يسار",
+  "site/src/words.Say.right: Right": "يمين",
+  "site/src/words.Say.up: Up": "أعلى",
+  "site/src/words.Say.down: Down": "أسفل",
+  "site/src/words.Say.room_along_run: Room along the run": "المسافة المتاحة طوليًا",
+  "site/src/words.Say.room_hint: From the end of A to the end of B": "من طرف A إلى طرف B",
+  "site/src/words.Say.coupling_socket: Coupling socket": "تجويف الوصلة",
+  "site/src/words.Say.coupling_hint: Its depth at A and at B, or 0 for none": "عمقه عند A وعند B، أو 0 إن لم توجد وصلة",
+  "site/src/words.Say.bad_length: Enter whole millimeters, from 0 to {most}.": "أدخلي مليمترات بلا كسور، من 0 إلى {most}.",
+  "site/src/words.Say.unfinished: Finish the measurements to see the route.": "أكملي القياسات ليظهر المسار.",
+  "site/src/words.Say.choose_elbow: Choose an elbow": "اختاري الكوع",
+  "site/src/words.Say.elbow_name: {angle}° elbow": "كوع {angle}°",
+  "site/src/words.Say.elbow_sizes: Socket {socket} · center to mouth {mouth}": "التجويف {socket} · من المركز إلى الفوهة {mouth}",
+  "site/src/words.Say.fits: Fits: needs {needed} of the {room} mm.": "مناسب: يحتاج {needed} من أصل {room} مم.",
+  "site/src/words.Say.too_long: Too long: needs {needed} mm of room, {over} more than you have.": "المسار طويل: يحتاج {needed} مم، أي أكثر من المتاح بمقدار {over}.",
+  "site/src/words.Say.too_tight: Too tight: the middle piece would be {cut} mm, and its two sockets need {sockets}.": "المسار ضيّق: طول القطعة الوسطى {cut} مم، وتجويفاها يحتاجان {sockets}.",
+  "site/src/words.Say.no_pipe: Too tight: there would be no pipe between the elbows, and their two sockets need {sockets} mm.": "المسار ضيّق: لا يبقى مكان لماسورة بين الكوعين، وتجويفاهما يحتاجان {sockets} مم.",
+  "site/src/words.Say.in_line: Not needed: the pipes are already in line.": "لا حاجة إليه: الماسورتان على استقامة واحدة.",
+  "site/src/words.Say.cut_list: Cut list": "أطوال القص",
+  "site/src/words.Say.for_elbows: For two {angle}° elbows": "لكوعين بزاوية {angle}°",
+  "site/src/words.Say.fell_back: The {angle}° elbow that you chose doesn’t work here, so this list is for another.": "كوع {angle}° الذي اخترتِه لا يصلح هنا، فهذه الأطوال لكوع آخر.",
+  "site/src/words.Say.first_piece: A to the first elbow": "من A إلى الكوع الأول",
+  "site/src/words.Say.middle_piece: Between the elbows": "بين الكوعين",
+  "site/src/words.Say.last_piece: Second elbow to B": "من الكوع الثاني إلى B",
+  "site/src/words.Say.total: {length} mm of pipe in all, before saw cuts": "المجموع {length} مم من المواسير، دون هدر القص",
+  "site/src/words.Say.slide: Slide the offset along the run": "حرّكي الكوعين على طول الخط",
+  "site/src/words.Say.center_it: Center it": "إلى المنتصف",
+  "site/src/words.Say.straight_through: The pipes are in line, so they need no elbows. There are {room} mm between them.": "الماسورتان على استقامة واحدة، فلا حاجة إلى أكواع. المسافة بينهما {room} مم.",
+  "site/src/words.Say.none_works: None of your elbows works here. A sharper one needs less room, and a gentler one leaves more pipe between the sockets.": "لا يصلح هنا أيّ من أكواعك. الزاوية الأكبر تحتاج مسافة أقل، والزاوية الأصغر تترك ماسورة أطول بين التجويفين.",
+  "site/src/words.Say.rotate: Rotate the first elbow": "أديري الكوع الأول",
+  "site/src/words.Say.clockwise: clockwise": "مع عقارب الساعة",
+  "site/src/words.Say.counterclockwise: counterclockwise": "عكس عقارب الساعة",
+  "site/src/words.Say.straight_up: straight up": "إلى الأعلى تمامًا",
+  "site/src/words.Say.straight_down: straight down": "إلى الأسفل تمامًا",
+  "site/src/words.Say.rotate_hint: Start with its open end pointing up, as you look from A toward B.": "ابدئي وفتحته الحرّة إلى الأعلى، وأنتِ تنظرين من A نحو B.",
+  "site/src/words.Say.dial: The first elbow, seen from A: {degrees}° {way}": "الكوع الأول كما يُرى من A: {degrees}° {way}",
+  "site/src/words.Say.pipe_diameter: Pipe’s outside diameter": "قطر الماسورة الخارجي",
+  "site/src/words.Say.mark: With a tape, that’s <b>{length} mm</b> around the pipe from its top.": "بشريط القياس: <b>{length} مم</b> حول الماسورة بدءًا من أعلاها.",
+  "site/src/words.Say.mark_hint: Give the diameter, to measure the turn with a tape.": "أدخلي القطر لتقيسي الدوران بشريط القياس.",
+  "site/src/words.Say.from_corner: From the corner": "من الزاوية",
+  "site/src/words.Say.from_top: From the top": "من الأعلى",
+  "site/src/words.Say.from_side: From the side": "من الجانب",
+  "site/src/words.Say.shortened: The straight pieces are drawn shorter than they are.": "القطعتان المستقيمتان مرسومتان أقصر من طولهما الحقيقي.",
+  "site/src/words.Say.sideways_is: sideways {length}": "جانبيًا {length}",
+  "site/src/words.Say.up_is: up {length}": "للأعلى {length}",
+  "site/src/words.Say.down_is: down {length}": "للأسفل {length}",
+  "site/src/words.Say.true_offset_is: true offset {length}": "الإزاحة الفعلية {length}",
+  "site/src/words.Say.advance_is: advance {length}": "التقدّم {length}",
+  "site/src/words.Say.travel_is: travel {length}": "المائل {length}",
+  "site/src/words.Say.to_center_is: {length} to center": "{length} للمركز",
+  "site/src/words.Say.room_is: room {length}": "المتاح {length}",
+  "site/src/words.Say.turn_drawing: Turn the drawing by dragging, or with the arrow keys": "أديري الرسم بالسحب أو بمفاتيح الأسهم",
+  "site/src/words.Say.drag_hint: Drag to turn it": "اسحبي لتدوير الرسم",
+  "site/src/words.Say.reset_view: Reset the view": "إعادة المنظر",
+  "site/src/words.Say.across_run: The triangle across the run": "المثلث العرضي",
+  "site/src/words.Say.along_run: The triangle along the run": "المثلث الطولي",
+  "site/src/words.Say.true_offset: True offset": "الإزاحة الفعلية",
+  "site/src/words.Say.rotation: Rotation": "الدوران",
+  "site/src/words.Say.travel: Travel": "المائل",
+  "site/src/words.Say.advance: Advance": "التقدّم",
+  "site/src/words.Say.adds_up: How it adds up": "تفصيل الحساب",
+  "site/src/words.Say.piece: Piece": "القطعة",
+  "site/src/words.Say.start_allowance: Allowance at its start": "الخصم عند أولها",
+  "site/src/words.Say.cut: Cut": "طول القص",
+  "site/src/words.Say.end_allowance: Allowance at its end": "الخصم عند آخرها",
+  "site/src/words.Say.center_to_center: Center to center": "من المركز إلى المركز",
+  "site/src/words.Say.allowance_is: A pipe stops {allowance} mm short of an elbow’s center: that’s {mouth} from the center to the mouth, less {socket} of socket.": "تقف الماسورة قبل مركز الكوع بمقدار {allowance} مم: أي {mouth} من المركز إلى الفوهة، ناقص {socket} عمق التجويف.",
+  "site/src/words.Say.run_is: Along the run, {first} + {advance} of advance + {last} make the {room} mm of room.": "على طول الخط: {first} + {advance} للتقدّم + {last} تساوي المسافة المتاحة، {room} مم.",
+  "site/src/words.Say.stock_hint: Sizes vary by maker, so check them against your own fittings.": "تختلف المقاسات من مصنع إلى آخر، فقارنيها بالقطع التي لديكِ.",
+  "site/src/words.Say.no_elbows: You have no elbows. Add one to plan a route.": "ليس لديكِ أكواع. أضيفي كوعًا لتخطيط المسار.",
+  "site/src/words.Say.add_elbow: Add an elbow": "إضافة كوع",
+  "site/src/words.Say.edit_elbow: Edit the {angle}° elbow": "تعديل كوع {angle}°",
+  "site/src/words.Say.angle: Angle": "الزاوية",
+  "site/src/words.Say.socket_depth: Socket depth": "عمق التجويف",
+  "site/src/words.Say.center_to_mouth: Center to mouth": "من المركز إلى الفوهة",
+  "site/src/words.Say.elbow_hint: The angle is how far the pipe turns from straight ahead. The center is where the two pipes’ center lines meet.": "الزاوية هي مقدار انحراف الماسورة عن استقامتها. والمركز هو نقطة التقاء محورَي الماسورتين.",
+  "site/src/words.Say.bad_angle: Enter an angle from 1 to 90, with up to two decimals.": "أدخلي زاوية من 1 إلى 90، بمنزلتين عشريتين على الأكثر.",
+  "site/src/words.Say.bad_socket: Enter whole millimeters, from 1 to {most}.": "أدخلي مليمترات بلا كسور، من 1 إلى {most}.",
+  "site/src/words.Say.mouth_too_near: This can’t be less than the socket’s depth.": "لا يمكن أن يقلّ هذا عن عمق التجويف.",
+  "site/src/words.Say.duplicate: You already have this elbow.": "هذا الكوع موجود لديكِ.",
+  "site/src/words.Say.save: Save": "حفظ",
+  "site/src/words.Say.cancel: Cancel": "إلغاء",
+  "site/src/words.Say.remove: Remove": "حذف",
+  "site/src/words.Say.removed: Removed the {angle}° elbow.": "حُذف كوع {angle}°.",
+  "site/src/words.Say.undo: Undo": "تراجع",
+  "site/src/words.Say.copy_list: Copy the list": "نسخ الأطوال",
+  "site/src/words.Say.print: Print": "طباعة",
+  "site/src/words.Say.copied: Copied, ready to paste in a message.": "نُسخت الأطوال، ويمكنك لصقها في رسالة.",
+  "site/src/words.Say.not_copied: This browser wouldn’t copy it.": "لم يسمح المتصفح بالنسخ.",
+  "site/src/words.Say.job_is: {side} {sideways} mm, {level} {vertical} mm, in {room} mm of room": "{side} {sideways} مم، {level} {vertical} مم، والمسافة المتاحة {room} مم",
+  "site/src/words.Say.cut_is: {number}. {name}: {length} mm": "{number}. {name}: {length} مم",
+  "site/src/words.Say.rotation_is: Rotate the first elbow from the top, looking from A: {degrees}° {way}": "أديري الكوع الأول من الأعلى، وأنتِ تنظرين من A: {degrees}° {way}",
+  "document: Pipe Around the Corner": "ماسورة حول الزاوية",
+  "text: Your changes couldn't be saved on this device.": "تعذّر حفظ تغييراتك على هذا الجهاز.",
+  "text: A change wasn't kept, because its item has been closed, replaced or removed.": "لم يُحفظ أحد التغييرات لأن عنصره أُغلق أو استُبدل أو حُذف.",
+  "text: Dismiss": "إغلاق",
+  "text: This isn't valid.": "هذه القيمة غير صالحة.",
+  "text: That could be two numbers. Write {whole} or {decimal}.": "قد يُقرأ هذا بطريقتين. اكتبي {whole} أو {decimal}.",
+  "text: This page has changed, and your text may not have been saved. You had typed: “{text}”": "تغيّرت الصفحة، وربما لم يُحفظ ما كتبتِه: «{text}»",
+  "text: Something went wrong.": "حدث خطأ.",
+  "text: Notifications": "الإشعارات",
+  "text: This page did not load fully.": "لم تُحمَّل الصفحة كاملة.",
+  "text: This browser is too old for this page, so parts of it may not work.": "هذا المتصفح قديم، وقد لا تعمل بعض أجزاء الصفحة.",
+  "text: Reload": "إعادة التحميل",
+  "text: (what you haven't saved will be lost)": "(سيضيع ما لم يُحفظ)"
+}
