@@ -20,14 +20,7 @@ body { background: var(--bench); }
 .workbench { display: grid; grid-template-columns: 22rem minmax(0, 1fr); gap: 14px; align-items: start; }
 .inputs, .results { display: grid; grid-template-columns: minmax(0, 1fr); gap: 14px; }
 .answer, .pair { display: grid; grid-template-columns: repeat(2, minmax(0, 1fr)); gap: 14px; }
-
-@media screen and (min-width: 1200px) {
-  .answer { grid-template-columns: minmax(0, 1fr) 24rem; }
-  .corner { grid-row: span 2; }
-}
-@media not (screen and (min-width: 1200px)) {
-  .corner { grid-column: 1 / -1; }
-}
+.corner { grid-column: 1 / -1; }
 
 .panel {
   display: flex;
@@ -43,8 +36,11 @@ body { background: var(--bench); }
 .panel > header { display: flex; flex-wrap: wrap; align-items: center; justify-content: space-between; gap: 8px; }
 .panel h2 { font-size: 1.05rem; }
 .panel :is(h2, p) { margin: 0; }
+.sums { --background: var(--sheet); }
 .hint { color: var(--muted-foreground); font-size: 0.85rem; line-height: 1.4; }
-.notice { padding: 24px; font-size: 1.05rem; }
+.notice { align-items: center; padding: 48px 24px; font-size: 1.05rem; text-align: center; }
+.notice p { max-width: 32rem; }
+.notice svg { width: 2.5rem; height: 2.5rem; color: var(--muted-foreground); }
 
 /* The drawings are on squared paper. */
 .sheet {
@@ -53,12 +49,20 @@ body { background: var(--bench); }
   background-size: 20px 20px;
 }
 
+@media screen and (min-width: 1200px) {
+  .answer { grid-template-columns: minmax(0, 1fr) 24rem; }
+  .corner { grid-area: span 2 / 1; }
+}
 @media screen and (max-width: 1050px) {
   .answer, .pair { grid-template-columns: minmax(0, 1fr); }
 }
 @media screen and (max-width: 800px) {
   .page { padding: 12px 10px 24px; }
   .workbench { grid-template-columns: minmax(0, 1fr); }
+
+  /* On a phone, the drawing comes straight after the measurements that change it. */
+  .inputs, .results, .answer { display: contents; }
+  .measurements, .corner, .notice { order: -1; }
 }
 
 @media screen {

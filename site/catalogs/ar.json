@@ -40,7 +40,7 @@
   "site/src/words.Say.up: Up": "أعلى",
   "site/src/words.Say.down: Down": "أسفل",
   "site/src/words.Say.room_along_run: Room along the run": "المسافة المتاحة طوليًا",
-  "site/src/words.Say.room_hint: From the end of A to the end of B": "من طرف A إلى طرف B",
+  "site/src/words.Say.room_hint: From A to B, measured to the bottom of any sockets": "من A إلى B، حتى قاع التجويف إن وُجد",
   "site/src/words.Say.coupling_socket: Coupling socket": "تجويف الوصلة",
   "site/src/words.Say.coupling_hint: Its depth at A and at B, or 0 for none": "عمقه عند A وعند B، أو 0 إن لم توجد وصلة",
   "site/src/words.Say.bad_length: Enter whole millimeters, from 0 to {most}.": "أدخلي مليمترات بلا كسور، من 0 إلى {most}.",
@@ -97,9 +97,9 @@
   "site/src/words.Say.advance: Advance": "التقدّم",
   "site/src/words.Say.adds_up: How it adds up": "تفصيل الحساب",
   "site/src/words.Say.piece: Piece": "القطعة",
-  "site/src/words.Say.start_allowance: Allowance at its start": "الخصم عند أولها",
+  "site/src/words.Say.start_allowance: Start allowance": "الخصم عند أولها",
   "site/src/words.Say.cut: Cut": "طول القص",
-  "site/src/words.Say.end_allowance: Allowance at its end": "الخصم عند آخرها",
+  "site/src/words.Say.end_allowance: End allowance": "الخصم عند آخرها",
   "site/src/words.Say.center_to_center: Center to center": "من المركز إلى المركز",
   "site/src/words.Say.allowance_is: A pipe stops {allowance} mm short of an elbow’s center: that’s {mouth} from the center to the mouth, less {socket} of socket.": "تقف الماسورة قبل مركز الكوع بمقدار {allowance} مم: أي {mouth} من المركز إلى الفوهة، ناقص {socket} عمق التجويف.",
   "site/src/words.Say.run_is: Along the run, {first} + {advance} of advance + {last} make the {room} mm of room.": "على طول الخط: {first} + {advance} للتقدّم + {last} تساوي المسافة المتاحة، {room} مم.",

@@ -1,3 +1,4 @@
+import icons { Icon }
 import site
 import widgets/toasts
 import ./route { Route }
@@ -38,12 +39,15 @@ view Results(route: Route) {
 }
 
 view NoRoute() {
-  <p class="panel notice" role="status">
-    match state.job {
-      none => "{say(:unfinished)}"
-      some(job) if job.offset.is_zero() => "{say(:straight_through(job.room))}"
-      some(_) if state.elbows.is_empty() => "{say(:no_elbows)}"
-      some(_) => "{say(:none_works)}"
-    }
-  </p>
+  <div class="panel sheet notice" role="status">
+    <Icon name={icons.ruler}/>
+    <p>
+      match state.job {
+        none => "{say(:unfinished)}"
+        some(job) if job.offset.is_zero() => "{say(:straight_through(job.room))}"
+        some(_) if state.elbows.is_empty() => "{say(:no_elbows)}"
+        some(_) => "{say(:none_works)}"
+      }
+    </p>
+  </div>
 }

@@ -1,4 +1,5 @@
 import test_tabs { css, open_tab }
+import ./helpers { measure }
 
 with test_tabs
 
@@ -33,4 +34,19 @@ test "the page still takes measurements when the browser can't save them" {
   tab.type("Sideways offset", "310")
   tab.type("Vertical offset", "20")
   expect tab.value("Sideways offset") == "310" and tab.value("Vertical offset") == "20"
+}
+
+test "the page fits a small phone and a laptop, even with the longest numbers" {
+  tab = open_tab("/")
+  measure(tab, 100_000, 99_999, 100_000)
+  for width in [340, 820, 1100, 1300] {
+    tab.resize(width, 800)
+    expect not tab.overflows_horizontally(css("html"))
+    expect not tab.overflows_horizontally(css(".cut-list"))
+  }
+}
+
+test "no sequence of clicks and keys breaks the page" {
+  set_time_limit(120s)
+  open_tab("/").run_random_steps(60)
 }

@@ -17,7 +17,7 @@ pub table Say                           | text: Literal? {
   up                                    | `Up`
   down                                  | `Down`
   room_along_run                        | `Room along the run`
-  room_hint                             | `From the end of A to the end of B`
+  room_hint                             | `From A to B, measured to the bottom of any sockets`
   coupling_socket                       | `Coupling socket`
   coupling_hint                         | `Its depth at A and at B, or 0 for none`
   bad_length(most: Int)                 | `Enter whole millimeters, from 0 to {most}.`
@@ -82,9 +82,9 @@ pub table Say                           | text: Literal? {
 
   adds_up                               | `How it adds up`
   piece                                 | `Piece`
-  start_allowance                       | `Allowance at its start`
+  start_allowance                       | `Start allowance`
   cut                                   | `Cut`
-  end_allowance                         | `Allowance at its end`
+  end_allowance                         | `End allowance`
   center_to_center                      | `Center to center`
   allowance_is(mouth: Int, socket: Int, allowance: Int) | `A pipe stops {allowance} mm short of an elbow’s center: that’s {mouth} from the center to the mouth, less {socket} of socket.`
   run_is(first: Int, advance: Int, last: Int, room: Int) | `Along the run, {first} + {advance} of advance + {last} make the {room} mm of room.`

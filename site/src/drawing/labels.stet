@@ -6,46 +6,74 @@ pub const label_height = 22.0
 
 type Spot = Vec2<F64>
 
+// A round patch of the drawing that labels should keep off.
+pub data Patch { center: Spot, radius: F64 }
+
+// Covers a line with a patch every few pixels.
+pub fn patches_along(from: Spot, to: Spot, radius: F64) -> List<Patch> {
+  steps = ((to - from).length() / 8.0).to_int_clamped(1, 200)
+  List.filled_by(steps + 1, step => Patch { center: from.mix(to, F64(step) / F64(steps)), radius })
+}
+
 // `anchor` is the point that the label is about.
 pub data Placed { text: Text, ink: Ink, anchor: Spot, center: Spot, width: F64 }
 
 // The labels are already in the screen's coordinates, and earlier ones get the better places.
-// `pipe` has points all along the pipe.
-pub fn place_labels(labels: [Label], pipe: [Spot], frame: Spot) -> List<Placed> {
+pub fn place_labels(labels: [Label], pipe: [Patch], frame: Spot) -> List<Placed> {
   var placed = List<Placed>()
   for label in labels {
+    obstacles = pipe + other_sides(labels, label)
     nearby = candidates(label).map(it => it.kept_in(frame))
     var free = nearby.filter(it => it.is_clear_of(placed))
     if free.is_empty() {
       free = anywhere(nearby[0], frame).filter(it => it.is_clear_of(placed))
     }
 
-    placed.push(free.min_by(it => cost(it, label, pipe)) else nearby[0])
+    placed.push(free.min_by(it => cost(it, label, obstacles)) else nearby[0])
   }
 
   placed
 }
 
-// A label may go on its line, or at several distances to either side of it.
-fn candidates(label: Label) -> List<Placed> {
-  (from, to) = (label.from.xy(), label.to.xy())
-  heading = (to - from).normalize() else vec2(1.0, 0.0)
-  normal = vec2(heading.y, -heading.x)
-  width = max(label_height, 6.9 * F64(label.text.char_count()) + 12.0)
-  clear = (normal.x.abs() * width + normal.y.abs() * label_height) / 2.0 + 4.0
+// A label that lay over another side of a triangle would seem to be about that one.
+fn other_sides(labels: [Label], label: Label) -> List<Patch> {
+  others = labels.filter(other => other != label and other.away_from is not none)
+  others.flat_map(other => patches_along(other.from.xy(), other.to.xy(), 1.0))
+}
 
+// A label may go on its line, or at several distances from it.
+fn candidates(label: Label) -> List<Placed> {
+  width = width_of(label.text)
   var found = List<Placed>()
   for fraction in [0.5, 0.35, 0.65, 0.2, 0.8] {
-    anchor = from.mix(to, fraction)
-    for distance in [0.0, clear, clear + 14.0, clear + 30.0, clear + 54.0, clear + 80.0] {
-      for side in [1.0, -1.0] {
-        center = anchor + normal * (side * distance)
+    anchor = label.from.xy().mix(label.to.xy(), fraction)
+    for direction in directions(label) {
+      clear = (direction.x.abs() * width + direction.y.abs() * label_height) / 2.0 + 4.0
+      for distance in [0.0, clear, clear + 14.0, clear + 30.0, clear + 54.0, clear + 80.0] {
+        center = anchor + direction * distance
         found.push(Placed { text: label.text, ink: label.ink, anchor, center, width })
       }
     }
   }
 
   found
+}
+
+// Only a triangle's label may move level, since a ruler's would slide onto the next span.
+fn directions(label: Label) -> List<Spot> {
+  heading = (label.to - label.from).xy().normalize() else vec2(1.0, 0.0)
+  square: List<Spot> = [vec2(heading.y, -heading.x), vec2(-heading.y, heading.x)]
+  if label.away_from is none { square } else { square + [vec2(1.0, 0.0), vec2(-1.0, 0.0)] }
+}
+
+// This is a guess from the number of letters, of which Arabic's are the narrower.
+fn width_of(text: Str) -> F64 {
+  var width = 12.0
+  for letter in text.chars {
+    width += if letter is 'ء'..='\u{0652}' { 5.2 } else { 6.8 }
+  }
+
+  max(width, label_height)
 }
 
 // When it's crowded around its line, a label can go anywhere in the frame.
@@ -66,14 +94,16 @@ fn Placed.kept_in(self, frame: Spot) -> Placed {
   Placed { ..self, center: @center.max(half).min(frame - half) }
 }
 
-fn cost(candidate: Placed, label: Label, pipe: [Spot]) -> Int {
+fn cost(candidate: Placed, label: Label, obstacles: [Patch]) -> Int {
   middle = label.from.xy().mix(label.to.xy(), 0.5)
   distance = (candidate.center - middle).length().to_int_clamped(0, 10_000)
-  if label.away_from is not some(inside) { return distance }
+  if label.ink is :piece | :end { return distance }
 
-  is_outside = (candidate.center - candidate.anchor).dot(candidate.anchor - inside.xy()) > 0.0
-  on_pipe = pipe.count(spot => candidate.is_within(spot, vec2(3.0, 3.0)))
-  distance + 25 * on_pipe + if is_outside { 0 } else { 70 }
+  covered =
+    obstacles.count(patch => candidate.is_within(patch.center, vec2(patch.radius, patch.radius)))
+  is_inside = label.away_from is some(inside)
+    and (candidate.center - candidate.anchor).dot(candidate.anchor - inside.xy()) <= 0.0
+  distance + 25 * covered + if is_inside { 70 } else { 0 }
 }
 
 fn Placed.is_clear_of(self, others: [Placed]) -> Bool { not others.any(other => @overlaps(other)) }

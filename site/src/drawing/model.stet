@@ -13,8 +13,10 @@ pub fn Model.new(route: Route) -> Model {
   second = first + vec3(F64(route.advance), F64(offset.upward()), F64(offset.rightward()))
   b = second + along(drawn_length(route, route.last.center_to_center))
 
-  // A socket is usually about two thirds as deep as its pipe is wide.
-  Model { route, a: along(0.0), first, second, b, radius: 0.7 * F64(route.elbow.socket) }
+  // The pipe's width is guessed from its socket, and is kept from hiding a small offset's
+  // triangles.
+  radius = min(0.7 * F64(route.elbow.socket), 0.08 * F64(route.middle.center_to_center))
+  Model { route, a: along(0.0), first, second, b, radius }
 }
 
 pub fn along(distance: F64) -> Point { vec3(distance, 0.0, 0.0) }

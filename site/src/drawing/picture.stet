@@ -1,7 +1,7 @@
 // Flattens a scene into shapes that fit a frame of pixels.
 import vectors { Vec2, vec2, vec3 }
 import ./camera { Camera, Point }
-import ./labels { Placed, place_labels }
+import ./labels { Patch, Placed, patches_along, place_labels }
 import ./scene { Ink, Label, Scene, Solid, Triangle }
 import ./tube { Tube, points_text }
 
@@ -25,7 +25,7 @@ pub fn Picture.new(scene: Scene, camera: Camera, frame: Vec2<F64>) -> Picture {
     tubes: solids.map(solid => Tube(solid)),
     labels: place_labels(
       scene.labels.map(label => lens.label(label)),
-      solids.flat_map(spots_on),
+      solids.flat_map(patches_on),
       frame,
     ),
   }
@@ -36,16 +36,13 @@ fn depth(solid: Solid) -> F64 {
   solid.spine[(solid.spine.size - 1) / 2].z + solid.spine[solid.spine.size / 2].z
 }
 
-// Points every few pixels along a solid, for the labels to keep off.
-fn spots_on(solid: Solid) -> List<Vec2<F64>> {
-  var spots = List<Vec2<F64>>()
+fn patches_on(solid: Solid) -> List<Patch> {
+  var patches = List<Patch>()
   for i in 1..solid.spine.size {
-    (from, to) = (solid.spine[i - 1].xy(), solid.spine[i].xy())
-    steps = ((to - from).length() / 8.0).to_int_clamped(1, 200)
-    for step in 0..=steps { spots.push(from.mix(to, F64(step) / F64(steps))) }
+    patches += patches_along(solid.spine[i - 1].xy(), solid.spine[i].xy(), solid.radius)
   }
 
-  spots
+  patches
 }
 
 // A camera, with the scale and the shift that put all of a scene in the middle of its frame.

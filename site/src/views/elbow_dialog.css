@@ -1,4 +1,4 @@
-.fields { display: grid; grid-template-columns: repeat(auto-fit, minmax(7.5rem, 1fr)); gap: 12px; }
+.fields { display: grid; grid-template-columns: repeat(auto-fit, minmax(7rem, 1fr)); gap: 12px; }
 .remove { margin-inline-end: auto; color: var(--refused); }
 
 svg { display: block; width: 100%; max-width: 22rem; margin-inline: auto; }

@@ -3,6 +3,4 @@ hgroup { flex: 1 1 14rem; }
 h1 { margin: 0; font-size: 1.5rem; line-height: 1.2; }
 hgroup p { margin: 0; }
 
-header > svg { flex: none; width: 48px; height: 48px; }
-rect { fill: var(--fitting); }
-path { fill: none; stroke: white; stroke-linejoin: round; }
+button { border: 1px solid var(--border); background: var(--sheet); }

@@ -7,11 +7,7 @@ import ../words { say }
 
 pub view Masthead() {
   <header>
-    <svg viewBox="0 0 48 48" aria-hidden="true">
-      <rect width="48" height="48" rx="12"/>
-      <path d="M0 33H16L32 15H48" stroke-width="6"/>
-      <path d="M10 33H16L20 28.5M28 19.5L32 15H38" stroke-width="11"/>
-    </svg>
+    <img src="icon.svg" alt="" width="48" height="48"/>
     <hgroup>
       <h1>{say(:title)}</h1>
       <p class="screen-only">{say(:tagline)}</p>

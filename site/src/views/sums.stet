@@ -14,7 +14,7 @@ pub view Sums(route: Route) {
     sum_of("3. {say(:last_piece)}", route.last),
   ]
   live columns = [
-    data_table.column("name", say(:piece), sortable: false),
+    data_table.column("name", say(:piece), sortable: false, width: 200),
     data_table.column("start", say(:start_allowance), sortable: false, numeric: true),
     data_table.column("cut", say(:cut), sortable: false, numeric: true),
     data_table.column("end", say(:end_allowance), sortable: false, numeric: true),
