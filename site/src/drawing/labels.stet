@@ -96,7 +96,8 @@ fn Placed.kept_in(self, frame: Spot) -> Placed {
 
 fn cost(candidate: Placed, label: Label, obstacles: [Patch]) -> Int {
   middle = label.from.xy().mix(label.to.xy(), 0.5)
-  distance = (candidate.center - middle).length().to_int_clamped(0, 10_000)
+  leader = (candidate.center - candidate.anchor).length()
+  distance = (leader + (candidate.anchor - middle).length()).to_int_clamped(0, 10_000)
   if label.ink is :piece | :end { return distance }
 
   covered =
