@@ -1,5 +1,5 @@
 import test_tabs { css, open_tab }
-import ./helpers { measure }
+import ./helpers { cuts, measure }
 
 with test_tabs
 
@@ -34,6 +34,17 @@ test "the page still takes measurements when the browser can't save them" {
   tab.type("Sideways offset", "310")
   tab.type("Vertical offset", "20")
   expect tab.value("Sideways offset") == "310" and tab.value("Vertical offset") == "20"
+}
+
+test "a saved elbow that's impossible is never planned with" {
+  tab = open_tab("/")
+  stock = `{"elbows":[{"angle":"45.00","socket":22,"center_to_mouth":MOUTH}]}`
+  tab.store(:local, "pipe-corner.stock", stock.replace("MOUTH", "40"))
+  tab.reload()
+  expect cuts(tab) == ["207", "318", "207"]
+  tab.store(:local, "pipe-corner.stock", stock.replace("MOUTH", "10"))
+  tab.reload()
+  expect tab.count(css(".choice")) == 5 and cuts(tab) == ["217", "338", "217"]
 }
 
 test "the page fits a small phone and a laptop, even with the longest numbers" {

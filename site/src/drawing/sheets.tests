@@ -36,6 +36,31 @@ test "each side is as long as its label says" (offset: Offset, angle: Angle) {
   }
 }
 
+test "names and rulers are on the parts that they're about" {
+  elbow = Elbow { angle: 45.00, socket: 22, center_to_mouth: 30 }
+  job = Job { offset: Offset { sideways: 300, vertical: 400 }, room: 1000, end_socket: 22 }
+  :offered(centered) = judge(job, elbow) else panic("the elbow was rejected")
+  model = Model(centered.with_first_cut(92))
+
+  expect spans(top_scene(model))[2..] == [
+    "1: 0 to 100",
+    "2: 100 to 600",
+    "3: 600 to 1000",
+    "sideways 300: 100 to 100",
+    "100 to center: 0 to 100",
+    "advance 500: 100 to 600",
+    "400 to center: 600 to 1000",
+  ]
+  expect spans(side_scene(model)).last() == "room 1000: 0 to 1000"
+  expect spans(along_scene(model)).first() == "45°: 500 to 500"
+  expect names(model)[0].from.x < 0.0 and names(model)[1].from.x > 1000.0
+}
+
+// Each label, with where its line starts and ends along the run.
+fn spans(scene: Scene) -> List<Text> {
+  scene.labels.map(it => "{it.text}: {it.from.x.to_fixed(0)} to {it.to.x.to_fixed(0)}")
+}
+
 test "even on a phone, labels stay in the frame and off each other" (offset: Offset, angle: Angle) {
   model = model_of(offset, angle) else return
   frame = vec2(320.0, 215.0)

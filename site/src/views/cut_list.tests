@@ -28,6 +28,10 @@ test "each bar shows its piece and the depth of its sockets" {
       expect tab.attribute(rect, "width") == width
     }
   }
+
+  for piece, x in ["195", "316", "202"] {
+    expect tab.attribute(css(".cut-list li:nth-child({piece + 1}) rect:last-child"), "x") == x
+  }
 }
 
 test "sliding the offset trades length between the straight pieces" {

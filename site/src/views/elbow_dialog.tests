@@ -82,6 +82,15 @@ test "undoing a removal brings back the elbow and the choice" {
   expect angles(tab) == "11.25 22.5 30 45 90" and chosen(tab) == ["30° elbow"]
 }
 
+test "undoing a removal doesn't overrule a choice that was made since" {
+  tab = open_tab("/")
+  choose(tab, "30")
+  remove(tab, "30")
+  choose(tab, "90")
+  tab.click("Undo")
+  expect angles(tab) == "11.25 22.5 30 45 90" and chosen(tab) == ["90° elbow"]
+}
+
 test "with no elbows, the page asks for one" {
   tab = open_tab("/")
   for angle in ["11.25", "22.5", "30", "45", "90"] { remove(tab, angle) }

@@ -12,6 +12,7 @@ test "each elbow is offered, or says why it isn't" {
     "Fits: needs 354 of the 700 mm.",
     "Fits: needs 122 of the 700 mm.",
   ]
+  expect tab.texts(css(".chosen small")) == ["Socket 22 · center to mouth 30"]
   expect tab.texts(css(".choice:disabled strong")) == ["11.25° elbow", "22.5° elbow"]
   expect chosen(tab) == ["45° elbow"]
 }
