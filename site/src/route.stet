@@ -76,15 +76,17 @@ spec fn pipe_between(job: Job, elbow: Elbow) -> Int {
   job.offset.travel(elbow.angle) - 2 * (elbow.center_to_mouth - elbow.socket)
 }
 
+spec fn is_in_line(job: Job) -> Bool { job.offset.sideways == 0 and job.offset.vertical == 0 }
+
 pub spec fn works(job: Job, elbow: Elbow) -> Bool {
-  not job.offset.is_zero()
+  not is_in_line(job)
     and least_room(job, elbow) <= job.room
     and pipe_between(job, elbow) >= 2 * elbow.socket
 }
 
 spec fn is_true(reason: Reason, job: Job, elbow: Elbow) -> Bool {
   match reason {
-    :in_line => job.offset.sideways == 0 and job.offset.vertical == 0
+    :in_line => is_in_line(job)
     :too_long(needed) => needed == least_room(job, elbow) and needed > job.room
     :too_tight(cut, sockets) =>
       cut == pipe_between(job, elbow) and cut < sockets == 2 * elbow.socket
@@ -99,6 +101,16 @@ pub fn judge(job: Job, elbow: Elbow) -> Verdict {
       route.job == job and route.elbow == elbow and 0 <= route.last.cut - route.first.cut <= 1
     :rejected(reasons) => reasons.size > 0
       and every reason in reasons { is_true(reason, job, elbow) }
+  }
+
+  // Each reason that's true is given, once. Pipes that are in line need no other.
+  claim if result is :rejected(reasons) {
+    if is_in_line(job) {
+      reasons == [:in_line]
+    } else {
+      reasons.all_distinct(reason => reason)
+        and every reason: Reason { reasons.has(reason) == is_true(reason, job, elbow) }
+    }
   }
 
   if job.offset.is_zero() { return :rejected([:in_line]) }
