@@ -136,9 +136,21 @@ fn piece(center_to_center: Int, start_allowance: Int, end_allowance: Int) -> Pie
   Piece { start_allowance, cut, end_allowance, center_to_center }
 }
 
-// The two straight pieces can trade length, which slides the offset along the run.
-pub fn Route.shortest_straight(self) -> Int { @elbow.socket + @job.end_socket }
-pub fn Route.longest_straight(self) -> Int { @first.cut + @last.cut - @shortest_straight() }
+// The two straight pieces can trade length, which slides the offset along the run. At its shortest,
+// a piece has no bare pipe between its fittings.
+pub fn Route.shortest_straight(self) -> Int {
+  spec bare = @first.center_to_center - @elbow.center_to_mouth - @job.end_socket
+  claim result == @first.cut - bare
+
+  @elbow.socket + @job.end_socket
+}
+
+// At its longest, it also has all of the room that's to spare.
+pub fn Route.longest_straight(self) -> Int {
+  claim result == @elbow.socket + @job.end_socket + (@job.room - least_room(@job, @elbow))
+
+  @first.cut + @last.cut - @shortest_straight()
+}
 
 // Returns the route with its first piece as near to `wanted` as the sockets allow.
 pub fn Route.with_first_cut(self, wanted: Int) -> Route {
@@ -158,4 +170,10 @@ pub fn Route.room_needed(self) -> Int {
   @advance + 2 * (@elbow.center_to_mouth + @job.end_socket)
 }
 
-pub fn Route.total_cut(self) -> Int { @first.cut + @middle.cut + @last.cut }
+pub fn Route.total_cut(self) -> Int {
+  // It's the whole center line from A to B, less an allowance at each of the elbows' four sockets.
+  spec center_line = @job.room - @advance + @middle.center_to_center
+  claim result == center_line - 4 * (@elbow.center_to_mouth - @elbow.socket)
+
+  @first.cut + @middle.cut + @last.cut
+}
