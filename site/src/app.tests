@@ -1,5 +1,5 @@
 import test_tabs { css, open_tab }
-import ./helpers { cuts, measure }
+import ./helpers { chosen, cuts, measure }
 
 with test_tabs
 
@@ -45,6 +45,17 @@ test "a saved elbow that's impossible is never planned with" {
   tab.store(:local, "pipe-corner.stock", stock.replace("MOUTH", "10"))
   tab.reload()
   expect tab.count(css(".choice")) == 5 and cuts(tab) == ["217", "338", "217"]
+}
+
+test "a stock that was saved out of order, or with an elbow twice, is put right and not lost" {
+  tab = open_tab("/")
+  elbows = [60, 30, 60].map(
+    angle => `{"angle":ANGLE,"socket":20,"center_to_mouth":33}`.replace("ANGLE", "{angle}")
+  )
+  tab.store(:local, "pipe-corner.stock", `{"elbows":[ALL]}`.replace("ALL", elbows.join(",")))
+  tab.reload()
+  expect tab.texts(css(".choice strong")) == ["30° elbow", "60° elbow"]
+  expect chosen(tab) == ["30° elbow"]
 }
 
 test "the page fits a small phone and a laptop, even with the longest numbers" {

@@ -3,22 +3,45 @@ import json { Json }
 import ./elbow { Elbow }
 import ./route { Job, Route, judge, works }
 
-// An elbow is known by its three measurements, so the stock has each kind only once.
-pub data Stock { elbows: List<Elbow> }
-pub Stock is Json
+pub type Stock { pub readonly elbows: List<Elbow> }
+  // The elbows are in order, with each kind once. A kind is known by its three measurements.
+  claim every later in 0..@elbows.size {
+    every earlier in 0..later { comes_before(@elbows[earlier], @elbows[later]) }
+  }
 
-// These are typical of 32 mm plastic pipe.
-pub const example_stock = Stock {
-  elbows: [
-    Elbow { angle: 11.25, socket: 22, center_to_mouth: 26 },
-    Elbow { angle: 22.50, socket: 22, center_to_mouth: 27 },
-    Elbow { angle: 30.00, socket: 22, center_to_mouth: 28 },
-    Elbow { angle: 45.00, socket: 22, center_to_mouth: 30 },
-    Elbow { angle: 90.00, socket: 22, center_to_mouth: 39 },
-  ],
+spec fn comes_before(one: Elbow, other: Elbow) -> Bool {
+  if one.angle != other.angle { return one.angle < other.angle }
+  if one.socket != other.socket { return one.socket < other.socket }
+  one.center_to_mouth < other.center_to_mouth
 }
 
-// Keeps the elbows in order of their angles.
+// What's saved may be in any order. It's put right as it's read, since refusing it would lose all
+// of her elbows.
+pub data SavedStock { elbows: List<Elbow> }
+pub SavedStock is Json
+
+pub Stock is StandIn {
+  fn stand_in(self) -> SavedStock { SavedStock { elbows: @elbows } }
+  fn from_stand_in(take saved: SavedStock) -> Stock? { Stock(saved.elbows) }
+}
+
+pub fn Stock.new(elbows: [Elbow]) -> Stock {
+  claim every elbow: Elbow { result.elbows.has(elbow) == elbows.has(elbow) }
+
+  var stock = Stock { elbows: [] }
+  for elbow in elbows { stock.add(elbow) }
+  stock
+}
+
+// These are typical of 32 mm plastic pipe.
+pub const example_stock = Stock([
+  Elbow { angle: 11.25, socket: 22, center_to_mouth: 26 },
+  Elbow { angle: 22.50, socket: 22, center_to_mouth: 27 },
+  Elbow { angle: 30.00, socket: 22, center_to_mouth: 28 },
+  Elbow { angle: 45.00, socket: 22, center_to_mouth: 30 },
+  Elbow { angle: 90.00, socket: 22, center_to_mouth: 39 },
+])
+
 pub fn Stock.add(edit self, elbow: Elbow) {
   claim every other: Elbow {
     @elbows.has(other) == (other == elbow or (old @elbows).has(other))
@@ -26,7 +49,7 @@ pub fn Stock.add(edit self, elbow: Elbow) {
 
   if @elbows.has(elbow) { return }
   @elbows.push(elbow)
-  @elbows.sort_by(other => other.angle.units)
+  @elbows.sort_by(other => (other.angle.units, other.socket, other.center_to_mouth))
 }
 
 pub fn Stock.remove(edit self, elbow: Elbow) {

@@ -1,4 +1,4 @@
-import test_tabs { BrowserTab, css, open_tab }
+import test_tabs { BrowserTab, css, in_row, open_tab }
 import ../helpers { choose, chosen, cuts }
 
 with test_tabs
@@ -105,4 +105,16 @@ test "two tabs that edit the stock at once keep each other's changes" {
   remove(other, "90")
   fill(one, "15", "22", "28")
   expect angles(one) == "11.25 15 22.5 45 60" and angles(other) == angles(one)
+}
+
+test "of two elbows with one angle, the same is used after an undo or an edit that changes nothing" {
+  tab = open_tab("/")
+  tab.click("Add an elbow")
+  fill(tab, "45", "25", "40")
+  edit_usual = in_row("Socket 22 · center to mouth 30", "Edit the 45° elbow")
+  for buttons in [["Remove", "Undo"].list(), ["Save"].list()] {
+    tab.click(edit_usual)
+    for button in buttons { tab.click(button) }
+    expect cuts(tab) == ["217", "338", "217"]
+  }
 }
