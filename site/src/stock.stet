@@ -60,8 +60,25 @@ pub fn Stock.remove(edit self, elbow: Elbow) {
   @elbows.retain(other => other != elbow)
 }
 
-// Plans with the elbow that's wanted, if it works. Otherwise it takes the one that's nearest to the
-// trade's usual 45°, and the gentler of two that are equally near.
+// Says which elbow to plan with. It's the one that's wanted, if she has it and it works. Otherwise
+// it's the one that's preferred to all the others that work.
+pub spec fn Stock.should_use(self, elbow: Elbow, job: Job, wanted: Elbow?) -> Bool {
+  if wanted is some(chosen) and @elbows.has(chosen) and works(job, chosen) {
+    return elbow == chosen
+  }
+
+  @elbows.has(elbow) and works(job, elbow) and every other in @elbows {
+    if other != elbow and works(job, other) { is_preferred(elbow, other) }
+  }
+}
+
+// The nearer to the trade's usual 45° is preferred, and the gentler of two that are equally near.
+spec fn is_preferred(one: Elbow, other: Elbow) -> Bool {
+  (near, far) = ((one.angle.units - 4500).abs(), (other.angle.units - 4500).abs())
+  near < far or (near == far and comes_before(one, other))
+}
+
+// The route has its offset in the middle of the room.
 pub fn Stock.choose(self, job: Job, wanted: Elbow?) -> Route? {
   claim (result is none) == every elbow in @elbows { not works(job, elbow) }
   claim if result is some(found) { found.job == job and @elbows.has(found.elbow) }
@@ -69,8 +86,27 @@ pub fn Stock.choose(self, job: Job, wanted: Elbow?) -> Route? {
     result?.elbow == elbow
   }
 
+  claim if result is some(found) {
+    @should_use(found.elbow, job, wanted) and 0 <= found.last.cut - found.first.cut <= 1
+  }
+
   var best: Route? = none
-  for elbow in @elbows {
+  for at, elbow in @elbows {
+    invariant if best is some(found) {
+      found.job == job
+        and 0 <= found.last.cut - found.first.cut <= 1
+        and works(job, found.elbow)
+        and @elbows[..at].has(found.elbow)
+    }
+
+    invariant every i in 0..at {
+      if works(job, @elbows[i]) {
+        wanted != @elbows[i]
+          and best is some(found)
+          and (found.elbow == @elbows[i] or is_preferred(found.elbow, @elbows[i]))
+      }
+    }
+
     :offered(found) = judge(job, elbow) else continue
     if wanted == elbow { return found }
     if best is some(so_far) and distance_from_45(so_far.elbow) <= distance_from_45(elbow) {

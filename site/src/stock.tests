@@ -26,6 +26,11 @@ test "an elbow that isn't in stock isn't used" {
 
 test "of two elbows that are equally near to 45°, the gentler is used" {
   expect chosen_angle(Stock([elbow_of(30.00), elbow_of(60.00)]), 700, none) == 30.00
+  expect chosen_angle(Stock([elbow_of(60.00), elbow_of(30.00)]), 700, none) == 30.00
+}
+
+test "a sharper elbow is used if it's nearer to 45°, even by a hundredth of a degree" {
+  expect chosen_angle(Stock([elbow_of(30.00), elbow_of(59.99)]), 700, none) == 59.99
 }
 
 test "the stock is in order, with each kind once" {
