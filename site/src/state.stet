@@ -1,17 +1,12 @@
 // What the page knows. It's saved in the browser, and everything else is worked out from it.
-import json { Json }
 import storage
 import widgets/toasts
 import ./angle { angle_text }
 import ./elbow { Elbow }
 import ./entry { Field, JobForm }
-import ./route { Route }
+import ./plan { Choice, planned_route }
 import ./stock { example_stock }
 import ./words { say }
-
-// With no `first_cut`, the offset is in the middle of the room.
-pub data Choice { elbow: Elbow? = none, first_cut: Int? = none }
-Choice is Json
 
 live saved_form = storage.slot("pipe-corner.job", JobForm {})
 live saved_stock = storage.slot("pipe-corner.stock", example_stock)
@@ -21,12 +16,7 @@ pub live form = @saved_form.value
 pub live job = @form.job()
 pub live elbows = @saved_stock.value.elbows
 pub live choice = @saved_choice.value
-pub live route = planned_route()
-
-fn planned_route() -> Route? {
-  centered = try @saved_stock.value.choose(try @job, @choice.elbow)
-  if @choice.first_cut is some(cut) { centered.with_first_cut(cut) } else { centered }
-}
+pub live route = planned_route(@job, @saved_stock.value, @choice)
 
 pub fn enter(field: Field, typed: Str) { @saved_form.change(it => it.text(field) = typed) }
 pub fn set_left(is_left: Bool) { @saved_form.change(it => it.is_left = is_left) }
