@@ -22,3 +22,41 @@ pub fn points_of(tab: BrowserTab, selector: Str) -> List<(F64, F64)> {
     (numbers[0], numbers[1])
   })
 }
+
+// What the plumber reads, word for word. `elbows` gives their angle, socket and center to mouth,
+// and `turn` is like "53.1° clockwise".
+pub data Reading { elbows: Text, cuts: List<Text>, turn: Text }
+
+// Puts the pipe together from those words alone, and uses none of the page's code.
+pub fn expect_to_arrive(reading: Reading, along: Int, rightward: Int, upward: Int) {
+  [bend, socket, center_to_mouth] = numbers_in(reading.elbows) else panic("that's no elbow")
+  [first, middle, last] =
+    reading.cuts.flat_map(cut => numbers_in(cut)) else panic("a cut is missing")
+  allowance = center_to_mouth - socket
+  diagonal = allowance + middle + allowance
+  run = first + allowance + diagonal * bend.to_radians().cos() + allowance + last
+  expect run.is_near(F64(along), 1.0)
+
+  // The travel is rounded by up to half a millimeter, and the turn by a twentieth of a degree.
+  across = diagonal * bend.to_radians().sin()
+  turn = clockwise_degrees(reading.turn).to_radians()
+  expect across.is_near(F64(rightward).hypot(F64(upward)), 0.501)
+  miss = (across * turn.sin() - F64(rightward)).hypot(across * turn.cos() - F64(upward))
+  expect miss <= 0.501 + across * 0.05.to_radians()
+}
+
+// From the top, and as it's seen from A, clockwise is toward her right.
+fn clockwise_degrees(turn: Str) -> F64 {
+  [degrees] = numbers_in(turn) else panic("the turn has no degrees")
+  match turn.cut(' ').1 else "" {
+    "clockwise" => degrees
+    "counterclockwise" => -degrees
+    "straight up" if degrees == 0.0 => 0.0
+    "straight down" if degrees == 180.0 => 180.0
+    else => panic("nobody could follow that turn")
+  }
+}
+
+fn numbers_in(text: Str) -> List<F64> {
+  text.replace("°", "").replace(")", "").split(' ').list().filter_map(word => word.to_float())
+}

@@ -1,5 +1,5 @@
 import test_tabs { BrowserTab, css, open_tab }
-import ../helpers { measure }
+import ../helpers { Reading, choose, cuts, expect_to_arrive, measure }
 
 with test_tabs
 
@@ -34,6 +34,23 @@ test "an offset in one direction needs no turn, a quarter or a half" {
   expect reading(tab) == ("90.0° clockwise", "rotate(90.0)")
 }
 
+test "a plumber who follows the page arrives at B, in each of eight directions" {
+  set_time_limit(120s)
+  tab = open_tab("/")
+  choose(tab, "30")
+  for (rightward, upward) in [
+    (0, 410), (130, 370), (290, 0), (520, -85), (0, -160), (-75, -330), (-240, 0), (-455, 215),
+  ] {
+    measure(tab, rightward.abs(), upward.abs(), 1500)
+    tab.click(if rightward < 0 { "Left" } else { "Right" })
+    tab.click(if upward < 0 { "Down" } else { "Up" })
+    elbows = tab.texts(css(".chosen :is(strong, small)")).join(" ")
+    turn = reading(tab).0
+    expect_to_arrive(Reading { elbows, cuts: cuts(tab), turn }, 1500, rightward, upward)
+    expect tab.name_of(css(".dial")) == "The first elbow, seen from A: {turn}"
+  }
+}
+
 test "the turn is given as a distance around the pipe" {
   tab = open_tab("/")
 
@@ -41,6 +58,12 @@ test "the turn is given as a distance around the pipe" {
   expect tab.texts(css(".mark b")) == ["15 mm"]
   tab.type("Pipe’s outside diameter", "110")
   expect tab.texts(css(".mark b")) == ["51 mm"]
+
+  // Downward, it's 126.87°, which is 0.3524 of a circle.
+  tab.click("Down")
+  expect tab.texts(css(".mark b")) == ["122 mm"]
+  tab.type("Pipe’s outside diameter", "0")
+  expect tab.count(css(".mark b")) == 0
   tab.type("Pipe’s outside diameter", "")
   expect tab.texts(css(".mark")) == ["Give the diameter, to measure the turn with a tape."]
   expect tab.is_visible("Cut list")

@@ -1,0 +1,61 @@
+import messages
+import ./angle { Angle }
+import ./elbow { Elbow }
+import ./helpers { Reading, expect_to_arrive }
+import ./plan { Choice, planned_route }
+import ./route { Job }
+import ./stock { Stock }
+
+with Intl = messages.English {}
+
+fn follow_message(route: Route, along: Int, rightward: Int, upward: Int) {
+  [_, elbows, first, middle, last, rotation] =
+    as_message(route).lines() else panic("a line is missing")
+  after_colon: List<Text> =
+    [first, middle, last, rotation].map(line => line.cut_text(": ").1 else "")
+  expect_to_arrive(
+    Reading { elbows, cuts: after_colon[..3], turn: after_colon[3] },
+    along,
+    rightward,
+    upward,
+  )
+}
+
+fn route_to(room: Int, rightward: Int, upward: Int, elbow: Elbow, first_cut: Int?) -> Route? {
+  offset = Offset {
+    sideways: rightward.abs(),
+    vertical: upward.abs(),
+    is_left: rightward < 0,
+    is_down: upward < 0,
+  }
+
+  planned_route(Job { offset, room, end_socket: 20 }, Stock([elbow]), Choice { first_cut })
+}
+
+type Across = Int where -100_000 <= it <= 100_000
+type Depth = Int where 1 <= it <= 60
+
+test "a plumber who has only the copied list arrives at B" (
+  rightward: Across,
+  upward: Across,
+  bend: Angle,
+  socket: Depth,
+  beyond_socket: Depth,
+  first_cut: Int?,
+) {
+  elbow = Elbow { angle: bend, socket, center_to_mouth: socket + beyond_socket }
+  route = route_to(100_000, rightward, upward, elbow, first_cut) else return
+  follow_message(route, 100_000, rightward, upward)
+}
+
+test "she arrives in every direction, even one that's a hair from straight up or down" {
+  elbow = Elbow { angle: 60.00, socket: 18, center_to_mouth: 27 }
+  distances = [-100_000, -730, -95, -1, 0, 1, 95, 730, 100_000]
+  for rightward in distances {
+    for upward in distances {
+      if rightward.abs() <= 1 and upward.abs() <= 1 { continue }
+      route = route_to(90_001, rightward, upward, elbow, none) else panic("the elbow was rejected")
+      follow_message(route, 90_001, rightward, upward)
+    }
+  }
+}
