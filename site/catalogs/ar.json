@@ -125,8 +125,8 @@
   "site/src/words.Say.copied: Copied, ready to paste in a message.": "نُسخت الأطوال، ويمكنك لصقها في رسالة.",
   "site/src/words.Say.not_copied: This browser wouldn’t copy it.": "لم يسمح المتصفح بالنسخ.",
   "site/src/words.Say.job_is: {side} {sideways} mm, {level} {vertical} mm, in {room} mm of room": "{side} {sideways} مم، {level} {vertical} مم، والمسافة المتاحة {room} مم",
-  "site/src/words.Say.cut_is: {number}. {name}: {length} mm": "{number}. {name}: {length} مم",
-  "site/src/words.Say.rotation_is: Rotate the first elbow from the top, looking from A: {degrees}° {way}": "أديري الكوع الأول من الأعلى، وأنتِ تنظرين من A: {degrees}° {way}",
+  "site/src/words.Say.cut_is: {number}. {name}: {length} mm": "{number}. {name}\u200f: {length} مم",
+  "site/src/words.Say.rotation_is: Rotate the first elbow from the top, looking from A: {degrees}° {way}": "أديري الكوع الأول من الأعلى، وأنتِ تنظرين من A\u200f: {degrees}° {way}",
   "document: Pipe Around the Corner": "ماسورة حول الزاوية",
   "text: Your changes couldn't be saved on this device.": "تعذّر حفظ تغييراتك على هذا الجهاز.",
   "text: A change wasn't kept, because its item has been closed, replaced or removed.": "لم يُحفظ أحد التغييرات لأن عنصره أُغلق أو استُبدل أو حُذف.",

@@ -1,0 +1,92 @@
+// Reads the page in Arabic. Within a line, the numbers all differ, so that two can't change places.
+import test_tabs { BrowserTab, css, open_tab }
+import ./helpers { choose, measure }
+
+with test_tabs
+
+fn in_arabic(sideways: Int, vertical: Int, room: Int) -> BrowserTab {
+  tab = open_tab("/")
+  choose(tab, "30")
+  measure(tab, sideways, vertical, room)
+  tab.click("العربية")
+  tab
+}
+
+test "in Arabic, each elbow is offered, or says why it isn't" {
+  tab = in_arabic(18, 24, 160)
+  expect tab.texts(css(".verdict")) == [
+    "المسار طويل: يحتاج 247 مم، أي أكثر من المتاح بمقدار 87.",
+    "المسار طويل: يحتاج 170 مم، أي أكثر من المتاح بمقدار 10.",
+    "مناسب: يحتاج 152 من أصل 160 مم.",
+    "المسار ضيّق: طول القطعة الوسطى 26 مم، وتجويفاها يحتاجان 44.",
+    "المسار ضيّق: لا يبقى مكان لماسورة بين الكوعين، وتجويفاهما يحتاجان 44 مم.",
+  ]
+  expect tab.texts(css(".chosen :is(strong, small)"))
+    == ["كوع 30°", "التجويف 22 · من المركز إلى الفوهة 28"]
+
+  tab.type("الإزاحة الجانبية", "٠")
+  tab.type("الإزاحة الرأسية", "٠")
+  expect tab.texts(css(".verdict")) == List.filled(5, "لا حاجة إليه: الماسورتان على استقامة واحدة.")
+  expect tab.texts(css(".notice"))
+    == ["الماسورتان على استقامة واحدة، فلا حاجة إلى أكواع. المسافة بينهما 160 مم."]
+}
+
+// Without this mark, a number after "B:" is laid out left to right with it, and so is read before
+// it.
+const right_to_left = "\u{200f}"
+
+test "in Arabic, the list is copied with each number in its place" {
+  tab = in_arabic(300, 400, 1201)
+  tab.click("أسفل")
+  tab.click("نسخ الأطوال")
+  expect (tab.copied() else "").lines() == [
+    "يسار 300 مم، أسفل 400 مم، والمسافة المتاحة 1201 مم",
+    "لكوعين بزاوية 30° (التجويف 22 · من المركز إلى الفوهة 28)",
+    "1. من A إلى الكوع الأول{right_to_left}: 161 مم",
+    "2. بين الكوعين{right_to_left}: 988 مم",
+    "3. من الكوع الثاني إلى B{right_to_left}: 162 مم",
+    "أديري الكوع الأول من الأعلى، وأنتِ تنظرين من A{right_to_left}: 143.1° عكس عقارب الساعة",
+  ]
+}
+
+test "in Arabic, the first elbow turns toward the side that she pressed" {
+  tab = in_arabic(300, 400, 1201)
+  for (button, turn) in [
+    ("يمين", "36.9° مع عقارب الساعة"),
+    ("أسفل", "143.1° مع عقارب الساعة"),
+    ("يسار", "143.1° عكس عقارب الساعة"),
+    ("أعلى", "36.9° عكس عقارب الساعة"),
+  ] {
+    tab.click(button)
+    expect tab.texts(css(".turn")) == [turn]
+  }
+
+  expect tab.texts(css(".mark")) == ["بشريط القياس: 10 مم حول الماسورة بدءًا من أعلاها."]
+  expect tab.bounding_box("يسار").x < tab.bounding_box("يمين").x
+  tab.type("الإزاحة الجانبية", "0")
+  expect tab.texts(css(".turn")) == ["0.0° إلى الأعلى تمامًا"]
+  tab.click("أسفل")
+  expect tab.texts(css(".turn")) == ["180.0° إلى الأسفل تمامًا"]
+}
+
+test "in Arabic, the drawings and the sums name each length rightly" {
+  tab = in_arabic(300, 400, 1201)
+  expect tab.texts(css(".corner .tag"))[5..]
+    == ["جانبيًا 300", "للأعلى 400", "الإزاحة الفعلية 500", "التقدّم 866", "المائل 1000"]
+  tab.click("أسفل")
+  expect tab.texts(css(".side .tag"))[5..] == ["للأسفل 400", "المتاح 1201"]
+  expect tab.texts(css("dt")) == ["الإزاحة الفعلية", "الدوران", "المائل", "التقدّم"]
+  expect tab.texts(css(".sums th"))
+    == ["القطعة", "الخصم عند أولها", "طول القص", "الخصم عند آخرها", "من المركز إلى المركز"]
+  expect tab.texts(css(".sums .hint")) == [
+    "تقف الماسورة قبل مركز الكوع بمقدار 6 مم: أي 28 من المركز إلى الفوهة، ناقص 22 عمق التجويف.",
+    "على طول الخط: 167 + 866 للتقدّم + 168 تساوي المسافة المتاحة، 1201 مم.",
+  ]
+}
+
+test "in Arabic, an elbow's three measurements go where their labels say" {
+  tab = in_arabic(300, 400, 1201)
+  tab.click("تعديل كوع 30°")
+  expect ["الزاوية", "عمق التجويف", "من المركز إلى الفوهة"].map(field => tab.value(field))
+    == ["30", "22", "28"]
+}
