@@ -20,6 +20,58 @@ test "the list is copied with all that's needed to make the offset" {
   expect tab.is_visible("Copied, ready to paste in a message.")
 }
 
+// A sheet of A4 is 718 pixels wide, inside margins of 10 mm.
+const paper_width = 718
+
+test "the printout has the job, the cuts and the drawings, and none of the buttons" {
+  tab = open_tab("/")
+  measure(tab, 300, 400, 1201)
+  choose(tab, "30")
+  tab.click("Right")
+  expect tab.texts(css("hgroup p"))
+    == ["Join two pipes that don’t line up, with two elbows and three cuts."]
+  controls = css("button, a, input[type=range], .inputs, .corner .hint")
+  expect not tab.texts(controls).is_empty()
+
+  tab.resize(paper_width, 1000)
+  tab.set_printing(true)
+  expect tab.texts(css("hgroup p")) == [
+    "Right 300 mm, Up 400 mm, in 1201 mm of room",
+    "For two 30° elbows (Socket 22 · center to mouth 28)",
+  ]
+  expect cuts(tab) == ["161", "988", "162"] and tab.texts(css(".turn")) == ["36.9° clockwise"]
+  expect tab.texts(css("h2")) == [
+    "From the corner", "Cut list", "Rotate the first elbow", "From the top", "From the side",
+    "The triangle across the run", "The triangle along the run", "How it adds up",
+  ]
+  expect tab.bounding_boxes(css(".drawing")).count(box => box.width > 300.0) == 5
+  expect tab.texts(controls).is_empty()
+}
+
+test "the longest numbers are printed whole, in either language" {
+  tab = open_tab("/")
+  measure(tab, 100_000, 99_999, 100_000)
+  tab.resize(paper_width, 1000)
+  for other_language in ["العربية", "English"] {
+    tab.click(other_language)
+    tab.set_printing(true)
+    expect cuts(tab) == ["49983", "141387", "49983"]
+    expect not tab.overflows_horizontally(css("html"))
+    panels = tab.bounding_boxes(css(".panel"))
+    for i, panel in panels { expect not panels[..i].any(other => other.overlaps(panel)) }
+
+    // Paper can't be scrolled, so each figure has to be inside its own panel.
+    for (panel, figures) in [(".cut-list", ".length"), (".rotation", "b"), (".sums", "td")] {
+      frame = tab.bounding_box(css(panel))
+      for box in tab.bounding_boxes(css("{panel} {figures}")) {
+        expect frame.x <= box.x and box.x + box.width <= frame.x + frame.width
+      }
+    }
+
+    tab.set_printing(false)
+  }
+}
+
 test "there's nothing to copy or print without a route" {
   tab = open_tab("/")
   expect not tab.is_disabled("Print")

@@ -96,6 +96,40 @@ test "the corner view turns while it's dragged, and can be put back" {
   expect across_triangle(tab) == at_first
 }
 
+// A finger gets a new id each time that it comes down, so only a mouse or a pen could go on
+// turning.
+test "a drag that the browser cancels stops turning the view, and the next one turns it" {
+  tab = open_tab("/")
+  at_first = across_triangle(tab)
+  tab.point_at(turntable, 100, 100)
+  tab.pointer_down()
+  tab.point_at(turntable, 140, 100)
+  when_canceled = across_triangle(tab)
+  expect when_canceled != at_first
+
+  tab.fire_event(turntable, "pointercancel")
+  tab.point_at(turntable, 220, 140)
+  expect across_triangle(tab) == when_canceled
+
+  tab.pointer_up()
+  tab.pointer_down()
+  tab.point_at(turntable, 260, 140)
+  expect across_triangle(tab) != when_canceled
+}
+
+test "a drag that's let go outside the drawing stops turning it" {
+  tab = open_tab("/")
+  tab.point_at(turntable, 100, 100)
+  tab.pointer_down()
+  tab.point_at(turntable, 60, 100)
+  tab.point_at(css(".measurements h2"), 5, 5)
+  tab.pointer_up()
+  when_let_go = across_triangle(tab)
+  tab.point_at(turntable, 100, 100)
+  tab.point_at(turntable, 200, 150)
+  expect across_triangle(tab) == when_let_go
+}
+
 test "the arrow keys turn the corner view" {
   tab = open_tab("/")
   at_first = across_triangle(tab)
