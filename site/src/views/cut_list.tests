@@ -17,6 +17,9 @@ test "the cut list follows the measurements and the elbow" {
   choose(tab, "30")
   expect cuts(tab) == ["161", "988", "162"]
   expect tab.texts(css(".cut-list .badge")) == ["For two 30° elbows"]
+  expect tab.texts(css(".piece-number")) == ["1", "2", "3"]
+  expect tab.texts(css(".cut-list .name"))
+    == ["A to the first elbow", "Between the elbows", "Second elbow to B"]
 }
 
 test "each bar shows its piece and the depth of its sockets" {

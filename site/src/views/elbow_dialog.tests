@@ -91,6 +91,34 @@ test "undoing a removal doesn't overrule a choice that was made since" {
   expect angles(tab) == "11.25 22.5 30 45 90" and chosen(tab) == ["90° elbow"]
 }
 
+test "editing or removing another elbow leaves the choice alone" {
+  tab = open_tab("/")
+  remove(tab, "90")
+  tab.click("Undo")
+  expect chosen(tab) == ["45° elbow"]
+
+  choose(tab, "30")
+  tab.click("Edit the 90° elbow")
+  fill(tab, "60", "20", "33")
+  expect chosen(tab) == ["30° elbow"]
+  remove(tab, "60")
+  expect angles(tab) == "11.25 22.5 30 45" and chosen(tab) == ["30° elbow"]
+}
+
+test "two elbows with one angle are told apart" {
+  tab = open_tab("/")
+  tab.click("Add an elbow")
+  fill(tab, "45", "25", "40")
+  tab.click(css(".choice small", text: "Socket 25 · center to mouth 40"))
+  expect tab.texts(css(".chosen small")) == ["Socket 25 · center to mouth 40"]
+  expect cuts(tab) == ["210", "324", "210"]
+
+  // It needs 374 of room, and the other needs 354.
+  tab.type("Room along the run", "360")
+  expect tab.texts(css(".chosen small")) == ["Socket 22 · center to mouth 30"]
+  expect cuts(tab) == ["47", "338", "47"] and tab.count(css(".cut-list .alert")) == 1
+}
+
 test "with no elbows, the page asks for one" {
   tab = open_tab("/")
   for angle in ["11.25", "22.5", "30", "45", "90"] { remove(tab, angle) }

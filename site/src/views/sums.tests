@@ -5,6 +5,8 @@ test "the table shows each cut and its allowances adding up" with test_tabs {
   tab = open_tab("/")
   measure(tab, 300, 400, 1201)
   choose(tab, "30")
+  expect tab.texts(css(".sums th"))
+    == ["Piece", "Start allowance", "Cut", "End allowance", "Center to center"]
   expect tab.texts(css(".sums td")) == [
     "1. A to the first elbow", "0", "+ 161", "+ 6", "= 167",
     "2. Between the elbows", "6", "+ 988", "+ 6", "= 1000",

@@ -13,6 +13,7 @@ test "the triangles have their true shapes, and show their working" {
   tab = open_tab("/")
   measure(tab, 100, 200, 1000)
   choose(tab, "22.5")
+  expect tab.texts(css("dt")) == ["True offset", "Rotation", "Travel", "Advance"]
   expect tab.texts(css("dd")) == [
     "√(100² + 200²) = 224",
     "atan(100 ÷ 200) = 26.6°",
