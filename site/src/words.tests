@@ -1,4 +1,5 @@
 // Reads the page in Arabic. Within a line, the numbers all differ, so that two can't change places.
+import messages
 import test_tabs { BrowserTab, css, open_tab }
 import ./helpers { choose, measure }
 
@@ -89,4 +90,20 @@ test "in Arabic, an elbow's three measurements go where their labels say" {
   tab.click("تعديل كوع 30°")
   expect ["الزاوية", "عمق التجويف", "من المركز إلى الفوهة"].map(field => tab.value(field))
     == ["30", "22", "28"]
+}
+
+const english: [u8] = embed "words.stet"
+const arabic: [u8] = embed "../catalogs/ar.json"
+
+// A translation is found by its English, so a line that's reworded would silently lose it.
+test "every line has its Arabic" {
+  catalog = messages.read_catalog(arabic.utf8_lossy())
+  source = english.utf8_lossy()
+  rows = source.lines().filter(line => line.ends_with("`"))
+  expect rows.size > 90
+  for row in rows {
+    name = row.trim().cut(' ').0.cut('(').0
+    key = "site/src/words.Say.{name}: {row.split('`').list()[1]}"
+    expect catalog.get(key) is some(translation) and not translation.is_blank()
+  }
 }
