@@ -30,39 +30,56 @@ It's written in Stet, whose pages are experimental, and has only been tried in C
 - **Sockets may touch.** An elbow is offered even if no pipe shows between two fittings. If your
   welding tool needs a gap, check the bars in the cut list.
 - **Until you choose,** or while your choice doesn't fit, the page uses the working elbow that's
-  nearest to 45°.
+  nearest to 45°. Of two that are equally near, it uses the one that's listed first. The list goes by
+  angle, then by socket, and then by center to mouth, each from the smallest.
 - The Arabic hasn't been read by a native speaker, and the trade's local words may differ.
 
 ## The rules
 
-These are proved for every input, in site/src/route.stet, offset.stet and stock.stet.
+These are proved for every input, in site/src/offset.stet, route.stet, stock.stet and plan.stet.
 
 - Each cut and its allowances add up to its center-to-center distance, in whole millimeters. The two
-  straight distances and the advance add up to the room.
+  straight distances and the advance add up to the room, and the total is all of the pipe.
 - An elbow is offered if, and only if, the pipes are out of line, the route fits the room, and each
-  piece is long enough to fill the sockets at both its ends. Sliding the offset keeps that true.
+  piece is long enough to fill the sockets at both its ends.
 - No cut is zero or less, and no elbow runs into the other, into a coupling, or past A or B.
-- A rejected elbow has at least one reason, and each reason is true, with the right numbers.
-- The route uses an elbow from your stock, and the one that you chose if it works. There's no route
-  only when none of them works.
+- A rejected elbow gets every reason that's true, once, with the right numbers, and no other. If the
+  pipes are in line, that's the only reason given.
+- The stock is in order, with each kind once. Adding or removing an elbow leaves the others alone.
+- Once the measurements can be read, there's a route exactly when one of your elbows works, and it's
+  for those measurements. It has the elbow that you chose if that's in stock and works, and otherwise
+  the stand-in that's described above.
+- The offset is centered to within a millimeter until you slide it. Then the first cut is as near to
+  where you slid it as the sockets allow, and all of these rules still hold.
 - The true offset, the travel and the advance are each the nearest millimeter to the exact answer,
   for the sine and cosine that they're given. The rules above are about these rounded lengths.
+- Given a sine and a cosine, planning a route never overflows or panics.
 
-These are only tested.
+The proofs start from numbers that have been read, and stop at the route and the reasons that are
+handed to the views. All that's before and after is only tested.
 
-- The sines and cosines, which are checked to a trillionth for every angle that can be entered.
-- The rotation, and its distance around the pipe. On generated jobs, a test puts the pieces together
-  with that rotation, and arrives within a millimeter of B. The page shows it to a tenth of a degree.
-- That an elbow which fails in both ways gets both reasons, and which elbow stands in for your choice.
-- Reading what's typed, saving, and all that the page shows. Page tests read back the figures, the
-  lists and the drawings, and compare them with answers that were worked out separately.
+- The sines and cosines are checked to a trillionth for every angle that can be entered. That they're
+  in range is also checked on every call.
+- The rotation. Tests put the pipe together from the words alone: the cuts, the elbow's sizes, the
+  degrees as shown, and clockwise or counterclockwise. They read the copied list for generated jobs,
+  and the page for eight. The pipe ends within 1 mm of B along the run. Across the run it's within
+  0.5 mm, plus 0.9 mm for each meter of true offset, since the turn is shown to a tenth of a degree.
+  The distance around the pipe is tested on a few examples.
+- Reading what's typed, saving, and how the choice follows an edit, a removal or an undo. A saved
+  stock is put in order as it's read. One that can't be read, or has an impossible elbow, gives way
+  to the examples.
+- All that the page shows. Page tests read back the figures, the lists and the drawings, and compare
+  them with answers that were worked out separately. In Arabic they read the cuts, the reasons, the
+  rotation, the sums, the corner view's labels and the copied list, and every line has a translation.
+- The printout, at the width of A4: what's on it, what's left off, and that the longest numbers fit.
 
-The printed layout has no test.
+Nothing tests where the sheets of paper break, that Print opens the browser's dialog, or the message
+for a browser that refuses to copy.
 
 ## The code
 
-In site/src, the rules are in offset, elbow, route and stock, and have no vars or views. entry reads
-the forms, state holds what's saved, and words has the English, which site/catalogs translates.
+In site/src, the rules are in offset, elbow, route, stock and plan, and have no vars or views. entry
+reads the forms, state holds what's saved, and words has the English, which site/catalogs translates.
 drawing/ turns a route into flat shapes and places their labels, and views/ has the markup.
 
 It uses Stet's look, icons, dialog, toasts and data table. It leaves out extra/zoomable, because a
