@@ -47,6 +47,18 @@ test "a saved elbow that's impossible is never planned with" {
   expect tab.count(css(".choice")) == 5 and cuts(tab) == ["217", "338", "217"]
 }
 
+test "one impossible elbow in a saved stock doesn't cost her the others" {
+  tab = open_tab("/")
+  good = `{"angle":45.00,"socket":25,"center_to_mouth":40}`
+  impossible = `{"angle":60.00,"socket":25,"center_to_mouth":10}`
+  tab.store(:local, "pipe-corner.stock", "\{\"elbows\":[{good},{impossible}]}")
+  tab.reload()
+  expect tab.texts(css(".choice small")) == ["Socket 25 · center to mouth 40"]
+  expect cuts(tab) == ["210", "324", "210"]
+  expect tab.texts(css(".alert"))
+    == ["Some of your saved elbows couldn’t be read. Add any that are missing."]
+}
+
 test "a stock that was saved out of order, or with an elbow twice, is put right and not lost" {
   tab = open_tab("/")
   elbows = [60, 30, 60].map(
