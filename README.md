@@ -66,8 +66,8 @@ handed to the views. All that's before and after is only tested.
   0.5 mm, plus 0.9 mm for each meter of true offset, since the turn is shown to a tenth of a degree.
   The distance around the pipe is tested on a few examples.
 - Reading what's typed, saving, and how the choice follows an edit, a removal or an undo. A saved
-  stock is put in order as it's read. One that can't be read, or has an impossible elbow, gives way
-  to the examples.
+  stock is put in order as it's read. If what's saved is damaged, the page says so, keeps each elbow
+  that it can still read, and doesn't put the examples in place of the rest.
 - All that the page shows. Page tests read back the figures, the lists and the drawings, and compare
   them with answers that were worked out separately. In Arabic they read the cuts, the reasons, the
   rotation, the sums, the corner view's labels and the copied list, and every line has a translation.

@@ -45,6 +45,7 @@
   "site/src/words.Say.coupling_hint: Its depth at A and at B, or 0 for none": "عمقه عند A وعند B، أو 0 إن لم توجد وصلة",
   "site/src/words.Say.bad_length: Enter whole millimeters, from 0 to {most}.": "أدخلي مليمترات بلا كسور، من 0 إلى {most}.",
   "site/src/words.Say.unfinished: Finish the measurements to see the route.": "أكملي القياسات ليظهر المسار.",
+  "site/src/words.Say.form_damaged: Your saved measurements couldn’t be read. Enter them again.": "تعذّرت قراءة قياساتك المحفوظة. أدخليها من جديد.",
   "site/src/words.Say.choose_elbow: Choose an elbow": "اختاري الكوع",
   "site/src/words.Say.elbow_name: {angle}° elbow": "كوع {angle}°",
   "site/src/words.Say.elbow_sizes: Socket {socket} · center to mouth {mouth}": "التجويف {socket} · من المركز إلى الفوهة {mouth}",
@@ -105,6 +106,7 @@
   "site/src/words.Say.run_is: Along the run, {first} + {advance} of advance + {last} make the {room} mm of room.": "على طول الخط: {first} + {advance} للتقدّم + {last} تساوي المسافة المتاحة، {room} مم.",
   "site/src/words.Say.stock_hint: Sizes vary by maker, so check them against your own fittings.": "تختلف المقاسات من مصنع إلى آخر، فقارنيها بالقطع التي لديكِ.",
   "site/src/words.Say.no_elbows: You have no elbows. Add one to plan a route.": "ليس لديكِ أكواع. أضيفي كوعًا لتخطيط المسار.",
+  "site/src/words.Say.stock_damaged: Some of your saved elbows couldn’t be read. Add any that are missing.": "تعذّرت قراءة بعض أكواعك المحفوظة. أضيفي ما ينقص منها.",
   "site/src/words.Say.add_elbow: Add an elbow": "إضافة كوع",
   "site/src/words.Say.edit_elbow: Edit the {angle}° elbow": "تعديل كوع {angle}°",
   "site/src/words.Say.angle: Angle": "الزاوية",

@@ -44,7 +44,7 @@ test "a saved elbow that's impossible is never planned with" {
   expect cuts(tab) == ["207", "318", "207"]
   tab.store(:local, "pipe-corner.stock", stock.replace("MOUTH", "10"))
   tab.reload()
-  expect tab.count(css(".choice")) == 5 and cuts(tab) == ["217", "338", "217"]
+  expect tab.count(css(".choice")) == 0 and cuts(tab).is_empty()
 }
 
 test "one impossible elbow in a saved stock doesn't cost her the others" {

@@ -3,13 +3,20 @@ import storage
 import widgets/toasts
 import ./angle { angle_text }
 import ./elbow { Elbow }
-import ./entry { Field, JobForm }
+import ./entry { Field }
 import ./plan { Choice, planned_route }
-import ./stock { example_stock }
+import ./recovery { recover_form, recover_stock }
 import ./words { say }
 
-live saved_form = storage.slot("pipe-corner.job", JobForm {})
-live saved_stock = storage.slot("pipe-corner.stock", example_stock)
+const form_key = "pipe-corner.job"
+const stock_key = "pipe-corner.stock"
+
+// These stand in while nothing that can be read is saved.
+var recovered_form = recover_form(Storage.get(:local, form_key))
+var recovered_stock = recover_stock(Storage.get(:local, stock_key))
+
+live saved_form = storage.slot(form_key, @recovered_form)
+live saved_stock = storage.slot(stock_key, @recovered_stock)
 live saved_choice = storage.slot("pipe-corner.choice", Choice {})
 
 pub live form = @saved_form.value
@@ -17,6 +24,8 @@ pub live job = @form.job()
 pub live elbows = @saved_stock.value.elbows
 pub live choice = @saved_choice.value
 pub live route = planned_route(@job, @saved_stock.value, @choice)
+pub live is_form_damaged = @saved_form.is_unreadable
+pub live is_stock_damaged = @saved_stock.is_unreadable
 
 pub fn enter(field: Field, typed: Str) { @saved_form.change(it => it.text(field) = typed) }
 pub fn set_left(is_left: Bool) { @saved_form.change(it => it.is_left = is_left) }

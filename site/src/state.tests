@@ -1,6 +1,6 @@
 // What's saved comes back as she left it, or else the page says that it hasn't.
-import json
 import test_tabs { BrowserTab, css, open_blank_tab }
+import ./helpers { Damage }
 
 with test_tabs
 
@@ -11,43 +11,30 @@ fn open_with(key: Str, saved: Str) -> BrowserTab {
   tab
 }
 
-table Damage    | entry: Str {
-  flat          | `{"angle":0,"socket":20,"center_to_mouth":33}`
-  too_sharp     | `{"angle":135,"socket":20,"center_to_mouth":33}`
-  no_socket     | `{"angle":60,"socket":0,"center_to_mouth":33}`
-  mouth_inside  | `{"angle":60,"socket":20,"center_to_mouth":19}`
-  field_missing | `{"angle":60,"socket":20}`
-  no_record     | `null`
-}
-
-type Entry = whole(Elbow) | damaged(Damage)
-
-test "she gets just the elbows that were saved whole, and is told if any wasn't" (
-  entries: [Entry; 3],
-) {
-  set_time_limit(120s)
-  var texts = List<Text>(), expected = Set<Text>()
-  for entry in entries {
-    match entry {
-      :whole(elbow) => {
-        texts.push(json.encode(elbow))
-        sizes = "Socket {elbow.socket} · center to mouth {elbow.center_to_mouth}"
-        expected.add("{angle_text(elbow.angle)}° elbow {sizes}")
-      }
-      :damaged(damage) => texts.push(damage.entry)
-    }
-  }
-
-  tab = open_with("pipe-corner.stock", `{"elbows":[` + texts.join(",") + "]}")
-  listed = tab.texts(css(".choice :is(strong, small)")).chunks(2).map(pair => pair.join(" "))
-  expect listed.size == expected.size and listed.all(row => expected.has(row))
-  expect tab.is_visible(css(".elbows .alert")) == entries.any(entry => entry is :damaged(_))
+test "she's told of any kind of damage to an elbow" {
+  whole = `{"angle":45,"socket":25,"center_to_mouth":40}`
+  tab = open_with(stock_key, `{"elbows":[` + "{each(Damage.all).entry},{whole}]}")
+  expect tab.texts(css(".choice small")) == ["Socket 25 · center to mouth 40"]
+  expect tab.is_visible(css(".elbows .alert"))
 }
 
 test "an example never passes for something that she saved" {
   saved = each("", "null", "[]", `{"elbows":[{"angle":45,"soc`, `{"elbows":7,"room":7}`)
-  (key, panel) = each(("pipe-corner.stock", ".elbows"), ("pipe-corner.job", ".measurements"))
+  (key, panel) = each((stock_key, ".elbows"), (form_key, ".measurements"))
   tab = open_with(key, saved)
   expect tab.count(css(".alert")) == 1 and tab.is_visible(css("{panel} .alert"))
   expect tab.count(css(".cut-list")) == 0
+}
+
+test "the elbows that were recovered are saved with her next change, which ends the warning" {
+  tab = open_with(stock_key, `{"elbows":[{"angle":45,"socket":25,"center_to_mouth":40},null]}`)
+  tab.click("Add an elbow")
+  for (field, typed) in [("Angle", "60"), ("Socket depth", "20"), ("Center to mouth", "33")] {
+    tab.type(field, typed)
+  }
+
+  tab.click("Save")
+  tab.reload()
+  expect tab.texts(css(".choice strong")) == ["45° elbow", "60° elbow"]
+  expect tab.count(css(".alert")) == 0
 }

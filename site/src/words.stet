@@ -22,6 +22,7 @@ pub table Say                           | text: Literal? {
   coupling_hint                         | `Its depth at A and at B, or 0 for none`
   bad_length(most: Int)                 | `Enter whole millimeters, from 0 to {most}.`
   unfinished                            | `Finish the measurements to see the route.`
+  form_damaged                          | `Your saved measurements couldn’t be read. Enter them again.`
 
   choose_elbow                          | `Choose an elbow`
   elbow_name(angle: Text)               | `{angle}° elbow`
@@ -91,6 +92,7 @@ pub table Say                           | text: Literal? {
 
   stock_hint                            | `Sizes vary by maker, so check them against your own fittings.`
   no_elbows                             | `You have no elbows. Add one to plan a route.`
+  stock_damaged                         | `Some of your saved elbows couldn’t be read. Add any that are missing.`
   add_elbow                             | `Add an elbow`
   edit_elbow(angle: Text)               | `Edit the {angle}° elbow`
   angle                                 | `Angle`

@@ -1,0 +1,22 @@
+// Makes what it can of a saved text. The examples are only for someone who has saved nothing, since
+// anyone else would take their cuts for her own.
+import json { Json }
+import ./elbow { Elbow }
+import ./entry { JobForm }
+import ./stock { Stock, example_stock }
+
+data Entries { elbows: List<json.RawJson> }
+Entries is Json
+
+// Each elbow is read by itself, so that a damaged one doesn't take the others with it.
+pub fn recover_stock(saved: Text?) -> Stock {
+  text = saved else return example_stock
+  entries = json.try_decode<Entries>(text) else return Stock([])
+  Stock(entries.elbows.filter_map(entry => json.try_decode<Elbow>(entry.text())))
+}
+
+pub fn recover_form(saved: Text?) -> JobForm {
+  text = saved else return JobForm {}
+  json.try_decode<JobForm>(text)
+    else JobForm { sideways: "", vertical: "", room: "", end_socket: "", diameter: "" }
+}
