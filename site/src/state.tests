@@ -1,6 +1,6 @@
 // What's saved comes back as she left it, or else the page says that it hasn't.
-import test_tabs { BrowserTab, css, open_blank_tab }
-import ./helpers { Damage }
+import test_tabs { BrowserTab, css, open_blank_tab, open_tab }
+import ./helpers { Damage, cuts, measure }
 
 with test_tabs
 
@@ -37,4 +37,17 @@ test "the elbows that were recovered are saved with her next change, which ends 
   tab.reload()
   expect tab.texts(css(".choice strong")) == ["45° elbow", "60° elbow"]
   expect tab.count(css(".alert")) == 0
+}
+
+// A test can't kill its browser. Of the areas that last, only `:unsent` survives that.
+test "all that she enters is saved where a killed browser won't lose it" {
+  tab = open_tab("/")
+  tab.click("Edit the 30° elbow")
+  tab.type("Socket depth", "18")
+  tab.click("Save")
+  helpers.choose(tab, "30")
+  measure(tab, 300, 400, 1201)
+  expect tab.stored_keys(:local).is_empty()
+  tab.reload()
+  expect cuts(tab) == ["157", "980", "158"]
 }
