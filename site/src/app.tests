@@ -39,10 +39,10 @@ test "the page still takes measurements when the browser can't save them" {
 test "a saved elbow that's impossible is never planned with" {
   tab = open_tab("/")
   stock = `{"elbows":[{"angle":"45.00","socket":22,"center_to_mouth":MOUTH}]}`
-  tab.store(:local, "pipe-corner.stock", stock.replace("MOUTH", "40"))
+  tab.store(:unsent, "pipe-corner.stock", stock.replace("MOUTH", "40"))
   tab.reload()
   expect cuts(tab) == ["207", "318", "207"]
-  tab.store(:local, "pipe-corner.stock", stock.replace("MOUTH", "10"))
+  tab.store(:unsent, "pipe-corner.stock", stock.replace("MOUTH", "10"))
   tab.reload()
   expect tab.count(css(".choice")) == 0 and cuts(tab).is_empty()
 }
@@ -51,7 +51,7 @@ test "one impossible elbow in a saved stock doesn't cost her the others" {
   tab = open_tab("/")
   good = `{"angle":45.00,"socket":25,"center_to_mouth":40}`
   impossible = `{"angle":60.00,"socket":25,"center_to_mouth":10}`
-  tab.store(:local, "pipe-corner.stock", "\{\"elbows\":[{good},{impossible}]}")
+  tab.store(:unsent, "pipe-corner.stock", "\{\"elbows\":[{good},{impossible}]}")
   tab.reload()
   expect tab.texts(css(".choice small")) == ["Socket 25 · center to mouth 40"]
   expect cuts(tab) == ["210", "324", "210"]
@@ -64,7 +64,7 @@ test "a stock that was saved out of order, or with an elbow twice, is put right 
   elbows = [60, 30, 60].map(
     angle => `{"angle":ANGLE,"socket":20,"center_to_mouth":33}`.replace("ANGLE", "{angle}")
   )
-  tab.store(:local, "pipe-corner.stock", `{"elbows":[ALL]}`.replace("ALL", elbows.join(",")))
+  tab.store(:unsent, "pipe-corner.stock", `{"elbows":[ALL]}`.replace("ALL", elbows.join(",")))
   tab.reload()
   expect tab.texts(css(".choice strong")) == ["30° elbow", "60° elbow"]
   expect chosen(tab) == ["30° elbow"]

@@ -62,11 +62,11 @@ fn numbers_in(text: Str) -> List<F64> {
 }
 
 // The ways in which a saved elbow can be wrong.
-pub table Damage    | entry: Str {
-  flat          | `{"angle":0,"socket":20,"center_to_mouth":33}`
-  too_sharp     | `{"angle":135,"socket":20,"center_to_mouth":33}`
-  no_socket     | `{"angle":60,"socket":0,"center_to_mouth":33}`
-  mouth_inside  | `{"angle":60,"socket":20,"center_to_mouth":19}`
-  field_missing | `{"angle":60,"socket":20}`
-  no_record     | `null`
+pub table Damage | entry: Str {
+  flat           | `{"angle":0,"socket":20,"center_to_mouth":33}`
+  too_sharp      | `{"angle":135,"socket":20,"center_to_mouth":33}`
+  no_socket      | `{"angle":60,"socket":0,"center_to_mouth":33}`
+  mouth_inside   | `{"angle":60,"socket":20,"center_to_mouth":19}`
+  field_missing  | `{"angle":60,"socket":20}`
+  no_record      | `null`
 }

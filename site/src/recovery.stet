@@ -3,6 +3,7 @@
 import json { Json }
 import ./elbow { Elbow }
 import ./entry { JobForm }
+import ./plan { Choice }
 import ./stock { Stock, example_stock }
 
 data Entries { elbows: List<json.RawJson> }
@@ -19,4 +20,9 @@ pub fn recover_form(saved: Text?) -> JobForm {
   text = saved else return JobForm {}
   json.try_decode<JobForm>(text)
     else JobForm { sideways: "", vertical: "", room: "", end_socket: "", diameter: "" }
+}
+
+// Without her choice the cuts are still right, for the elbow that the page names.
+pub fn recover_choice(saved: Text?) -> Choice {
+  json.try_decode<Choice>(saved else return Choice {}) else Choice {}
 }

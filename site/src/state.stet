@@ -4,20 +4,26 @@ import widgets/toasts
 import ./angle { angle_text }
 import ./elbow { Elbow }
 import ./entry { Field }
-import ./plan { Choice, planned_route }
-import ./recovery { recover_form, recover_stock }
+import ./plan { planned_route }
+import ./recovery { recover_choice, recover_form, recover_stock }
 import ./words { say }
 
 const form_key = "pipe-corner.job"
 const stock_key = "pipe-corner.stock"
+const choice_key = "pipe-corner.choice"
 
 // These stand in while nothing that can be read is saved.
-var recovered_form = recover_form(Storage.get(:local, form_key))
-var recovered_stock = recover_stock(Storage.get(:local, stock_key))
+var recovered_form = recover_form(saved_text(form_key))
+var recovered_stock = recover_stock(saved_text(stock_key))
+var recovered_choice = recover_choice(saved_text(choice_key))
 
-live saved_form = storage.slot(form_key, @recovered_form)
-live saved_stock = storage.slot(stock_key, @recovered_stock)
-live saved_choice = storage.slot("pipe-corner.choice", Choice {})
+// This is the one area that outlasts a browser that's killed.
+live saved_form = storage.slot(form_key, @recovered_form, area: :unsent)
+live saved_stock = storage.slot(stock_key, @recovered_stock, area: :unsent)
+live saved_choice = storage.slot(choice_key, @recovered_choice, area: :unsent)
+
+// Earlier versions of the page saved in `:local`.
+fn saved_text(key: Str) -> Text? { Storage.get(:unsent, key) else Storage.get(:local, key) }
 
 pub live form = @saved_form.value
 pub live job = @form.job()

@@ -5,9 +5,9 @@ import ./helpers { Damage, cuts, measure }
 with test_tabs
 
 fn open_with(key: Str, saved: Str) -> BrowserTab {
-  tab = open_blank_tab()
-  tab.store(:local, key, saved)
-  tab.visit("/")
+  tab = open_tab("/")
+  tab.store(:unsent, key, saved)
+  tab.reload()
   tab
 }
 
@@ -50,4 +50,23 @@ test "all that she enters is saved where a killed browser won't lose it" {
   expect tab.stored_keys(:local).is_empty()
   tab.reload()
   expect cuts(tab) == ["157", "980", "158"]
+}
+
+test "what an earlier version saved is carried on with" {
+  tab = open_blank_tab()
+  elbow = `{"angle":30.00,"socket":18,"center_to_mouth":28}`
+  usual = `{"angle":45.00,"socket":22,"center_to_mouth":30}`
+  tab.store(:local, "pipe-corner.job", `{"sideways":"300","vertical":"400","room":"1201"}`)
+  tab.store(:local, "pipe-corner.stock", `{"elbows":[` + "{elbow},{usual}]}")
+  tab.store(:local, "pipe-corner.choice", `{"first_cut":100,"elbow":` + "{elbow}}")
+  tab.visit("/")
+  expect cuts(tab) == ["100", "980", "215"]
+
+  // A change to one part of each leaves the rest, and is what she finds next time.
+  tab.type("Room along the run", "1301")
+  tab.click("Center it")
+  tab.click("Edit the 45° elbow")
+  tab.click("Remove")
+  tab.reload()
+  expect cuts(tab) == ["207", "980", "208"] and tab.texts(css(".choice strong")) == ["30° elbow"]
 }

@@ -22,7 +22,9 @@ pub view ElbowList() {
     <p class="hint">
       {say(if state.elbows.is_empty() { :no_elbows } else { :stock_hint })}
     </p>
-    if state.is_stock_damaged { <p class="alert warning" role="status">{say(:stock_damaged)}</p> }
+    if state.is_stock_damaged {
+      <p class="alert warning" role="status">{say(:stock_damaged)}</p>
+    }
     <ul>
       for elbow in state.elbows key "{elbow.angle} {elbow.socket} {elbow.center_to_mouth}" {
         <ElbowRow elbow={elbow} on.open={@editing = :stocked(elbow)}/>

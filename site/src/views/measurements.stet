@@ -8,7 +8,9 @@ pub view Measurements() {
   <section class="panel measurements">
     <h2>{say(:measure)}</h2>
     <p class="hint">{say(:measure_hint)}</p>
-    if state.is_form_damaged { <p class="alert warning" role="status">{say(:form_damaged)}</p> }
+    if state.is_form_damaged {
+      <p class="alert warning" role="status">{say(:form_damaged)}</p>
+    }
     <div class="fields">
       <LengthField field={:sideways} label={say(:sideways_offset)}/>
       <Either
