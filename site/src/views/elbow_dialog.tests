@@ -1,4 +1,4 @@
-import test_tabs { BrowserTab, css, in_row, open_tab }
+import test_tabs { BrowserTab, css, in_row, open_tab, role }
 import ../helpers { choose, chosen, cuts }
 
 with test_tabs
@@ -145,4 +145,18 @@ test "of two elbows with one angle, the same is used after an undo or an edit th
     for button in buttons { tab.click(button) }
     expect cuts(tab) == ["217", "338", "217"]
   }
+}
+
+// On a phone, that's how the keyboard is put away.
+test "a tap beside the dialog doesn't throw away what she has typed" {
+  tab = open_tab("/")
+  tab.click(each("Add an elbow", "Edit the 30° elbow"))
+  tab.type("Angle", "60")
+  tab.type("Socket depth", "20")
+  tab.point_at(css("dialog"), 10, 10)
+  tab.point_at(css("dialog"), -30, 10)
+  tab.pointer_down()
+  tab.pointer_up()
+  expect tab.is_visible(role(:dialog))
+  expect tab.value("Angle") == "60" and tab.value("Socket depth") == "20"
 }
