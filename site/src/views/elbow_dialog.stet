@@ -24,7 +24,8 @@ pub view ElbowDialog(original: Elbow?, on.close) {
     on.close()
   }
 
-  <dialog.Dialog aria-label={@title} on.close={on.close()}>
+  // This kind stays open after a stray tap outside it, which would lose what she has typed.
+  <dialog.AlertDialog role="dialog" aria-label={@title} on.close={on.close()}>
     <form on.submit={save()}>
       <h2>{@title}</h2>
       <Diagram/>
@@ -50,7 +51,7 @@ pub view ElbowDialog(original: Elbow?, on.close) {
         <button class="primary">{say(:save)}</button>
       </footer>
     </form>
-  </dialog.Dialog>
+  </dialog.AlertDialog>
 }
 
 view Fields(edit draft: ElbowForm, shows_problems: Bool) {
