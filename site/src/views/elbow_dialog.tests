@@ -160,3 +160,11 @@ test "a tap beside the dialog doesn't throw away what she has typed" {
   expect tab.is_visible(role(:dialog))
   expect tab.value("Angle") == "60" and tab.value("Socket depth") == "20"
 }
+
+test "when she adds her own 45° elbow, the cut list says which of the two it's for" {
+  tab = open_tab("/")
+  tab.click("Add an elbow")
+  fill(tab, "45", "25", "40")
+  expect cuts(tab) == ["217", "338", "217"]
+  expect tab.has_text(css(".cut-list"), "Socket 22 · center to mouth 30")
+}
