@@ -1,5 +1,5 @@
 import test_tabs { BrowserTab, css, in_row, open_tab, role }
-import ../helpers { choose, chosen, cuts }
+import ../helpers { Reading, choose, chosen, cuts, expect_to_arrive }
 
 with test_tabs
 
@@ -167,4 +167,23 @@ test "when she adds her own 45° elbow, the cut list says which of the two it's 
   fill(tab, "45", "25", "40")
   expect cuts(tab) == ["217", "338", "217"]
   expect tab.has_text(css(".cut-list"), "Socket 22 · center to mouth 30")
+}
+
+// One is listed after the example and one before it. Only the example fits in the last room.
+test "with two elbows of one angle, the cut list alone is enough to arrive at B" {
+  tab = open_tab("/")
+  (socket, center_to_mouth) = each((25, 40), (18, 33))
+  tab.click("Add an elbow")
+  fill(tab, "45", "{socket}", "{center_to_mouth}")
+  follow_cut_list(tab, 700)
+  tab.click(css(".choice small", text: "Socket {socket} · center to mouth {center_to_mouth}"))
+  follow_cut_list(tab, 700)
+  tab.type("Room along the run", "355")
+  follow_cut_list(tab, 355)
+}
+
+fn follow_cut_list(tab: BrowserTab, room: Int) {
+  elbows = tab.texts(css(".cut-list header > :not(h2)")).join(" ")
+  turn = tab.texts(css(".turn")).join("")
+  expect_to_arrive(Reading { elbows, cuts: cuts(tab), turn }, room, -200, 150)
 }
