@@ -1,3 +1,5 @@
+.sizes { flex-basis: 100%; text-align: end; }
+
 ol { display: grid; gap: 6px; margin: 0; padding: 0; list-style: none; }
 li { display: grid; grid-template-columns: auto minmax(0, 1fr) minmax(7rem, auto); align-items: center; gap: 10px; margin: 0; }
 

@@ -11,6 +11,8 @@ pub view CutList(route: Route) {
     <header>
       <h2>{say(:cut_list)}</h2>
       <span class="badge primary">{say(:for_elbows(angle_text(route.elbow.angle)))}</span>
+      // She may have two elbows of this angle.
+      <span class="hint sizes">{say(:elbow_sizes(socket, route.elbow.center_to_mouth))}</span>
     </header>
     if state.choice.elbow is some(wanted) and wanted != route.elbow {
       <p class="alert warning" role="status">{say(:fell_back(angle_text(wanted.angle)))}</p>
