@@ -187,3 +187,13 @@ fn follow_cut_list(tab: BrowserTab, room: Int) {
   turn = tab.texts(css(".turn")).join("")
   expect_to_arrive(Reading { elbows, cuts: cuts(tab), turn }, room, -200, 150)
 }
+
+test "an elbow that another tab has measured again doesn't get its old sizes back by Undo" {
+  (one, other) = (open_tab("/"), open_tab("/"))
+  one.click("Edit the 45° elbow")
+  other.click("Edit the 45° elbow")
+  fill(other, "45", "25", "40")
+  one.click("Remove")
+  if one.is_visible("Undo") { one.click("Undo") }
+  expect cuts(one) == ["210", "324", "210"] and angles(one) == "11.25 22.5 30 45 90"
+}
