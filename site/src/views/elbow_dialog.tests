@@ -197,3 +197,18 @@ test "an elbow that another tab has measured again doesn't get its old sizes bac
   if one.is_visible("Undo") { one.click("Undo") }
   expect cuts(one) == ["210", "324", "210"] and angles(one) == "11.25 22.5 30 45 90"
 }
+
+test "Undo is offered just when something was removed, and puts back just that" {
+  (one, other) = (open_tab("/"), open_tab("/"))
+  choose(one, "30")
+  one.click("Edit the 30° elbow")
+  other.click("Edit the {each("30", "90")}° elbow")
+  other.type("Socket depth", "18")
+  other.click(each("Save", "Remove", "Cancel"))
+
+  before = one.texts(css(".choice"))
+  one.click("Remove")
+  expect one.is_visible("Undo") == (one.texts(css(".choice")) != before)
+  if one.is_visible("Undo") { one.click("Undo") }
+  expect one.texts(css(".choice")) == before
+}
