@@ -53,8 +53,11 @@ pub fn save_elbow(elbow: Elbow, replaced: Elbow?) {
 pub action remove_elbow(elbow: Elbow) {
   overlap if running
 
+  // Another tab may have changed this elbow since its dialog opened.
+  was_removed = @saved_stock.change(stock => stock.remove(elbow))
+  if not was_removed { return }
+
   was_chosen = @choice.elbow == elbow
-  @saved_stock.change(stock => stock.remove(elbow))
   if was_chosen { @saved_choice.change(it => it.elbow = none) }
 
   if await toasts.show_with_button(say(:removed(angle_text(elbow.angle))), say(:undo)) {

@@ -52,12 +52,16 @@ pub fn Stock.add(edit self, elbow: Elbow) {
   @elbows.sort_by(other => (other.angle.units, other.socket, other.center_to_mouth))
 }
 
-pub fn Stock.remove(edit self, elbow: Elbow) {
+// Returns false if she doesn't have it.
+pub fn Stock.remove(edit self, elbow: Elbow) -> ignorable Bool {
+  claim result == (old @elbows).has(elbow)
   claim every other: Elbow {
     @elbows.has(other) == (other != elbow and (old @elbows).has(other))
   }
 
+  if not @elbows.has(elbow) { return false }
   @elbows.retain(other => other != elbow)
+  true
 }
 
 // Says which elbow to plan with. It's the one that's wanted, if she has it and it works. Otherwise
