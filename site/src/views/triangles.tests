@@ -36,3 +36,15 @@ test "triangles that are only lines are still worked out" {
   expect tab.texts(css("dd")) == ["√(300² + 0²) = 300", "300 ÷ sin 90° = 300", "300 × cot 90° = 0"]
   expect proportion(tab, ".along") == "0.00"
 }
+
+test "a calculator gets the answer that's shown, even when it's nearly a half" {
+  tab = open_tab("/")
+
+  // The true offset is 14.4222, and 14.42 would give an advance of 72.49.
+  measure(tab, 8, 12, 700)
+  expect tab.texts(css("dd"))[2..] == ["14.422 ÷ sin 11.25° = 74", "14.422 × cot 11.25° = 73"]
+
+  // It's 100.4988, and 100.50 would round up.
+  measure(tab, 100, 10, 700)
+  expect tab.texts(css("dd"))[2..] == ["100.499 ÷ sin 45° = 142", "100.499 × cot 45° = 100"]
+}
