@@ -1,7 +1,6 @@
 import test_tabs { BrowserTab, css, open_tab }
+import ../angle { Angle }
 import ../helpers { choose, measure, points_of }
-
-with test_tabs
 
 // The width of a drawn triangle over its height, going from its first corner to its last.
 fn proportion(tab: BrowserTab, sheet: Str) -> Text {
@@ -9,7 +8,7 @@ fn proportion(tab: BrowserTab, sheet: Str) -> Text {
   ((points[2].0 - points[0].0) / (points[0].1 - points[2].1)).to_fixed(2)
 }
 
-test "the triangles have their true shapes, and show their working" {
+test "the triangles have their true shapes, and show their working" with test_tabs {
   tab = open_tab("/")
   measure(tab, 100, 200, 1000)
   choose(tab, "22.5")
@@ -29,7 +28,7 @@ test "the triangles have their true shapes, and show their working" {
   expect proportion(tab, ".across") == "0.50"
 }
 
-test "triangles that are only lines are still worked out" {
+test "triangles that are only lines are still worked out" with test_tabs {
   tab = open_tab("/")
   measure(tab, 300, 0, 1000)
   choose(tab, "90")
@@ -37,7 +36,7 @@ test "triangles that are only lines are still worked out" {
   expect proportion(tab, ".along") == "0.00"
 }
 
-test "a calculator gets the answer that's shown, even when it's nearly a half" {
+test "a calculator gets the answer that's shown, even when it's nearly a half" with test_tabs {
   tab = open_tab("/")
 
   // The true offset is 14.4222, and 14.42 would give an advance of 72.49.
@@ -47,4 +46,26 @@ test "a calculator gets the answer that's shown, even when it's nearly a half" {
   // It's 100.4988, and 100.50 would round up.
   measure(tab, 100, 10, 700)
   expect tab.texts(css("dd"))[2..] == ["100.499 ÷ sin 45° = 142", "100.499 × cot 45° = 100"]
+}
+
+// The calculator here has sines and cosines to twelve places.
+fn expect_working_to_agree(offset: Offset, bend: Angle) {
+  shown = unrounded(offset).to_float() else panic("that's no number")
+  (sin, cos) = (F64(angle.sine(bend)) / 1e12, F64(angle.cosine(bend)) / 1e12)
+  expect (shown / sin).round() == F64(offset.travel(bend))
+  expect (shown * cos / sin).round() == F64(offset.advance(bend))
+  expect shown.round() == F64(offset.true_offset())
+}
+
+test "the working gives the page's answers for every small offset" {
+  angles: List<Angle> = [1.00, 11.25, 22.50, 30.00, 45.00, 60.00, 87.50, 90.00]
+  for sideways in 1..=110 {
+    for vertical in 0..=sideways {
+      for bend in angles { expect_working_to_agree(Offset { sideways, vertical }, bend) }
+    }
+  }
+}
+
+test "the working gives the page's answers for any offset" (offset: Offset, bend: Angle) {
+  expect_working_to_agree(offset, bend)
 }
