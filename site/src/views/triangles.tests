@@ -1,5 +1,4 @@
 import test_tabs { BrowserTab, css, open_tab }
-import ../angle { Angle }
 import ../helpers { choose, measure, points_of }
 
 // The width of a drawn triangle over its height, going from its first corner to its last.
@@ -50,8 +49,8 @@ test "a calculator gets the answer that's shown, even when it's nearly a half" w
 
 // The calculator here has sines and cosines to twelve places.
 fn expect_working_to_agree(offset: Offset, bend: Angle) {
-  shown = unrounded(offset).to_float() else panic("that's no number")
-  (sin, cos) = (F64(angle.sine(bend)) / 1e12, F64(angle.cosine(bend)) / 1e12)
+  shown = unrounded(offset, bend).to_float() else panic("that's no number")
+  (sin, cos) = (F64(sine(bend)) / 1e12, F64(cosine(bend)) / 1e12)
   expect (shown / sin).round() == F64(offset.travel(bend))
   expect (shown * cos / sin).round() == F64(offset.advance(bend))
   expect shown.round() == F64(offset.true_offset())
