@@ -19,6 +19,17 @@ list.
 
 It's written in Stet, whose pages are experimental, and has only been tried in Chromium.
 
+## Questions for the owner
+
+- **Should a new elbow be chosen as it's added?** It isn't. If you add your own 45° elbow and leave
+  the example, the cuts may stay those for the example, whose sizes the cut list gives.
+- **Should an elbow need some bare pipe beside it?** None is asked for, so a route can be offered
+  with its fittings touching, which leaves no gap for a welding tool.
+- **Is the tape mark fine enough?** It's in whole millimeters. On 32 mm pipe that can turn the elbow
+  1.8° too far or too little, and so miss B by 31 mm for each meter of true offset.
+- **Should each job be kept apart?** There's one job, which all tabs share, so measuring a second
+  replaces the first. A slide carries over too, until you press Center it.
+
 ## What the brief left open
 
 - **An elbow has a third measurement,** from its center to its mouth, since the socket's depth alone
@@ -27,11 +38,13 @@ It's written in Stet, whose pages are experimental, and has only been tried in C
   at A and B, it's measured to the bottom of their sockets, and the straight pieces have to fill
   those too. Nothing is known about obstacles beside the route.
 - **Both elbows are of one kind,** with an angle from 1° to 90°. Lengths go up to 100 m.
-- **Sockets may touch.** An elbow is offered even if no pipe shows between two fittings. If your
-  welding tool needs a gap, check the bars in the cut list.
+- **Sockets may touch.** If your welding tool needs a gap, take a piece's two sockets from its cut
+  to see how much pipe will show.
 - **Until you choose,** or while your choice doesn't fit, the page uses the working elbow that's
   nearest to 45°. Of two that are equally near, it uses the one that's listed first. The list goes by
   angle, then by socket, and then by center to mouth, each from the smallest.
+- **If what's saved is damaged,** the page says so. It keeps each elbow that it can still read, and
+  doesn't put the examples in place of the rest, or of your measurements.
 - The Arabic hasn't been read by a native speaker, and the trade's local words may differ.
 
 ## The rules
@@ -43,6 +56,7 @@ These are proved for every input, in site/src/offset.stet, route.stet, stock.ste
 - An elbow is offered if, and only if, the pipes are out of line, the route fits the room, and each
   piece is long enough to fill the sockets at both its ends.
 - No cut is zero or less, and no elbow runs into the other, into a coupling, or past A or B.
+  That's measured along the center line, since the page doesn't know how wide a fitting is.
 - A rejected elbow gets every reason that's true, once, with the right numbers, and no other. If the
   pipes are in line, that's the only reason given.
 - The stock is in order, with each kind once. Adding or removing an elbow leaves the others alone.
@@ -64,23 +78,24 @@ handed to the views. All that's before and after is only tested.
   degrees as shown, and clockwise or counterclockwise. They read the copied list for generated jobs,
   and the page for eight. The pipe ends within 1 mm of B along the run. Across the run it's within
   0.5 mm, plus 0.9 mm for each meter of true offset, since the turn is shown to a tenth of a degree.
-  The distance around the pipe is tested on a few examples.
+  Those bounds aren't for the distance around the pipe, which is tested on a few examples.
 - Reading what's typed, saving, and how the choice follows an edit, a removal or an undo. A saved
-  stock is put in order as it's read. If what's saved is damaged, the page says so, keeps each elbow
-  that it can still read, and doesn't put the examples in place of the rest.
+  stock is put in order as it's read. Tests also read damaged saves, and those of earlier versions.
 - All that the page shows. Page tests read back the figures, the lists and the drawings, and compare
   them with answers that were worked out separately. In Arabic they read the cuts, the reasons, the
   rotation, the sums, the corner view's labels and the copied list, and every line has a translation.
 - The printout, at the width of A4: what's on it, what's left off, and that the longest numbers fit.
 
-Nothing tests where the sheets of paper break, that Print opens the browser's dialog, or the message
-for a browser that refuses to copy.
+Four things have only been tried by hand: where the sheets of paper break, that Print calls on the
+browser to print, the message for a browser that refuses to copy, and that your work comes back after
+the browser is killed.
 
 ## The code
 
 In site/src, the rules are in offset, elbow, route, stock and plan, and have no vars or views. entry
-reads the forms, state holds what's saved, and words has the English, which site/catalogs translates.
-drawing/ turns a route into flat shapes and places their labels, and views/ has the markup.
+reads the forms, state holds what's saved, and recovery makes what it can of a damaged save. words has
+the English, which site/catalogs translates. drawing/ turns a route into flat shapes and places their
+labels, and views/ has the markup.
 
 It uses Stet's look, icons, dialog, toasts and data table. It leaves out extra/zoomable, because a
 drag on the corner view turns it, and each drawing is already fitted to its frame. It leaves out
