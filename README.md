@@ -19,16 +19,23 @@ list.
 
 It's written in Stet, whose pages are experimental, and has only been tried in Chromium.
 
-## Questions for the owner
+## What the owner has decided
 
-- **Should a new elbow be chosen as it's added?** It isn't. If you add your own 45° elbow and leave
-  the example, the cuts may stay those for the example, whose sizes the cut list gives.
-- **Should an elbow need some bare pipe beside it?** None is asked for, so a route can be offered
-  with its fittings touching, which leaves no gap for a welding tool.
-- **Is the tape mark fine enough?** It's in whole millimeters. On 32 mm pipe that can turn the elbow
-  1.8° too far or too little, and so miss B by 31 mm for each meter of true offset.
-- **Should each job be kept apart?** There's one job, which all tabs share, so measuring a second
-  replaces the first. A slide carries over too, until you press Center it.
+- **Bare pipe** is the space that your welding or pressing tool needs between fittings. Each of the
+  three pieces is at least its sockets plus that long, with or without couplings. The room that an
+  elbow needs, the slider's ends and the reasons all count it. It starts at 0, also in older saves.
+  Above 0, the copied list and the printout give it.
+- **The tape mark** is the turn, measured around the pipe, to the nearest half millimeter. The page
+  says how far each millimeter that it's off moves the second elbow, and to check against B before
+  you fix the joint. That figure is twice the true offset as shown, divided by the diameter, to the
+  nearest millimeter, with a half going up. The copied list gives the mark and its diameter. With no
+  diameter, all of this is left out.
+- **A new elbow** becomes your choice as it's added, if it works for the job on the page. Otherwise
+  your choice stays.
+- **There's one job,** which all tabs share, so measuring a second replaces the first. A slide
+  carries over, until you press Center it.
+- **A Save that another tab has overtaken** may keep both versions of the elbow, which loses nothing.
+- **The page needs a static host,** and doesn't open from a file.
 
 ## What the brief left open
 
@@ -38,8 +45,7 @@ It's written in Stet, whose pages are experimental, and has only been tried in C
   at A and B, it's measured to the bottom of their sockets, and the straight pieces have to fill
   those too. Nothing is known about obstacles beside the route.
 - **Both elbows are of one kind,** with an angle from 1° to 90°. Lengths go up to 100 m.
-- **Sockets may touch.** If your welding tool needs a gap, take a piece's two sockets from its cut
-  to see how much pipe will show.
+- **Sockets may touch,** unless you ask for bare pipe.
 - **Until you choose,** or while your choice doesn't fit, the page uses the working elbow that's
   nearest to 45°. Of two that are equally near, it uses the one that's listed first. The list goes by
   angle, then by socket, and then by center to mouth, each from the smallest.
