@@ -20,7 +20,8 @@ pub fn planned_route(measured: Job?, stock: Stock, choice: Choice) -> Route? {
     measured == found.job and stock.should_use(found.elbow, found.job, choice.elbow)
   }
 
-  // The first cut is as near to where she slid it as the sockets allow, or else it's centered.
+  // The first cut is as near to where she slid it as the sockets and the bare pipe allow, or else
+  // it's centered.
   claim if result is some(found) {
     match choice.first_cut {
       some(cut) => found.first.cut == cut.clamp(found.shortest_straight(), found.longest_straight())

@@ -9,8 +9,9 @@ import ./length { Length }
 import ./offset { Offset }
 
 // The new pipe starts at A and ends at B, which are `room` apart along the run. `end_socket` is how
-// deep it goes into the coupling at each of them, and is 0 if there are none.
-pub data Job { offset: Offset, room: Length, end_socket: Length }
+// deep it goes into the coupling at each of them, and is 0 if there are none. `bare_pipe` is how
+// much of each piece has to show between its fittings, for her tool to grip.
+pub data Job { offset: Offset, room: Length, end_socket: Length, bare_pipe: Length = 0 }
 
 // One length of pipe, with the allowance for the fitting at each of its ends.
 pub data Piece { start_allowance: Int, cut: Int, end_allowance: Int, center_to_center: Int }
@@ -39,10 +40,11 @@ pub type Route {
   claim @middle.center_to_center == @job.offset.travel(@elbow.angle)
   claim @advance == @job.offset.advance(@elbow.angle)
   claim @first.center_to_center + @advance + @last.center_to_center == @job.room
-  // Each piece is long enough to fill the sockets at both of its ends.
-  claim @middle.cut >= 2 * @elbow.socket
-  claim @first.cut >= @job.end_socket + @elbow.socket
-  claim @last.cut >= @elbow.socket + @job.end_socket
+  // Each piece is long enough to fill the sockets at both of its ends, and still show the bare
+  // pipe.
+  claim @middle.cut >= 2 * @elbow.socket + @job.bare_pipe
+  claim @first.cut >= @job.end_socket + @elbow.socket + @job.bare_pipe
+  claim @last.cut >= @elbow.socket + @job.end_socket + @job.bare_pipe
 
 spec fn adds_up(piece: Piece) -> Bool {
   piece.start_allowance + piece.cut + piece.end_allowance == piece.center_to_center
@@ -62,14 +64,21 @@ pub proof fn can_be_built(route: Route) {
   claim route.first.center_to_center - mouth >= route.job.end_socket
   claim route.first.center_to_center + route.advance + mouth
     <= route.job.room - route.job.end_socket
+
+  // Her tool fits between each fitting's mouth and the next.
+  spec tool = route.job.bare_pipe
+  claim route.first.center_to_center - mouth - route.job.end_socket >= tool
+  claim route.middle.center_to_center - 2 * mouth >= tool
+  claim route.job.room - route.job.end_socket
+    >= route.first.center_to_center + route.advance + mouth + tool
 }
 
-pub type Reason = in_line | too_long(room_needed: Int) | too_tight(middle_cut: Int, sockets: Int)
+pub type Reason = in_line | too_long(room_needed: Int) | too_tight(middle_cut: Int, needed: Int)
 
 pub type Verdict = offered(Route) | rejected(List<Reason>)
 
 spec fn least_room(job: Job, elbow: Elbow) -> Int {
-  job.offset.advance(elbow.angle) + 2 * (elbow.center_to_mouth + job.end_socket)
+  job.offset.advance(elbow.angle) + 2 * (elbow.center_to_mouth + job.end_socket + job.bare_pipe)
 }
 
 spec fn pipe_between(job: Job, elbow: Elbow) -> Int {
@@ -81,15 +90,15 @@ spec fn is_in_line(job: Job) -> Bool { job.offset.sideways == 0 and job.offset.v
 pub spec fn works(job: Job, elbow: Elbow) -> Bool {
   not is_in_line(job)
     and least_room(job, elbow) <= job.room
-    and pipe_between(job, elbow) >= 2 * elbow.socket
+    and pipe_between(job, elbow) >= 2 * elbow.socket + job.bare_pipe
 }
 
 spec fn is_true(reason: Reason, job: Job, elbow: Elbow) -> Bool {
   match reason {
     :in_line => is_in_line(job)
     :too_long(needed) => needed == least_room(job, elbow) and needed > job.room
-    :too_tight(cut, sockets) =>
-      cut == pipe_between(job, elbow) and cut < sockets == 2 * elbow.socket
+    :too_tight(cut, needed) =>
+      cut == pipe_between(job, elbow) and cut < needed == 2 * elbow.socket + job.bare_pipe
   }
 }
 
@@ -118,11 +127,12 @@ pub fn judge(job: Job, elbow: Elbow) -> Verdict {
   allowance = elbow.allowance()
   advance = job.offset.advance(elbow.angle)
   middle = piece(job.offset.travel(elbow.angle), allowance, allowance)
-  room_needed = advance + 2 * (allowance + elbow.socket + job.end_socket)
+  room_needed = advance + 2 * (allowance + elbow.socket + job.end_socket + job.bare_pipe)
+  shortest_middle = 2 * elbow.socket + job.bare_pipe
 
   var reasons = List<Reason>()
   if room_needed > job.room { reasons.push(:too_long(room_needed)) }
-  if middle.cut < 2 * elbow.socket { reasons.push(:too_tight(middle.cut, 2 * elbow.socket)) }
+  if middle.cut < shortest_middle { reasons.push(:too_tight(middle.cut, shortest_middle)) }
   if not reasons.is_empty() { return :rejected(reasons) }
 
   straight = job.room - advance
@@ -137,22 +147,24 @@ fn piece(center_to_center: Int, start_allowance: Int, end_allowance: Int) -> Pie
 }
 
 // The two straight pieces can trade length, which slides the offset along the run. At its shortest,
-// a piece has no bare pipe between its fittings.
+// a piece shows just the bare pipe that she asked for.
 pub fn Route.shortest_straight(self) -> Int {
   spec bare = @first.center_to_center - @elbow.center_to_mouth - @job.end_socket
-  claim result == @first.cut - bare
+  claim result == @first.cut - (bare - @job.bare_pipe)
 
-  @elbow.socket + @job.end_socket
+  @elbow.socket + @job.end_socket + @job.bare_pipe
 }
 
 // At its longest, it also has all of the room that's to spare.
 pub fn Route.longest_straight(self) -> Int {
-  claim result == @elbow.socket + @job.end_socket + (@job.room - least_room(@job, @elbow))
+  spec spare = @job.room - least_room(@job, @elbow)
+  claim result == @elbow.socket + @job.end_socket + @job.bare_pipe + spare
 
   @first.cut + @last.cut - @shortest_straight()
 }
 
-// Returns the route with its first piece as near to `wanted` as the sockets allow.
+// Returns the route with its first piece as near to `wanted` as the sockets and the bare pipe
+// allow.
 pub fn Route.with_first_cut(self, wanted: Int) -> Route {
   claim result.job == @job and result.elbow == @elbow
   claim result.first.cut == wanted.clamp(@shortest_straight(), @longest_straight())
@@ -167,7 +179,7 @@ pub fn Route.with_first_cut(self, wanted: Int) -> Route {
 pub fn Route.room_needed(self) -> Int {
   claim result == least_room(@job, @elbow)
 
-  @advance + 2 * (@elbow.center_to_mouth + @job.end_socket)
+  @advance + 2 * (@elbow.center_to_mouth + @job.end_socket + @job.bare_pipe)
 }
 
 pub fn Route.total_cut(self) -> Int {

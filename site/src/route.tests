@@ -45,6 +45,27 @@ test "the offset slides along the run until a piece just fills its sockets" {
   expect cuts(route.with_first_cut(Int.max_value())) == [444, 689, 38]
 }
 
+test "the bare pipe is needed on each straight piece, with or without couplings" {
+  job = Job { ..job_of(300, 400, 608), bare_pipe: 7 }
+  expect cuts(offered(job)) == [45, 689, 45]
+  expect judge(Job { ..job, room: 607 }, elbow_45) == :rejected([:too_long(608)])
+  expect cuts(offered(Job { ..job, room: 568, end_socket: 0 })) == [25, 689, 25]
+  expect judge(Job { ..job, room: 567, end_socket: 0 }, elbow_45) == :rejected([:too_long(568)])
+}
+
+test "the bare pipe is needed once between the elbows" {
+  // The travel is 70.7.
+  job = Job { ..job_of(0, 50, 1000), bare_pipe: 17 }
+  expect offered(job).middle.cut == 53
+  expect judge(Job { ..job, bare_pipe: 18 }, elbow_45) == :rejected([:too_tight(53, 54)])
+}
+
+test "the offset can't be slid over the bare pipe" {
+  route = offered(Job { ..job_of(300, 400, 1000), bare_pipe: 7 })
+  expect cuts(route.with_first_cut(44)) == [45, 689, 437]
+  expect cuts(route.with_first_cut(438)) == [437, 689, 45]
+}
+
 type Small = Int where 0 <= it <= 1000
 
 // This follows the cut list as a plumber would, and doesn't use the triangles.

@@ -24,12 +24,15 @@ pub fn along(distance: F64) -> Point { vec3(distance, 0.0, 0.0) }
 // In a long room the offset would be a speck, so the bare parts of the straight pieces are shrunk.
 pub fn is_shortened(route: Route) -> Bool { bare_length(route) > most_bare_length(route) }
 
-fn bare_length(route: Route) -> Int { route.job.room - route.room_needed() }
+fn bare_length(route: Route) -> Int { route.job.room - route.advance - 2 * covered_length(route) }
 fn most_bare_length(route: Route) -> Int { 2 * route.middle.center_to_center }
+
+// How much of a straight piece's center line is inside its fittings.
+fn covered_length(route: Route) -> Int { route.elbow.center_to_mouth + route.job.end_socket }
 
 fn drawn_length(route: Route, center_to_center: Int) -> F64 {
   if not is_shortened(route) { return F64(center_to_center) }
-  covered = route.elbow.center_to_mouth + route.job.end_socket
+  covered = covered_length(route)
   F64(covered)
     + F64((center_to_center - covered) * most_bare_length(route)) / F64(bare_length(route))
 }

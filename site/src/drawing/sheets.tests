@@ -36,6 +36,19 @@ test "each side is as long as its label says" (offset: Offset, angle: Angle) {
   }
 }
 
+test "the same cuts are drawn the same, whatever bare pipe was asked for" {
+  elbow = Elbow { angle: 45.00, socket: 22, center_to_mouth: 30 }
+  job = Job {
+    offset: Offset { sideways: 300, vertical: 400 },
+    room: each(2100, 50_000),
+    end_socket: 22,
+  }
+
+  :offered(without) = judge(job, elbow) else panic("the elbow was rejected")
+  :offered(asked) = judge(Job { ..job, bare_pipe: 600 }, elbow) else panic("the elbow was rejected")
+  expect Model(asked).solids() == Model(without).solids()
+}
+
 test "names and rulers are on the parts that they're about" {
   elbow = Elbow { angle: 45.00, socket: 22, center_to_mouth: 30 }
   job = Job { offset: Offset { sideways: 300, vertical: 400 }, room: 1000, end_socket: 22 }
