@@ -43,6 +43,8 @@
   "site/src/words.Say.room_hint: From A to B, measured to the bottom of any sockets": "من A إلى B، حتى قاع التجويف إن وُجد",
   "site/src/words.Say.coupling_socket: Coupling socket": "تجويف الوصلة",
   "site/src/words.Say.coupling_hint: Its depth at A and at B, or 0 for none": "عمقه عند A وعند B، أو 0 إن لم توجد وصلة",
+  "site/src/words.Say.bare_pipe: Bare pipe": "الجزء المكشوف",
+  "site/src/words.Say.bare_pipe_hint: The space that your tool needs between fittings": "ما تحتاجه أداتك من الماسورة بين وصلة وأخرى",
   "site/src/words.Say.bad_length: Enter whole millimeters, from 0 to {most}.": "أدخلي مليمترات بلا كسور، من 0 إلى {most}.",
   "site/src/words.Say.unfinished: Finish the measurements to see the route.": "أكملي القياسات ليظهر المسار.",
   "site/src/words.Say.form_damaged: Your saved measurements couldn’t be read. Enter them again.": "تعذّرت قراءة قياساتك المحفوظة. أدخليها من جديد.",
@@ -53,6 +55,8 @@
   "site/src/words.Say.too_long: Too long: needs {needed} mm of room, {over} more than you have.": "المسار طويل: يحتاج {needed} مم، أي أكثر من المتاح بمقدار {over}.",
   "site/src/words.Say.too_tight: Too tight: the middle piece would be {cut} mm, and its two sockets need {sockets}.": "المسار ضيّق: طول القطعة الوسطى {cut} مم، وتجويفاها يحتاجان {sockets}.",
   "site/src/words.Say.no_pipe: Too tight: there would be no pipe between the elbows, and their two sockets need {sockets} mm.": "المسار ضيّق: لا يبقى مكان لماسورة بين الكوعين، وتجويفاهما يحتاجان {sockets} مم.",
+  "site/src/words.Say.too_tight_bare: Too tight: the middle piece would be {cut} mm, and its two sockets and the bare pipe need {needed}.": "المسار ضيّق: طول القطعة الوسطى {cut} مم، وتجويفاها مع الجزء المكشوف يحتاجان {needed}.",
+  "site/src/words.Say.no_pipe_bare: Too tight: there would be no pipe between the elbows, and their two sockets and the bare pipe need {needed} mm.": "المسار ضيّق: لا يبقى مكان لماسورة بين الكوعين، وتجويفاهما مع الجزء المكشوف يحتاجان {needed} مم.",
   "site/src/words.Say.in_line: Not needed: the pipes are already in line.": "لا حاجة إليه: الماسورتان على استقامة واحدة.",
   "site/src/words.Say.cut_list: Cut list": "أطوال القص",
   "site/src/words.Say.for_elbows: For two {angle}° elbows": "لكوعين بزاوية {angle}°",
@@ -127,6 +131,7 @@
   "site/src/words.Say.copied: Copied, ready to paste in a message.": "نُسخت الأطوال، ويمكنك لصقها في رسالة.",
   "site/src/words.Say.not_copied: This browser wouldn’t copy it.": "لم يسمح المتصفح بالنسخ.",
   "site/src/words.Say.job_is: {side} {sideways} mm, {level} {vertical} mm, in {room} mm of room": "{side} {sideways} مم، {level} {vertical} مم، والمسافة المتاحة {room} مم",
+  "site/src/words.Say.bare_pipe_is: Bare pipe: at least {length} mm on each piece": "الجزء المكشوف: {length} مم على الأقل من كل قطعة",
   "site/src/words.Say.cut_is: {number}. {name}: {length} mm": "{number}. {name}\u200f: {length} مم",
   "site/src/words.Say.rotation_is: Rotate the first elbow from the top, looking from A: {degrees}° {way}": "أديري الكوع الأول من الأعلى، وأنتِ تنظرين من A\u200f: {degrees}° {way}",
   "document: Pipe Around the Corner": "ماسورة حول الزاوية",

@@ -8,7 +8,7 @@ import ./length { Length }
 import ./offset { Offset }
 import ./route { Job }
 
-pub type Field = sideways | vertical | room | end_socket | diameter
+pub type Field = sideways | vertical | room | end_socket | bare_pipe | diameter
 
 pub data JobForm {
   sideways: Text = "200",
@@ -17,6 +17,7 @@ pub data JobForm {
   is_down: Bool = false,
   room: Text = "700",
   end_socket: Text = "22",
+  bare_pipe: Text = "0",
   diameter: Text = "32",
 }
 
@@ -28,6 +29,7 @@ pub fn JobForm.text(self, field: Field) -> edit Text {
     :vertical => @vertical
     :room => @room
     :end_socket => @end_socket
+    :bare_pipe => @bare_pipe
     :diameter => @diameter
   }
 }
@@ -41,7 +43,12 @@ pub fn JobForm.job(self) -> Job? {
     is_down: @is_down,
   }
 
-  Job { offset, room: try read_length(@room), end_socket: try read_length(@end_socket) }
+  Job {
+    offset,
+    room: try read_length(@room),
+    end_socket: try read_length(@end_socket),
+    bare_pipe: try read_length(@bare_pipe),
+  }
 }
 
 pub data ElbowForm { angle: Text = "", socket: Text = "", center_to_mouth: Text = "" }

@@ -18,8 +18,14 @@ pub fn recover_stock(saved: Text?) -> Stock {
 
 pub fn recover_form(saved: Text?) -> JobForm {
   text = saved else return JobForm {}
-  json.try_decode<JobForm>(text)
-    else JobForm { sideways: "", vertical: "", room: "", end_socket: "", diameter: "" }
+  json.try_decode<JobForm>(text) else JobForm {
+    sideways: "",
+    vertical: "",
+    room: "",
+    end_socket: "",
+    bare_pipe: "",
+    diameter: "",
+  }
 }
 
 // Without her choice the cuts are still right, for the elbow that the page names.

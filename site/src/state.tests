@@ -1,5 +1,5 @@
 // What's saved comes back as she left it, or else the page says that it hasn't.
-import test_tabs { BrowserTab, css, open_blank_tab, open_tab }
+import test_tabs { BrowserTab, TabStorageArea, css, open_blank_tab, open_tab }
 import ./helpers { Damage, cuts, measure }
 
 with test_tabs
@@ -24,6 +24,25 @@ test "an example never passes for something that she saved" {
   tab = open_with(key, saved)
   expect tab.count(css(".alert")) == 1 and tab.is_visible(css("{panel} .alert"))
   expect tab.count(css(".cut-list")) == 0
+}
+
+test "after damage, the bare pipe has to be entered again like the other measurements" {
+  tab = open_with(form_key, `{"bare_pipe":"10","room":7`)
+  measure(tab, 200, 150, 700)
+  tab.type("Coupling socket", "22")
+  expect tab.value("Bare pipe") == "" and cuts(tab).is_empty()
+  tab.type("Bare pipe", "10")
+  expect cuts(tab) == ["217", "338", "217"]
+}
+
+test "a job that was saved before there was bare pipe has none, and no warning" {
+  tab = open_tab("/")
+  offset = `"sideways":"200","vertical":"150","is_left":true,"is_down":false`
+  saved = "\{{offset}," + `"room":"354","end_socket":"22","diameter":"32"}`
+  tab.store(each(TabStorageArea.unsent, TabStorageArea.local), form_key, saved)
+  tab.reload()
+  expect tab.value("Bare pipe") == "0" and cuts(tab) == ["44", "338", "44"]
+  expect tab.count(css(".alert, .problem")) == 0
 }
 
 test "the elbows that were recovered are saved with her next change, which ends the warning" {

@@ -22,10 +22,12 @@ pub fn heading(route: Route) -> List<Text> {
   side = say(if offset.is_left { :left } else { :right })
   level = say(if offset.is_down { :down } else { :up })
   sizes = say(:elbow_sizes(elbow.socket, elbow.center_to_mouth))
-  [
+  var lines: List<Text> = [
     say(:job_is(offset.sideways, side, offset.vertical, level, route.job.room)),
     "{say(:for_elbows(angle_text(elbow.angle)))} ({sizes})",
   ]
+  if route.job.bare_pipe > 0 { lines.push(say(:bare_pipe_is(route.job.bare_pipe))) }
+  lines
 }
 
 // Which way the first elbow is rotated.

@@ -20,6 +20,8 @@ pub table Say                           | text: Literal? {
   room_hint                             | `From A to B, measured to the bottom of any sockets`
   coupling_socket                       | `Coupling socket`
   coupling_hint                         | `Its depth at A and at B, or 0 for none`
+  bare_pipe                             | `Bare pipe`
+  bare_pipe_hint                        | `The space that your tool needs between fittings`
   bad_length(most: Int)                 | `Enter whole millimeters, from 0 to {most}.`
   unfinished                            | `Finish the measurements to see the route.`
   form_damaged                          | `Your saved measurements couldn’t be read. Enter them again.`
@@ -31,6 +33,8 @@ pub table Say                           | text: Literal? {
   too_long(needed: Int, over: Int)      | `Too long: needs {needed} mm of room, {over} more than you have.`
   too_tight(cut: Int, sockets: Int)     | `Too tight: the middle piece would be {cut} mm, and its two sockets need {sockets}.`
   no_pipe(sockets: Int)                 | `Too tight: there would be no pipe between the elbows, and their two sockets need {sockets} mm.`
+  too_tight_bare(cut: Int, needed: Int) | `Too tight: the middle piece would be {cut} mm, and its two sockets and the bare pipe need {needed}.`
+  no_pipe_bare(needed: Int)             | `Too tight: there would be no pipe between the elbows, and their two sockets and the bare pipe need {needed} mm.`
   in_line                               | `Not needed: the pipes are already in line.`
 
   cut_list                              | `Cut list`
@@ -114,6 +118,7 @@ pub table Say                           | text: Literal? {
   copied                                | `Copied, ready to paste in a message.`
   not_copied                            | `This browser wouldn’t copy it.`
   job_is(sideways: Int, side: Text, vertical: Int, level: Text, room: Int) | `{side} {sideways} mm, {level} {vertical} mm, in {room} mm of room`
+  bare_pipe_is(length: Int)             | `Bare pipe: at least {length} mm on each piece`
   cut_is(number: Int, name: Text, length: Int) | `{number}. {name}: {length} mm`
   rotation_is(degrees: Text, way: Text) | `Rotate the first elbow from the top, looking from A: {degrees}° {way}`
 }

@@ -32,6 +32,17 @@ test "in Arabic, each elbow is offered, or says why it isn't" {
     == ["الماسورتان على استقامة واحدة، فلا حاجة إلى أكواع. المسافة بينهما 160 مم."]
 }
 
+test "in Arabic, the reasons and the copied list count the bare pipe" {
+  tab = in_arabic(18, 24, 700)
+  tab.type("الجزء المكشوف", "٣")
+  expect tab.texts(css(".rejected .verdict")) == [
+    "المسار ضيّق: طول القطعة الوسطى 26 مم، وتجويفاها مع الجزء المكشوف يحتاجان 47.",
+    "المسار ضيّق: لا يبقى مكان لماسورة بين الكوعين، وتجويفاهما مع الجزء المكشوف يحتاجان 47 مم.",
+  ]
+  tab.click("نسخ الأطوال")
+  expect (tab.copied() else "").lines()[2] == "الجزء المكشوف: 3 مم على الأقل من كل قطعة"
+}
+
 // Without this mark, a number after "B:" is laid out left to right with it, and so is read before
 // it.
 const right_to_left = "\u{200f}"

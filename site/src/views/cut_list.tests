@@ -59,6 +59,20 @@ test "an offset that was slid still leaves pipe for the sockets when the room sh
   expect cuts(tab) == ["44", "338", "44"] and tab.is_disabled(slider)
 }
 
+test "the bare pipe shows on each piece, wherever the offset is slid" {
+  tab = open_tab("/")
+  tab.type(slider, "44")
+  tab.type("Bare pipe", "10")
+  expect cuts(tab) == ["54", "338", "380"]
+  expect tab.attribute(slider, "min") == "54" and tab.attribute(slider, "max") == "380"
+  tab.click("Center it")
+  expect cuts(tab) == ["217", "338", "217"]
+  tab.press_in(slider, "home")
+  expect cuts(tab) == ["54", "338", "380"]
+  tab.reload()
+  expect tab.value("Bare pipe") == "10" and cuts(tab) == ["54", "338", "380"]
+}
+
 test "the list says so when it isn't for the elbow that was chosen" {
   tab = open_tab("/")
   choose(tab, "30")

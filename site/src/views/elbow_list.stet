@@ -1,8 +1,7 @@
 import icons { Icon }
 import ../angle { Angle, angle_text, radians }
 import ../elbow { Elbow }
-import ../length { Length }
-import ../route { Reason, judge }
+import ../route { Job, Reason, judge }
 import ../state
 import ../words { say }
 import ./elbow_dialog { ElbowDialog }
@@ -59,7 +58,7 @@ view ElbowRow(elbow: Elbow, on.open) {
               {say(:fits(route.room_needed(), job.room))}
             </span>
             :rejected(reasons) => for i, reason in reasons key i {
-              <span class="verdict">{explain(reason, job.room)}</span>
+              <span class="verdict">{explain(reason, job)}</span>
             }
           }
         }
@@ -75,10 +74,12 @@ view ElbowRow(elbow: Elbow, on.open) {
   </li>
 }
 
-fn explain(reason: Reason, room: Length) -> Text {
+fn explain(reason: Reason, job: Job) -> Text {
   match reason {
     :in_line => say(:in_line)
-    :too_long(needed) => say(:too_long(needed, needed - room))
+    :too_long(needed) => say(:too_long(needed, needed - job.room))
+    :too_tight(cut, needed) if job.bare_pipe > 0 =>
+      say(if cut > 0 { :too_tight_bare(cut, needed) } else { :no_pipe_bare(needed) })
     :too_tight(cut, sockets) if cut > 0 => say(:too_tight(cut, sockets))
     :too_tight(_, sockets) => say(:no_pipe(sockets))
   }

@@ -1,7 +1,9 @@
 import test_tabs { css, open_tab }
-import ../helpers { choose, chosen, measure }
+import ../helpers { choose, chosen, cuts, measure }
 
 with test_tabs
+
+const verdict_on_45 = ".elbows li:nth-child(4) .verdict"
 
 test "each elbow is offered, or says why it isn't" {
   tab = open_tab("/")
@@ -30,9 +32,37 @@ test "a small offset is too tight for the sharp elbows" {
 test "an elbow can be both too long and too tight" {
   tab = open_tab("/")
   measure(tab, 18, 24, 130)
-  expect tab.texts(css(".elbows li:nth-child(4) .verdict")) == [
+  expect tab.texts(css(verdict_on_45)) == [
     "Too long: needs 134 mm of room, 4 more than you have.",
     "Too tight: the middle piece would be 26 mm, and its two sockets need 44.",
+  ]
+}
+
+test "the room that an elbow needs counts the bare pipe" {
+  tab = open_tab("/")
+  tab.type("Bare pipe", "10")
+  expect tab.texts(css(verdict_on_45)) == ["Fits: needs 374 of the 700 mm."]
+  expect cuts(tab) == ["217", "338", "217"]
+  tab.type("Room along the run", "374")
+  expect cuts(tab) == ["54", "338", "54"]
+  tab.type("Room along the run", "373")
+  expect tab.texts(css(verdict_on_45)) == ["Too long: needs 374 mm of room, 1 more than you have."]
+  expect chosen(tab) == ["90° elbow"] and cuts(tab) == ["169", "216", "170"]
+}
+
+test "an elbow is too tight if the bare pipe wouldn't show between the two" {
+  tab = open_tab("/")
+  measure(tab, 0, 50, 700)
+  tab.type("Bare pipe", "11")
+  expect cuts(tab) == ["317", "55", "317"]
+  tab.type("Bare pipe", "12")
+  expect tab.texts(css(verdict_on_45)) == [
+    "Too tight: the middle piece would be 55 mm, and its two sockets and the bare pipe need 56.",
+  ]
+  expect chosen(tab) == ["30° elbow"] and cuts(tab) == ["300", "88", "301"]
+  tab.type("Vertical offset", "10")
+  expect tab.texts(css(verdict_on_45)) == [
+    "Too tight: there would be no pipe between the elbows, and their two sockets and the bare pipe need 56 mm.",
   ]
 }
 

@@ -48,6 +48,20 @@ test "the printout has the job, the cuts and the drawings, and none of the butto
   expect tab.texts(controls).is_empty()
 }
 
+test "the copied list and the printout give the bare pipe, if she has asked for any" {
+  tab = open_tab("/")
+  tab.type("Bare pipe", "10")
+  heading: List<Text> = [
+    "Left 200 mm, Up 150 mm, in 700 mm of room",
+    "For two 45° elbows (Socket 22 · center to mouth 30)",
+    "Bare pipe: at least 10 mm on each piece",
+  ]
+  tab.click("Copy the list")
+  expect (tab.copied() else "").starts_with(heading.join("\n") + "\n1. ")
+  tab.set_printing(true)
+  expect tab.texts(css("hgroup p")) == heading
+}
+
 test "the longest numbers are printed whole, in either language" {
   tab = open_tab("/")
   measure(tab, 100_000, 99_999, 100_000)
