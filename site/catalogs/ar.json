@@ -78,6 +78,7 @@
   "site/src/words.Say.dial: The first elbow, seen from A: {degrees}° {way}": "الكوع الأول كما يُرى من A: {degrees}° {way}",
   "site/src/words.Say.pipe_diameter: Pipe’s outside diameter": "قطر الماسورة الخارجي",
   "site/src/words.Say.mark: With a tape, that’s <b>{length} mm</b> around the pipe from its top.": "بشريط القياس: <b>{length} مم</b> حول الماسورة بدءًا من أعلاها.",
+  "site/src/words.Say.mark_miss: Each millimeter that the mark is off moves the second elbow by {length} mm, so check against B before you fix the joint.": "كل مليمتر من الخطأ في العلامة يزيح الكوع الثاني بمقدار {length} مم، فتحقّقي من المحاذاة مع B قبل تثبيت الوصلة.",
   "site/src/words.Say.mark_hint: Give the diameter, to measure the turn with a tape.": "أدخلي القطر لتقيسي الدوران بشريط القياس.",
   "site/src/words.Say.from_corner: From the corner": "من الزاوية",
   "site/src/words.Say.from_top: From the top": "من الأعلى",
@@ -134,6 +135,7 @@
   "site/src/words.Say.bare_pipe_is: Bare pipe: at least {length} mm on each piece": "الجزء المكشوف: {length} مم على الأقل من كل قطعة",
   "site/src/words.Say.cut_is: {number}. {name}: {length} mm": "{number}. {name}\u200f: {length} مم",
   "site/src/words.Say.rotation_is: Rotate the first elbow from the top, looking from A: {degrees}° {way}": "أديري الكوع الأول من الأعلى، وأنتِ تنظرين من A\u200f: {degrees}° {way}",
+  "site/src/words.Say.mark_is: Tape mark: {length} mm around the pipe from its top, for an outside diameter of {diameter} mm": "علامة شريط القياس: {length} مم حول الماسورة بدءًا من أعلاها، لقطر خارجي {diameter} مم",
   "document: Pipe Around the Corner": "ماسورة حول الزاوية",
   "text: Your changes couldn't be saved on this device.": "تعذّر حفظ تغييراتك على هذا الجهاز.",
   "text: A change wasn't kept, because its item has been closed, replaced or removed.": "لم يُحفظ أحد التغييرات لأن عنصره أُغلق أو استُبدل أو حُذف.",

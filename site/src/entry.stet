@@ -4,7 +4,7 @@ import json { Json }
 import unicode
 import ./angle { Angle, Degrees, angle_text }
 import ./elbow { Elbow }
-import ./length { Length }
+import ./length { Diameter, Length }
 import ./offset { Offset }
 import ./route { Job }
 
@@ -50,6 +50,8 @@ pub fn JobForm.job(self) -> Job? {
     bare_pipe: try read_length(@bare_pipe),
   }
 }
+
+pub fn JobForm.pipe_diameter(self) -> Diameter? { Diameter.of(try read_length(@diameter)) }
 
 pub data ElbowForm { angle: Text = "", socket: Text = "", center_to_mouth: Text = "" }
 

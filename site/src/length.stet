@@ -4,3 +4,6 @@
 pub const max_length = 100_000
 
 pub type Length = Int where 0 <= it <= max_length
+
+// A pipe's outside diameter.
+pub type Diameter = Length where it >= 1

@@ -4,7 +4,7 @@
 // side is the *true offset*. The second lies along the run. Its legs are the true offset and the
 // *advance*, and its long side is the *travel*, from one elbow's center to the other's.
 import ./angle { Angle, cosine, sine, trillion }
-import ./length { Length, max_length }
+import ./length { Diameter, Length, max_length }
 
 // Where the far pipe is, for someone who stands at the near one and looks along the run.
 pub data Offset { sideways: Length, vertical: Length, is_left: Bool = false, is_down: Bool = false }
@@ -53,9 +53,19 @@ fn Offset.scaled(self, top: angle.Cosine, bottom: angle.Sine) -> Size {
 // degrees, from 0 to 180.
 pub fn Offset.roll(self) -> F64 { F64(@sideways).atan2(F64(@upward())).to_degrees() }
 
-// The same turn, as a distance around the outside of a pipe.
-pub fn Offset.roll_around(self, diameter: Length) -> Int {
-  (@roll().to_radians() * F64(diameter) / 2.0).round().to_int() else panic("the roll isn't finite")
+// The same turn, as a distance around the outside of a pipe. It's to the nearest half millimeter,
+// since no tape does better.
+pub fn Offset.roll_around(self, diameter: Diameter) -> F64 {
+  exact = @roll().to_radians() * F64(diameter) / 2.0
+  (2.0 * exact).round() / 2.0
+}
+
+// How far the second elbow moves for each millimeter that a mark around the pipe is off.
+pub fn Offset.miss_per_millimeter(self, diameter: Diameter) -> Int {
+  // It's twice the true offset over the diameter, to the nearest millimeter, and a half goes up.
+  claim (2 * result - 1) * diameter <= 4 * @true_offset() < (2 * result + 1) * diameter
+
+  (4 * @true_offset() + diameter) / (2 * diameter)
 }
 
 pub fn Offset.rightward(self) -> Int {

@@ -29,6 +29,13 @@ test "the roll is measured from straight up" {
   expect Offset { sideways: 0, vertical: 50, is_down: true }.roll() == 180.0
 }
 
+test "the miss for each millimeter comes from the true offset as shown, and a half goes up" {
+  expect three_four.miss_per_millimeter(80) == 13 and three_four.miss_per_millimeter(81) == 12
+
+  // The true offset of 141.42 is shown as 141, and would otherwise give 283.
+  expect Offset { sideways: 100, vertical: 100 }.miss_per_millimeter(1) == 282
+}
+
 test "the sides agree with a pocket calculator" (offset: Offset, bend: Angle) {
   true_offset = F64(offset.sideways).hypot(F64(offset.vertical))
   expect F64(offset.true_offset()).is_near(true_offset, 0.501)

@@ -27,6 +27,7 @@ fn saved_text(key: Str) -> Text? { Storage.get(:unsent, key) else Storage.get(:l
 
 pub live form = @saved_form.value
 pub live job = @form.job()
+pub live diameter = @form.pipe_diameter()
 pub live elbows = @saved_stock.value.elbows
 pub live choice = @saved_choice.value
 pub live route = planned_route(@job, @saved_stock.value, @choice)

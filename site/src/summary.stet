@@ -1,18 +1,20 @@
 // Puts a route into words, for a message or the top of a printout.
 import ./angle { angle_text }
+import ./length { Diameter }
 import ./offset { Offset }
 import ./route { Route }
 import ./words { say }
 
-pub fn as_message(route: Route) -> Text {
+pub fn as_message(route: Route, diameter: Diameter?) -> Text {
   offset = route.job.offset
-  lines = heading(route) + [
+  var lines = heading(route) + [
     say(:cut_is(1, say(:first_piece), route.first.cut)),
     say(:cut_is(2, say(:middle_piece), route.middle.cut)),
     say(:cut_is(3, say(:last_piece), route.last.cut)),
     say(:rotation_is(offset.roll().to_fixed(1), way(offset))),
   ]
 
+  if diameter is some(known) { lines.push(say(:mark_is(tape_mark(offset, known), known))) }
   lines.join("\n")
 }
 
@@ -37,4 +39,10 @@ pub fn way(offset: Offset) -> Text {
   }
 
   say(if offset.is_left { :counterclockwise } else { :clockwise })
+}
+
+// Writes the distance around the pipe as it's read from a tape, as in 35.5 or 15.
+pub fn tape_mark(offset: Offset, diameter: Diameter) -> Text {
+  text = offset.roll_around(diameter).to_fixed(1)
+  text.strip_suffix(".0") else text
 }

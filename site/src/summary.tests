@@ -10,7 +10,7 @@ with Intl = messages.English {}
 
 fn follow_message(route: Route, along: Int, rightward: Int, upward: Int) {
   [_, elbows, first, middle, last, rotation] =
-    as_message(route).lines() else panic("a line is missing")
+    as_message(route, none).lines() else panic("a line is missing")
   after_colon: List<Text> =
     [first, middle, last, rotation].map(line => line.cut_text(": ").1 else "")
   expect_to_arrive(

@@ -57,7 +57,8 @@ pub table Say                           | text: Literal? {
   rotate_hint                           | `Start with its open end pointing up, as you look from A toward B.`
   dial(degrees: Text, way: Text)        | `The first elbow, seen from A: {degrees}° {way}`
   pipe_diameter                         | `Pipe’s outside diameter`
-  mark(length: Int)                     | `With a tape, that’s <b>{length} mm</b> around the pipe from its top.`
+  mark(length: Text)                    | `With a tape, that’s <b>{length} mm</b> around the pipe from its top.`
+  mark_miss(length: Int)                | `Each millimeter that the mark is off moves the second elbow by {length} mm, so check against B before you fix the joint.`
   mark_hint                             | `Give the diameter, to measure the turn with a tape.`
 
   from_corner                           | `From the corner`
@@ -121,6 +122,7 @@ pub table Say                           | text: Literal? {
   bare_pipe_is(length: Int)             | `Bare pipe: at least {length} mm on each piece`
   cut_is(number: Int, name: Text, length: Int) | `{number}. {name}: {length} mm`
   rotation_is(degrees: Text, way: Text) | `Rotate the first elbow from the top, looking from A: {degrees}° {way}`
+  mark_is(length: Text, diameter: Int)  | `Tape mark: {length} mm around the pipe from its top, for an outside diameter of {diameter} mm`
 }
 
 pub Say is translated

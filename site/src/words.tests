@@ -58,6 +58,7 @@ test "in Arabic, the list is copied with each number in its place" {
     "2. بين الكوعين{right_to_left}: 988 مم",
     "3. من الكوع الثاني إلى B{right_to_left}: 162 مم",
     "أديري الكوع الأول من الأعلى، وأنتِ تنظرين من A{right_to_left}: 143.1° عكس عقارب الساعة",
+    "علامة شريط القياس: 40 مم حول الماسورة بدءًا من أعلاها، لقطر خارجي 32 مم",
   ]
 }
 
@@ -73,7 +74,10 @@ test "in Arabic, the first elbow turns toward the side that she pressed" {
     expect tab.texts(css(".turn")) == [turn]
   }
 
-  expect tab.texts(css(".mark")) == ["بشريط القياس: 10 مم حول الماسورة بدءًا من أعلاها."]
+  expect tab.texts(css(".mark")) == ["بشريط القياس: 10.5 مم حول الماسورة بدءًا من أعلاها."]
+  expect tab.texts(css(".miss")) == [
+    "كل مليمتر من الخطأ في العلامة يزيح الكوع الثاني بمقدار 31 مم، فتحقّقي من المحاذاة مع B قبل تثبيت الوصلة.",
+  ]
   expect tab.bounding_box("يسار").x < tab.bounding_box("يمين").x
   tab.type("الإزاحة الجانبية", "0")
   expect tab.texts(css(".turn")) == ["0.0° إلى الأعلى تمامًا"]

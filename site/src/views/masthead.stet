@@ -41,7 +41,7 @@ action copy_list() {
   skip if running
 
   route = state.route else return
-  if await Clipboard.write(as_message(route)) {
+  if await Clipboard.write(as_message(route, state.diameter)) {
     toasts.show(say(:copied), kind: :success)
   } else {
     toasts.show(say(:not_copied), kind: :error)

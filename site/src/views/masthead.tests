@@ -16,6 +16,7 @@ test "the list is copied with all that's needed to make the offset" {
     2. Between the elbows: 988 mm
     3. Second elbow to B: 162 mm
     Rotate the first elbow from the top, looking from A: 143.1° counterclockwise
+    Tape mark: 40 mm around the pipe from its top, for an outside diameter of 32 mm
     """
   expect tab.is_visible("Copied, ready to paste in a message.")
 }

@@ -1,7 +1,6 @@
-import ../entry { read_length }
 import ../offset { Offset }
 import ../state
-import ../summary { way }
+import ../summary { tape_mark, way }
 import ../words { say, say_parts }
 import ./measurements { LengthField }
 
@@ -18,8 +17,8 @@ pub view Rotation(offset: Offset) {
     <div class="tape">
       <LengthField field={:diameter} label={say(:pipe_diameter)}/>
       <p class="mark">
-        if read_length(state.form.diameter) is some(diameter) and diameter > 0 {
-          for i, part in say_parts(:mark(offset.roll_around(diameter))) key i {
+        if state.diameter is some(diameter) {
+          for i, part in say_parts(:mark(tape_mark(offset, diameter))) key i {
             if part.tag == "b" { <b>{part.text}</b> } else { {part.text} }
           }
         } else {
@@ -27,6 +26,9 @@ pub view Rotation(offset: Offset) {
         }
       </p>
     </div>
+    if state.diameter is some(diameter) {
+      <p class="hint miss">{say(:mark_miss(offset.miss_per_millimeter(diameter)))}</p>
+    }
   </section>
 }
 

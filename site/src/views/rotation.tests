@@ -68,3 +68,34 @@ test "the turn is given as a distance around the pipe" {
   expect tab.texts(css(".mark")) == ["Give the diameter, to measure the turn with a tape."]
   expect tab.is_visible("Cut list")
 }
+
+fn expect_mark(tab: BrowserTab, mark: Str, miss: Int) {
+  expect tab.texts(css(".mark, .miss")) == [
+    "With a tape, that’s {mark} mm around the pipe from its top.",
+    "Each millimeter that the mark is off moves the second elbow by {miss} mm, so check against B before you fix the joint.",
+  ]
+}
+
+fn last_copied_line(tab: BrowserTab) -> Text {
+  tab.click("Copy the list")
+  (tab.copied() else "").cut_last('\n').1 else ""
+}
+
+test "the mark is to half a millimeter, and she's told what's at stake" {
+  tab = open_tab("/")
+  expect_mark(tab, "15", 16)
+  tab.click("Down")
+  expect_mark(tab, "35.5", 16)
+  expect last_copied_line(tab)
+    == "Tape mark: 35.5 mm around the pipe from its top, for an outside diameter of 32 mm"
+  tab.type("Pipe’s outside diameter", "110")
+  expect_mark(tab, "122", 5)
+}
+
+test "with no diameter, there's no mark to warn of or to copy" {
+  tab = open_tab("/")
+  tab.type("Pipe’s outside diameter", each("", "0", "3x"))
+  expect tab.texts(css(".mark, .miss")) == ["Give the diameter, to measure the turn with a tape."]
+  expect last_copied_line(tab)
+    == "Rotate the first elbow from the top, looking from A: 53.1° counterclockwise"
+}
