@@ -92,6 +92,14 @@ test "the mark is to half a millimeter, and she's told what's at stake" {
   expect_mark(tab, "122", 5)
 }
 
+test "a pipe that goes straight down is marked half way around" {
+  tab = open_tab("/")
+  measure(tab, 0, 150, 700)
+  tab.click("Down")
+  expect tab.texts(css(".turn")) == ["180.0° straight down"]
+  expect_mark(tab, "50.5", 9)
+}
+
 test "with no diameter, there's no mark to warn of or to copy" {
   tab = open_tab("/")
   tab.type("Pipe’s outside diameter", each("", "0", "3x"))
