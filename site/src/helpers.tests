@@ -1,3 +1,4 @@
+import math
 import test_tabs { BrowserTab, css }
 
 pub fn measure(tab: BrowserTab, sideways: Int, vertical: Int, room: Int) {
@@ -43,6 +44,20 @@ pub fn expect_to_arrive(reading: Reading, along: Int, rightward: Int, upward: In
   expect across.is_near(F64(rightward).hypot(F64(upward)), 0.501)
   miss = (across * turn.sin() - F64(rightward)).hypot(across * turn.cos() - F64(upward))
   expect miss <= 0.501 + across * 0.05.to_radians()
+}
+
+// Runs a tape around the pipe by the length in `mark`, the way that `turn` says, and sees how far
+// it ends from the point that faces B.
+pub fn expect_mark_to_face(mark: Str, turn: Str, diameter: Int, rightward: Int, upward: Int) {
+  length = numbers_in(mark).first() else panic("the mark has no length")
+  expect (2.0 * length).round() == 2.0 * length
+  radius = F64(diameter) / 2.0
+  expect 0.0 <= length <= math.pi * radius + 0.25
+
+  around = if turn.ends_with("counterclockwise") { -length / radius } else { length / radius }
+  to_b = F64(rightward).hypot(F64(upward))
+  chord = (around.sin() - F64(rightward) / to_b).hypot(around.cos() - F64(upward) / to_b)
+  expect 2.0 * (chord / 2.0).asin() * radius <= 0.25 + 1e-9
 }
 
 // From the top, and as it's seen from A, clockwise is toward her right.

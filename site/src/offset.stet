@@ -3,11 +3,14 @@
 // The first lies across the run. Its legs are the sideways and the vertical offset, and its long
 // side is the *true offset*. The second lies along the run. Its legs are the true offset and the
 // *advance*, and its long side is the *travel*, from one elbow's center to the other's.
+import math
 import ./angle { Angle, cosine, sine, trillion }
 import ./length { Diameter, Length, max_length }
 
 // Where the far pipe is, for someone who stands at the near one and looks along the run.
 pub data Offset { sideways: Length, vertical: Length, is_left: Bool = false, is_down: Bool = false }
+
+pub type Roll = F64 where 0.0 <= it <= 180.0
 
 // Says that `length` is √square × top ÷ bottom, to the nearest millimeter, without taking a root.
 spec fn is_nearest(length: Int, square: Int, top: Int, bottom: Int) -> Bool {
@@ -50,13 +53,29 @@ fn Offset.scaled(self, top: angle.Cosine, bottom: angle.Sine) -> Size {
 }
 
 // How far to rotate the first elbow from pointing straight up, toward the far pipe's side. It's in
-// degrees, from 0 to 180.
-pub fn Offset.roll(self) -> F64 { F64(@sideways).atan2(F64(@upward())).to_degrees() }
+// degrees.
+pub fn Offset.roll(self) -> Roll {
+  Roll.of(F64(@sideways).atan2(F64(@upward())).to_degrees()) else panic("the roll is out of range")
+}
 
-// The same turn, as a distance around the outside of a pipe. It's to the nearest half millimeter,
-// since no tape does better.
+// The same turn, as a distance around the outside of a pipe.
 pub fn Offset.roll_around(self, diameter: Diameter) -> F64 {
-  exact = @roll().to_radians() * F64(diameter) / 2.0
+  claim is_mark_for(result, @roll(), diameter)
+
+  arc(@roll(), diameter)
+}
+
+// Says that `mark` is within a quarter of a millimeter of the turn. The billionth is for the
+// rounding of floats.
+spec fn is_mark_for(mark: F64, turn: Roll, diameter: Diameter) -> Bool {
+  (mark - math.pi * F64(diameter) * turn / 360.0).abs() <= 0.25 + 1e-9
+}
+
+// It's to the nearest half millimeter, since no tape does better.
+fn arc(turn: Roll, diameter: Diameter) -> F64 {
+  claim is_mark_for(result, turn, diameter)
+
+  exact = turn.to_radians() * F64(diameter) / 2.0
   (2.0 * exact).round() / 2.0
 }
 

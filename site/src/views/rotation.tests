@@ -1,5 +1,5 @@
 import test_tabs { BrowserTab, css, open_tab }
-import ../helpers { Reading, choose, cuts, expect_to_arrive, measure }
+import ../helpers { Reading, choose, cuts, expect_mark_to_face, expect_to_arrive, measure }
 
 with test_tabs
 
@@ -47,6 +47,7 @@ test "a plumber who follows the page arrives at B, in each of eight directions" 
     elbows = tab.texts(css(".chosen :is(strong, small)")).join(" ")
     turn = reading(tab).0
     expect_to_arrive(Reading { elbows, cuts: cuts(tab), turn }, 1500, rightward, upward)
+    expect_mark_to_face(tab.texts(css(".mark")).join(""), turn, 32, rightward, upward)
     expect tab.name_of(css(".dial")) == "The first elbow, seen from A: {turn}"
   }
 }
