@@ -6,6 +6,7 @@ import ./elbow { Elbow }
 import ./entry { Field }
 import ./plan { planned_route }
 import ./recovery { recover_choice, recover_form, recover_stock }
+import ./route { judge }
 import ./words { say }
 
 const form_key = "pipe-corner.job"
@@ -41,14 +42,20 @@ pub fn set_down(is_down: Bool) { @saved_form.change(it => it.is_down = is_down) 
 pub fn choose(elbow: Elbow) { @saved_choice.change(it => it.elbow = elbow) }
 pub fn slide(first_cut: Int?) { @saved_choice.change(it => it.first_cut = first_cut) }
 
-// If the elbow that's replaced was the chosen one, the choice goes with it.
+// A new elbow is chosen if it works for the job. If one that's replaced was the chosen one, the
+// choice goes with it.
 pub fn save_elbow(elbow: Elbow, replaced: Elbow?) {
   @saved_stock.change(stock => {
     if replaced is some(former) { stock.remove(former) }
     stock.add(elbow)
   })
 
-  if replaced is not none and @choice.elbow == replaced { choose(elbow) }
+  takes_choice = match replaced {
+    none => @job is some(measured) and judge(measured, elbow) is :offered(_)
+    some(former) => @choice.elbow == former
+  }
+
+  if takes_choice { choose(elbow) }
 }
 
 pub action remove_elbow(elbow: Elbow) {

@@ -10,6 +10,14 @@ fn fill(tab: BrowserTab, angle: Str, socket: Str, center_to_mouth: Str) {
   tab.click("Save")
 }
 
+// An elbow that's added while the job is unfinished isn't chosen.
+fn add_without_choosing(tab: BrowserTab, angle: Str, socket: Str, center_to_mouth: Str) {
+  tab.type("Room along the run", "")
+  tab.click("Add an elbow")
+  fill(tab, angle, socket, center_to_mouth)
+  tab.type("Room along the run", "700")
+}
+
 fn angles(tab: BrowserTab) -> Text {
   tab.texts(css(".choice strong")).join(" ").replace("° elbow", "")
 }
@@ -29,6 +37,33 @@ test "a new elbow joins the list, and can be planned with" {
   // The advance is 144, the travel is 289 and each allowance is 13.
   choose(tab, "60")
   expect cuts(tab) == ["265", "263", "265"]
+}
+
+test "a new elbow becomes her choice if it works, and otherwise her choice stays" {
+  tab = open_tab("/")
+  if each(false, true) { choose(tab, "30") }
+  tab.click("Add an elbow")
+  fill(tab, "45", "25", "40")
+  expect cuts(tab) == ["210", "324", "210"]
+  tab.click("Add an elbow")
+  fill(tab, "15", "22", "26")
+  expect cuts(tab) == ["210", "324", "210"] and tab.count(css(".alert")) == 0
+
+  // Now there's room for both.
+  tab.type("Room along the run", "2000")
+  tab.reload()
+  expect cuts(tab) == ["860", "324", "860"]
+}
+
+test "a new elbow that would leave too little bare pipe isn't chosen" {
+  tab = open_tab("/")
+  choose(tab, "90")
+  tab.type("Bare pipe", "150")
+  tab.click("Add an elbow")
+
+  // The travel is 289, so the mouths would be 149 apart.
+  fill(tab, "60", "20", "70")
+  expect chosen(tab) == ["90° elbow"] and tab.count(css(".alert")) == 0
 }
 
 test "an elbow stays chosen when it's measured again" {
@@ -107,8 +142,7 @@ test "editing or removing another elbow leaves the choice alone" {
 
 test "two elbows with one angle are told apart" {
   tab = open_tab("/")
-  tab.click("Add an elbow")
-  fill(tab, "45", "25", "40")
+  add_without_choosing(tab, "45", "25", "40")
   tab.click(css(".choice small", text: "Socket 25 · center to mouth 40"))
   expect tab.texts(css(".chosen small")) == ["Socket 25 · center to mouth 40"]
   expect cuts(tab) == ["210", "324", "210"]
@@ -133,12 +167,12 @@ test "two tabs that edit the stock at once keep each other's changes" {
   remove(other, "90")
   fill(one, "15", "22", "28")
   expect angles(one) == "11.25 15 22.5 45 60" and angles(other) == angles(one)
+  expect chosen(one) == ["60° elbow"] and chosen(other) == chosen(one)
 }
 
 test "of two elbows with one angle, the same is used after an undo or an edit that changes nothing" {
   tab = open_tab("/")
-  tab.click("Add an elbow")
-  fill(tab, "45", "25", "40")
+  add_without_choosing(tab, "45", "25", "40")
   edit_usual = in_row("Socket 22 · center to mouth 30", "Edit the 45° elbow")
   for buttons in [["Remove", "Undo"].list(), ["Save"].list()] {
     tab.click(edit_usual)
@@ -165,6 +199,9 @@ test "when she adds her own 45° elbow, the cut list says which of the two it's 
   tab = open_tab("/")
   tab.click("Add an elbow")
   fill(tab, "45", "25", "40")
+  expect cuts(tab) == ["210", "324", "210"]
+  expect tab.has_text(css(".cut-list"), "Socket 25 · center to mouth 40")
+  tab.click(css(".choice small", text: "Socket 22 · center to mouth 30"))
   expect cuts(tab) == ["217", "338", "217"]
   expect tab.has_text(css(".cut-list"), "Socket 22 · center to mouth 30")
 }
@@ -173,8 +210,7 @@ test "when she adds her own 45° elbow, the cut list says which of the two it's 
 test "with two elbows of one angle, the cut list alone is enough to arrive at B" {
   tab = open_tab("/")
   (socket, center_to_mouth) = each((25, 40), (18, 33))
-  tab.click("Add an elbow")
-  fill(tab, "45", "{socket}", "{center_to_mouth}")
+  add_without_choosing(tab, "45", "{socket}", "{center_to_mouth}")
   follow_cut_list(tab, 700)
   tab.click(css(".choice small", text: "Socket {socket} · center to mouth {center_to_mouth}"))
   follow_cut_list(tab, 700)
