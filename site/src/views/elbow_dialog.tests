@@ -77,6 +77,18 @@ test "an elbow stays chosen when it's measured again" {
   expect cuts(tab) == ["123", "480", "124"]
 }
 
+test "the Arabic keyboard's comma and Persian digits are understood" {
+  tab = open_tab("/")
+  tab.click("Add an elbow")
+  fill(tab, "٦٧،٥", "۲۲", "34")
+  expect tab.texts(css(".chosen :is(strong, small)"))
+    == ["67.5° elbow", "Socket 22 · center to mouth 34"]
+  tab.type("Sideways offset", "۲۰۰")
+  expect tab.texts(css(".across .tag")).first() == "sideways 200"
+  tab.type("Sideways offset", "١،٢٠٠")
+  expect tab.attribute("Sideways offset", "aria-invalid") == "true" and cuts(tab).is_empty()
+}
+
 test "an impossible elbow isn't saved, and the form says why" {
   tab = open_tab("/")
   tab.click("Add an elbow")
