@@ -31,3 +31,57 @@ test "an elbow's form reads back as that elbow" (elbow: Elbow) {
 
 expect ElbowForm { angle: "45", socket: "0", center_to_mouth: "9" }.elbow() is none
 expect ElbowForm { angle: "45", socket: "10", center_to_mouth: "9" }.elbow() is none
+
+// Each keyboard's digits run on from its zero.
+table Keyboard | zero: Char {
+  latin        | '0'
+  arabic       | '\u{0660}'
+  persian      | '\u{06f0}'
+}
+
+fn typed_on(keyboard: Keyboard, text: Str) -> Text {
+  var typed = ""
+  for letter in text.chars {
+    digit = letter.to_digit(10).map(value => Char(Int(keyboard.zero) + value))
+    typed.push_char(digit else letter)
+  }
+
+  typed
+}
+
+const separators = [".", ",", "،", "٫"]
+
+test "every field reads the same from any keyboard" (
+  keyboard: Keyboard,
+  length: Length,
+  elbow: Elbow,
+) {
+  for field in Field.all {
+    var plain = JobForm {}, typed = JobForm {}
+    plain.text(field) = "{length}"
+    typed.text(field) = typed_on(keyboard, "{length}")
+    expect typed.job() == plain.job() and typed.pipe_diameter() == plain.pipe_diameter()
+  }
+
+  for separator in separators {
+    form = ElbowForm {
+      angle: typed_on(keyboard, "{elbow.angle}".replace(".", separator)),
+      socket: typed_on(keyboard, "{elbow.socket}"),
+      center_to_mouth: typed_on(keyboard, "{elbow.center_to_mouth}"),
+    }
+
+    expect form.elbow() == elbow
+  }
+}
+
+test "a length with any comma or point is refused, from any keyboard" (
+  keyboard: Keyboard,
+  length: Length,
+) {
+  digits = "{length}"
+  for separator in separators.list() + ["٬"] {
+    for at in 0..=digits.size {
+      expect read_length(typed_on(keyboard, "{digits[..at]}{separator}{digits[at..]}")) is none
+    }
+  }
+}
