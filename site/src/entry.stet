@@ -71,7 +71,7 @@ pub fn ElbowForm.elbow(self) -> Elbow? {
 
 // No angle has thousands, so a comma can only be a decimal mark.
 pub fn read_angle(typed: Str) -> Angle? {
-  text = in_ascii(typed).replace(",", ".").replace("٫", ".")
+  text = in_ascii(typed).replace(",", ".").replace("،", ".").replace("٫", ".")
   Angle.of(try Degrees.read(text.strip_suffix("°") else text))
 }
 
@@ -83,11 +83,14 @@ pub fn read_socket(typed: Str) -> Length? {
 // Only digits are accepted, since "1.200" and "1,200" could each be either of two lengths.
 pub fn read_length(typed: Str) -> Length? { Length.of(try in_ascii(typed).parse_digits(10)) }
 
-// An Arabic keyboard has digits of its own.
+// Arabic and Persian keyboards each have digits of their own, though most of them look alike.
+const arabic_digits = ["٠", "١", "٢", "٣", "٤", "٥", "٦", "٧", "٨", "٩"]
+const persian_digits = ["۰", "۱", "۲", "۳", "۴", "۵", "۶", "۷", "۸", "۹"]
+
 fn in_ascii(typed: Str) -> Text {
   var text: Text = unicode.trim(typed)
-  for digit, arabic in ["٠", "١", "٢", "٣", "٤", "٥", "٦", "٧", "٨", "٩"] {
-    text = text.replace(arabic, "{digit}")
+  for digit in 0..10 {
+    text = text.replace(arabic_digits[digit], "{digit}").replace(persian_digits[digit], "{digit}")
   }
 
   text
