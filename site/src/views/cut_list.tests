@@ -48,6 +48,13 @@ test "sliding the offset trades length between the straight pieces" {
   expect cuts(tab) == ["217", "338", "217"] and tab.value(slider) == "217"
 }
 
+test "after Center it, the slider has the focus" {
+  tab = open_tab("/")
+  tab.press_in(slider, "right")
+  tab.press_in("Center it", "enter")
+  expect tab.is_focused(slider) and cuts(tab) == ["217", "338", "217"]
+}
+
 test "an offset that was slid still leaves pipe for the sockets when the room shrinks" {
   tab = open_tab("/")
   tab.type(slider, "390")

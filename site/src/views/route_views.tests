@@ -141,6 +141,14 @@ test "the arrow keys turn the corner view" {
   }
 }
 
+test "after Reset the view, the drawing has the focus" {
+  tab = open_tab("/")
+  at_first = across_triangle(tab)
+  tab.press_in(turntable, "left")
+  tab.press_in("Reset the view", "enter")
+  expect tab.is_focused(turntable) and across_triangle(tab) == at_first
+}
+
 test "a finger that goes on to scroll the page stops turning the view" {
   tab = open_blank_tab()
   tab.add_touch_screen()
