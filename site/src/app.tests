@@ -1,4 +1,4 @@
-import test_tabs { css, open_tab }
+import test_tabs { BrowserTab, css, open_tab }
 import ./helpers { chosen, cuts, measure }
 
 with test_tabs
@@ -77,6 +77,47 @@ test "the page fits a small phone and a laptop, even with the longest numbers" {
     tab.resize(width, 800)
     expect not tab.overflows_horizontally(css("html"))
     expect not tab.overflows_horizontally(css(".cut-list"))
+  }
+}
+
+fn has_focus(tab: BrowserTab) -> Bool { tab.count(css(":focus:not(:disabled)")) == 1 }
+
+// It tabs from the first button to the last, so it also meets any that's added later. In the
+// smaller room, the slider can't move.
+test "no button that's pressed by keyboard leaves nothing with the focus" {
+  set_time_limit(120s)
+  tab = open_tab("/")
+  tab.type("Slide the offset along the run", "100")
+  tab.press_in("Turn the drawing by dragging, or with the arrow keys", "left")
+  tab.type("Room along the run", each("700", "354"))
+
+  // Otherwise she would end up with this elbow, which can slide in either room.
+  tab.click("Edit the 90° elbow")
+  tab.click("Remove")
+
+  tab.focus("Copy the list")
+  while tab.count(css(".rotation :focus")) == 0 {
+    if tab.count(css("button:focus")) == 1 {
+      tab.press("enter")
+      if tab.count(css("dialog")) > 0 { tab.press("escape") }
+      expect has_focus(tab)
+    }
+
+    tab.press("tab")
+  }
+
+  expect tab.is_disabled("Center it") and not tab.is_visible("Reset the view")
+}
+
+test "no way out of the elbow dialog leaves nothing with the focus" {
+  tab = open_tab("/")
+  tab.press_in("Edit the 30° elbow", "enter")
+  tab.type("Socket depth", "18")
+  tab.press_in(each("Save", "Cancel", "Remove"), "enter")
+  expect has_focus(tab)
+  if tab.is_visible("Undo") {
+    tab.press_in("Undo", "enter")
+    expect has_focus(tab)
   }
 }
 
