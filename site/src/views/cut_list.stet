@@ -51,13 +51,17 @@ view Bar(length: Int, start: Int, end: Int, longest: Int) {
 }
 
 view Slider(route: Route) {
-  <div class="slider screen-only">
+  live is_stuck = route.shortest_straight() == route.longest_straight()
+
+  // This disables its own button, so the focus has to move. A slider that's stuck can't take it.
+  fn center() {
+    state.slide(none)
+    Window.focus(if @is_stuck { "slide-controls" } else { "slide" })
+  }
+
+  <div id="slide-controls" class="slider screen-only" tabindex="-1">
     <label for="slide">{say(:slide)}</label>
-    <button
-      class="small ghost"
-      disabled={state.choice.first_cut is none}
-      on.click={state.slide(none)}
-    >
+    <button class="small ghost" disabled={state.choice.first_cut is none} on.click={center()}>
       {say(:center_it)}
     </button>
     <input
@@ -66,7 +70,7 @@ view Slider(route: Route) {
       dir="ltr"
       min={route.shortest_straight()}
       max={route.longest_straight()}
-      disabled={route.shortest_straight() == route.longest_straight()}
+      disabled={@is_stuck}
       value={route.first.cut}
       on.input={state.slide(value)}
     />

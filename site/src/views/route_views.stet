@@ -17,16 +17,23 @@ pub view CornerView(route: Route) {
 
   fn turn(right: F64, down: F64) { @turned = @camera.turned(right, down) }
 
+  // This removes its own button, so the focus has to move.
+  fn reset() {
+    @turned = none
+    Window.focus("turntable")
+  }
+
   <section class="panel sheet corner">
     <header>
       <h2>{say(:from_corner)}</h2>
       if @turned is none {
         <span class="hint screen-only"><Icon name={icons.rotate_3d}/>" {say(:drag_hint)}"</span>
       } else {
-        <button class="small screen-only" on.click={@turned = none}>{say(:reset_view)}</button>
+        <button class="small screen-only" on.click={reset()}>{say(:reset_view)}</button>
       }
     </header>
     <div
+      id="turntable"
       class="turntable"
       role="group"
       tabindex="0"
