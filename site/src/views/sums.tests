@@ -1,4 +1,4 @@
-import test_tabs { css, open_tab }
+import test_tabs { BrowserTab, css, open_tab }
 import ../helpers { choose, measure }
 
 test "the table shows each cut and its allowances adding up" with test_tabs {
@@ -16,4 +16,25 @@ test "the table shows each cut and its allowances adding up" with test_tabs {
     "A pipe stops 6 mm short of an elbow’s center: that’s 28 from the center to the mouth, less 22 of socket.",
     "Along the run, 167 + 866 of advance + 168 make the 1201 mm of room.",
   ]
+}
+
+fn expect_every_cell_in_view(tab: BrowserTab) {
+  panel = tab.bounding_box(css(".sums"))
+  cells = tab.bounding_boxes(css(".sums td"))
+  expect cells.size == 15
+  for cell in cells {
+    expect panel.x <= cell.x and cell.x + cell.width <= panel.x + panel.width
+  }
+
+  expect not tab.overflows_horizontally(css("html"))
+}
+
+test "the sums can be seen without scrolling sideways" with test_tabs {
+  tab = open_tab("/")
+  if each(false, true) { tab.click("العربية") }
+  for width in [360, 900, 1100] {
+    tab.resize(width, 800)
+    expect tab.texts(css(".sums td:last-child")) == ["= 225", "= 354", "= 225"]
+    expect_every_cell_in_view(tab)
+  }
 }
