@@ -38,3 +38,26 @@ test "the sums can be seen without scrolling sideways" with test_tabs {
     expect_every_cell_in_view(tab)
   }
 }
+
+test "at any width from 360 px, every column shows lengths of four digits whole" with test_tabs {
+  set_time_limit(120s)
+  tab = open_tab("/")
+  measure(tab, 6000, 7997, 9999)
+  tab.click("Add an elbow")
+  for (field, typed) in [("Angle", "89"), ("Socket depth", "20"), ("Center to mouth", "1020")] {
+    tab.type(field, typed)
+  }
+
+  tab.click("Save")
+  expect tab.texts(css(".sums td"))[6..10] == ["1000", "+ 7999", "+ 1000", "= 9999"]
+  if each(false, true) { tab.click("العربية") }
+
+  // The page is rearranged just past 800 px, where the table is at its narrowest.
+  var widths: List<Int> = [801, 1920]
+  for width in 360..=1300 by 20 { widths.push(width) }
+  for width in widths {
+    tab.resize(width, 800)
+    expect_every_cell_in_view(tab)
+    expect not tab.overflows_horizontally(css(".sums, .sums :is(div, th, td)"))
+  }
+}
