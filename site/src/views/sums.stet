@@ -25,7 +25,7 @@ pub view Sums(route: Route) {
 
   <section class="panel sums">
     <h2>{say(:adds_up)}</h2>
-    <data_table.Table table={@table} label={say(:adds_up)}>
+    <data_table.Table table={@table} label={say(:adds_up)} class="in-pane">
       view cell(row, field) {
         match field {
           "start" => "{row.start}"
