@@ -70,6 +70,24 @@ test "a side that has no length has no label" {
   expect tab.texts(css(".corner .tag"))[5..] == ["up 400", "true offset 400", "travel 400"]
 }
 
+test "in a short room, the top view's measurements are off the pipe and beside what they measure" {
+  tab = open_tab("/")
+  measure(tab, 400, 0, 130)
+  for width in [360, 900, 1100, 1300] {
+    tab.resize(width, 800)
+    pipe = tab.bounding_boxes(css(".top .tube .body"))
+    for label in tab.bounding_boxes(css(".top .tag:is([data-ink=ruler], [data-ink=across])")) {
+      expect not pipe.any(part => part.overlaps(label))
+    }
+
+    expect tab.texts(css(".top .tag"))[5..] == ["sideways 400", "65 to center", "65 to center"]
+    dots = tab.bounding_boxes(css(".top .leader[data-ink=ruler] circle"))
+    for i, label in tab.bounding_boxes(css(".top .tag[data-ink=ruler]")) {
+      expect label.overlaps(dots[i])
+    }
+  }
+}
+
 const turntable = "Turn the drawing by dragging, or with the arrow keys"
 
 fn across_triangle(tab: BrowserTab) -> List<(F64, F64)> {
