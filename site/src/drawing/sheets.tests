@@ -1,11 +1,12 @@
 import messages
-import vectors { vec2 }
+import vectors { Vec2, vec2 }
 import ../angle { Angle }
 import ../elbow { Elbow }
+import ../length { Length }
 import ../offset { Offset }
 import ../route { Job, judge }
 import ./camera { from_corner, from_side, from_top }
-import ./labels { label_height }
+import ./labels { Placed, label_height }
 import ./picture { Picture }
 
 with Intl = messages.English {}
@@ -87,5 +88,105 @@ test "even on a phone, labels stay in the frame and off each other" (offset: Off
       expect label_height / 2.0 <= label.center.y <= frame.y - label_height / 2.0
       expect not picture.labels[..i].any(other => other.overlaps(label))
     }
+  }
+}
+
+type Across = Int where -3000 <= it <= 3000
+type Spare = Int where 0 <= it <= 3000
+type Width = Int where 280 <= it <= 760
+
+// The room has `spare` more than the route needs, and the first piece gets up to `slid` of that.
+fn tight_model(rightward: Int, upward: Int, angle: Angle, spare: Int, slid: Int) -> Model? {
+  offset = Offset {
+    sideways: rightward.abs(),
+    vertical: upward.abs(),
+    is_left: rightward < 0,
+    is_down: upward < 0,
+  }
+
+  roomy = (try model_of(offset, angle)).route
+  job = Job { ..roomy.job, room: try Length.of(roomy.room_needed() + spare) }
+  :offered(found) = judge(job, roomy.elbow) else panic("the elbow was rejected")
+  Model(found.with_first_cut(found.shortest_straight() + slid))
+}
+
+// How far a spot is from a label, which is drawn with round ends.
+fn gap_to(label: Placed, spot: Vec2<F64>) -> F64 {
+  away = (spot - label.center).abs()
+  max(away.x - (label.width - label_height) / 2.0, 0.0).hypot(away.y) - label_height / 2.0
+}
+
+// It may touch the pipe, whose points are rounded to a hundredth of a pixel.
+fn is_on_pipe(label: Placed, picture: Picture) -> Bool {
+  for tube in picture.tubes {
+    numbers = tube.spine.replace(",", " ").split(' ').list().filter_map(word => word.to_float())
+    for at in 2..numbers.size by 2 {
+      (from, to) = (vec2(numbers[at - 2], numbers[at - 1]), vec2(numbers[at], numbers[at + 1]))
+      for step in 0..=100 {
+        if gap_to(label, from.mix(to, F64(step) / 100.0)) < tube.radius - 0.01 { return true }
+      }
+    }
+  }
+
+  false
+}
+
+test "in any view, no measurement is 0 or lies on the pipe" (
+  rightward: Across,
+  upward: Across,
+  angle: Angle,
+  spare: Spare,
+  slid: Spare,
+  width: Width,
+) {
+  model = tight_model(rightward, upward, angle, spare, slid) else return
+  frame = vec2(F64(width), 215.0)
+  for picture in [
+    Picture(top_scene(model), from_top, frame),
+    Picture(side_scene(model), from_side, frame),
+    Picture(corner_scene(model), from_corner(model.route.job.offset), frame),
+  ] {
+    for label in picture.labels[5..] {
+      expect not is_on_pipe(label, picture)
+      expect not label.text.ends_with(" 0")
+    }
+  }
+}
+
+// A piece's number that's crowded off the pipe may take the row that's nearest to the ruler.
+test "with 90° elbows, each distance to a center is within two rows of its span" (
+  rightward: Across,
+  upward: Across,
+  spare: Spare,
+  slid: Spare,
+  width: Width,
+) {
+  model = tight_model(rightward, upward, 90.00, spare, slid) else return
+  picture = Picture(top_scene(model), from_top, vec2(F64(width), 215.0))
+  distances = picture.labels.filter(label => label.text.ends_with("to center"))
+  expect distances.size == 2
+  for label in distances { expect gap_to(label, label.anchor) <= 2.0 * label_height }
+}
+
+test "the labels on the top view's ruler are in their spans' order, if they fit side by side" (
+  rightward: Across,
+  upward: Across,
+  angle: Angle,
+  spare: Spare,
+  slid: Spare,
+  width: Width,
+) {
+  model = tight_model(rightward, upward, angle, spare, slid) else return
+  picture = Picture(top_scene(model), from_top, vec2(F64(width), 215.0))
+  row = picture.labels.filter(label => label.ink == :ruler)
+  if row.sum(label => label.width + 3.0) > F64(width) { return }
+  for i in 1..row.size { expect row[i - 1].center.x < row[i].center.x }
+}
+
+test "a small offset's label doesn't take the ruler's place" {
+  model = tight_model(-9, 59, 90.00, 30, 0) else panic("the elbow was rejected")
+  picture = Picture(top_scene(model), from_top, vec2(280.0, 215.0))
+  for label in picture.labels.filter(it => it.ink == :ruler) {
+    expect gap_to(label, label.anchor) <= label_height
   }
 }
