@@ -90,7 +90,7 @@ test "in Arabic, the drawings and the sums name each length rightly" {
   expect tab.texts(css(".corner .tag"))[5..]
     == ["جانبيًا 300", "للأعلى 400", "الإزاحة الفعلية 500", "التقدّم 866", "المائل 1000"]
   tab.click("أسفل")
-  expect tab.texts(css(".side .tag"))[5..] == ["للأسفل 400", "المتاح 1201"]
+  expect tab.texts(css(".side .tag"))[5..] == ["المتاح 1201", "للأسفل 400"]
   expect tab.texts(css("dt")) == ["الإزاحة الفعلية", "الدوران", "المائل", "التقدّم"]
   expect tab.texts(css(".sums th"))
     == ["القطعة", "الخصم عند أولها", "طول القص", "الخصم عند آخرها", "من المركز إلى المركز"]

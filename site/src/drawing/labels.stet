@@ -1,4 +1,4 @@
-// Finds a place for each label where it covers no other, and as little of the pipe as it can.
+// Finds a place for each label where it covers no other. A measurement keeps off the pipe too.
 import vectors { Vec2, vec2 }
 import ./scene { Ink, Label }
 
@@ -18,18 +18,23 @@ pub fn patches_along(from: Spot, to: Spot, radius: F64) -> List<Patch> {
 // `anchor` is the point that the label is about.
 pub data Placed { text: Text, ink: Ink, anchor: Spot, center: Spot, width: F64 }
 
-// The labels are already in the screen's coordinates, and earlier ones get the better places.
+// The labels are already in the screen's coordinates, and earlier ones get the better places. But a
+// ruler's can only move up or down, so they go ahead of a triangle's.
 pub fn place_labels(labels: [Label], pipe: [Patch], frame: Spot) -> List<Placed> {
+  rulers = labels.filter(label => label.ink == :ruler)
+  columns = spread(rulers, frame.x)
   var placed = List<Placed>()
-  for label in labels {
-    obstacles = pipe + other_sides(labels, label)
-    nearby = candidates(label).map(it => it.kept_in(frame))
-    var free = nearby.filter(it => it.is_clear_of(placed))
+  for label in labels.sorted_by(it => it.away_from is not none) {
+    keep_off = if label.ink is :piece | :end { pipe[..0] } else { pipe }
+    sides = other_sides(labels, label)
+    column = rulers.find(label).map(at => columns[at])
+    nearby = candidates(label, column).map(it => it.kept_in(frame))
+    var free = nearby.filter(it => it.is_clear_of(placed, keep_off))
     if free.is_empty() {
-      free = anywhere(nearby[0], frame).filter(it => it.is_clear_of(placed))
+      free = anywhere(nearby[0], frame).filter(it => it.is_clear_of(placed, keep_off))
     }
 
-    placed.push(free.min_by(it => cost(it, label, obstacles)) else nearby[0])
+    placed.push(free.min_by(it => cost(it, label, sides)) else nearby[0])
   }
 
   placed
@@ -41,16 +46,34 @@ fn other_sides(labels: [Label], label: Label) -> List<Patch> {
   others.flat_map(other => patches_along(other.from.xy(), other.to.xy(), 1.0))
 }
 
-// A label may go on its line, or at several distances from it.
-fn candidates(label: Label) -> List<Placed> {
+// Gives each of a ruler's labels its own column, from left to right, as near to the middle of its
+// span as its neighbors and the frame allow. Returns the columns' centers.
+fn spread(rulers: [Label], frame_width: F64) -> List<F64> {
+  widths = rulers.map(label => width_of(label.text) + 3.0)
+  packed = List.filled_by(rulers.size, i => widths[..i].sum() + widths[i] / 2.0)
+
+  // They start packed against the left edge, and each wants to shift to its span. One that shifted
+  // further than a label on its right would run into it, so the two split the difference.
+  wanted = List.filled_by(rulers.size, i => (rulers[i].from.x + rulers[i].to.x) / 2.0 - packed[i])
+  List.filled_by(rulers.size, i => {
+    var (most, least) = (wanted[i], wanted[i])
+    for shift in wanted[..i] { most = max(most, shift) }
+    for shift in wanted[i..] { least = min(least, shift) }
+    packed[i] + max(min((most + least) / 2.0, frame_width - widths.sum()), 0.0)
+  })
+}
+
+// A label may go on its line, or at several distances from it. One that has a column stays in that.
+fn candidates(label: Label, column: F64?) -> List<Placed> {
   width = width_of(label.text)
   var found = List<Placed>()
   for fraction in [0.5, 0.35, 0.65, 0.2, 0.8] {
     anchor = label.from.xy().mix(label.to.xy(), fraction)
+    on_line = vec2(column else anchor.x, anchor.y)
     for direction in directions(label) {
       clear = (direction.x.abs() * width + direction.y.abs() * label_height) / 2.0 + 4.0
       for distance in [0.0, clear, clear + 14.0, clear + 30.0, clear + 54.0, clear + 80.0] {
-        center = anchor + direction * distance
+        center = on_line + direction * distance
         found.push(Placed { text: label.text, ink: label.ink, anchor, center, width })
       }
     }
@@ -94,20 +117,25 @@ fn Placed.kept_in(self, frame: Spot) -> Placed {
   Placed { ..self, center: @center.max(half).min(frame - half) }
 }
 
-fn cost(candidate: Placed, label: Label, obstacles: [Patch]) -> Int {
+fn cost(candidate: Placed, label: Label, sides: [Patch]) -> Int {
   middle = label.from.xy().mix(label.to.xy(), 0.5)
   leader = (candidate.center - candidate.anchor).length()
   distance = (leader + (candidate.anchor - middle).length()).to_int_clamped(0, 10_000)
   if label.ink is :piece | :end { return distance }
 
-  covered =
-    obstacles.count(patch => candidate.is_within(patch.center, vec2(patch.radius, patch.radius)))
+  covered = sides.count(patch => candidate.covers(patch))
   is_inside = label.away_from is some(inside)
     and (candidate.center - candidate.anchor).dot(candidate.anchor - inside.xy()) <= 0.0
   distance + 25 * covered + if is_inside { 70 } else { 0 }
 }
 
-fn Placed.is_clear_of(self, others: [Placed]) -> Bool { not others.any(other => @overlaps(other)) }
+fn Placed.is_clear_of(self, others: [Placed], patches: [Patch]) -> Bool {
+  not others.any(other => @overlaps(other)) and not patches.any(patch => @covers(patch))
+}
+
+fn Placed.covers(self, patch: Patch) -> Bool {
+  @is_within(patch.center, vec2(patch.radius, patch.radius))
+}
 
 pub fn Placed.overlaps(self, other: Placed) -> Bool {
   @is_within(other.center, vec2(other.width, label_height) / 2.0 + vec2(2.0, 2.0))

@@ -22,7 +22,10 @@ pub fn top_scene(model: Model) -> Scene {
   level = vec3(0.0, 0.0, max(model.b.z, 0.0) + ruler_gap(model))
   var scene = flat_scene(model, sideways_label(model))
   scene.measure(say(:to_center_is(route.first.center_to_center)), model.a, model.first, level)
-  scene.measure(say(:advance_is(route.advance)), model.first, model.second, level)
+  if route.advance > 0 {
+    scene.measure(say(:advance_is(route.advance)), model.first, model.second, level)
+  }
+
   scene.measure(say(:to_center_is(route.last.center_to_center)), model.second, model.b, level)
   scene
 }

@@ -1,4 +1,4 @@
-import test_tabs { BrowserTab, css, open_blank_tab, open_tab }
+import test_tabs { BoundingBox, BrowserTab, css, open_blank_tab, open_tab }
 import ../helpers { choose, measure, points_of }
 
 with test_tabs
@@ -59,8 +59,8 @@ test "each drawing names its pipes and gives its lengths" {
   expect tab.texts(css(".corner .tag"))
     == names + ["sideways 300", "down 400", "true offset 500", "advance 866", "travel 1000"]
   expect tab.texts(css(".top .tag"))
-    == names + ["sideways 300", "167 to center", "advance 866", "168 to center"]
-  expect tab.texts(css(".side .tag")) == names + ["down 400", "room 1201"]
+    == names + ["167 to center", "advance 866", "168 to center", "sideways 300"]
+  expect tab.texts(css(".side .tag")) == names + ["room 1201", "down 400"]
 }
 
 test "a side that has no length has no label" {
@@ -80,10 +80,16 @@ test "in a short room, the top view's measurements are off the pipe and beside w
       expect not pipe.any(part => part.overlaps(label))
     }
 
-    expect tab.texts(css(".top .tag"))[5..] == ["sideways 400", "65 to center", "65 to center"]
+    expect tab.texts(css(".top .tag"))[5..] == ["65 to center", "65 to center", "sideways 400"]
     dots = tab.bounding_boxes(css(".top .leader[data-ink=ruler] circle"))
     for i, label in tab.bounding_boxes(css(".top .tag[data-ink=ruler]")) {
-      expect label.overlaps(dots[i])
+      dot = dots[i]
+      expect label.overlaps(BoundingBox {
+        x: dot.x - 6.0,
+        y: dot.y - 6.0,
+        width: 16.0,
+        height: 16.0,
+      })
     }
   }
 }
