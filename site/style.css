@@ -76,4 +76,7 @@ body { background: var(--bench); }
   .results > * + * { margin-top: 14px; }
   .panel { break-inside: avoid; }
   .sheet { background: none; }
+
+  /* This leaves room for the cuts and the turn on the first sheet. */
+  .corner .drawing { max-height: 400px !important; }
 }

@@ -63,6 +63,20 @@ test "the copied list and the printout give the bare pipe, if she has asked for 
   expect tab.texts(css("hgroup p")) == heading
 }
 
+// A sheet of Letter, which is shorter than A4, is 980 pixels tall inside those margins.
+test "the cuts and the turn fit on the first sheet, with every line that can come before them" {
+  tab = open_tab("/")
+  tab.type("Bare pipe", "10")
+  tab.type("Room along the run", "7000")
+  if each(false, true) { tab.click("العربية") }
+  tab.resize(paper_width, 1000)
+  tab.set_printing(true)
+  top = tab.bounding_box(css(".page")).y
+  for panel in tab.bounding_boxes(css(".cut-list, .rotation")) {
+    expect panel.y + panel.height - top <= 980.0
+  }
+}
+
 test "the longest numbers are printed whole, in either language" {
   tab = open_tab("/")
   measure(tab, 100_000, 99_999, 100_000)
