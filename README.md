@@ -4,7 +4,8 @@ A calculator for a rolling offset: two parallel pipes that miss each other both 
 vertically, joined by two elbows and three pieces of pipe. It's a web page with no server, in English
 and Arabic, and it keeps your measurements and elbows in the browser.
 
-1. Stand at pipe A, look toward pipe B, and enter the two offsets and the room along the run.
+1. Stand at pipe A, look toward pipe B, and enter the two offsets, the room along the run and any
+   bare pipe that your tool needs.
 2. Enter your elbows. The five that it starts with are examples, so measure your own.
 3. Choose one that fits, and read off the three cuts and how far to rotate the first elbow.
 
@@ -46,6 +47,8 @@ It's written in Stet, whose pages are experimental, and has only been tried in C
   those too. Nothing is known about obstacles beside the route.
 - **Both elbows are of one kind,** with an angle from 1° to 90°. Lengths go up to 100 m.
 - **Sockets may touch,** unless you ask for bare pipe.
+- **Digits** can be Western, Arabic or Persian. An angle's decimal mark can be a point or either
+  comma, but a length with any of those is refused.
 - **Until you choose,** or while your choice doesn't fit, the page uses the working elbow that's
   nearest to 45°. Of two that are equally near, it uses the one that's listed first. The list goes by
   angle, then by socket, and then by center to mouth, each from the smallest.
@@ -60,9 +63,10 @@ These are proved for every input, in site/src/offset.stet, route.stet, stock.ste
 - Each cut and its allowances add up to its center-to-center distance, in whole millimeters. The two
   straight distances and the advance add up to the room, and the total is all of the pipe.
 - An elbow is offered if, and only if, the pipes are out of line, the route fits the room, and each
-  piece is long enough to fill the sockets at both its ends.
-- No cut is zero or less, and no elbow runs into the other, into a coupling, or past A or B.
-  That's measured along the center line, since the page doesn't know how wide a fitting is.
+  piece is long enough to fill the sockets at both its ends and still show the bare pipe.
+- No cut is zero or less, and no elbow runs into the other, into a coupling, or past A or B. Each
+  stays at least the bare pipe away from those. That's measured along the center line, since the
+  page doesn't know how wide a fitting is.
 - A rejected elbow gets every reason that's true, once, with the right numbers, and no other. If the
   pipes are in line, that's the only reason given.
 - The stock is in order, with each kind once. Adding or removing an elbow leaves the others alone.
@@ -70,13 +74,16 @@ These are proved for every input, in site/src/offset.stet, route.stet, stock.ste
   for those measurements. It has the elbow that you chose if that's in stock and works, and otherwise
   the stand-in that's described above.
 - The offset is centered to within a millimeter until you slide it. Then the first cut is as near to
-  where you slid it as the sockets allow, and all of these rules still hold.
+  where you slid it as the sockets and the bare pipe allow, and all of these rules still hold.
 - The true offset, the travel and the advance are each the nearest millimeter to the exact answer,
   for the sine and cosine that they're given. The rules above are about these rounded lengths.
+- The tape mark is within a quarter of a millimeter of the turn that's been worked out, on every
+  pipe, give or take a billionth for the arithmetic. Working out the turn is only tested.
+- The figure for each millimeter that the mark is off is as it's described above.
 - Given a sine and a cosine, planning a route never overflows or panics.
 
-The proofs start from numbers that have been read, and stop at the route and the reasons that are
-handed to the views. All that's before and after is only tested.
+The proofs start from numbers that have been read, and stop at the route, the reasons and the
+figures that are handed to the views. All that's before and after is only tested.
 
 - The sines and cosines are checked to a trillionth for every angle that can be entered. That they're
   in range is also checked on every call.
@@ -84,13 +91,20 @@ handed to the views. All that's before and after is only tested.
   degrees as shown, and clockwise or counterclockwise. They read the copied list for generated jobs,
   and the page for eight. The pipe ends within 1 mm of B along the run. Across the run it's within
   0.5 mm, plus 0.9 mm for each meter of true offset, since the turn is shown to a tenth of a degree.
-  Those bounds aren't for the distance around the pipe, which is tested on a few examples.
-- Reading what's typed, saving, and how the choice follows an edit, a removal or an undo. A saved
-  stock is put in order as it's read. Tests also read damaged saves, and those of earlier versions.
+  That the turn is from 0° to 180° is also checked on every call.
+- The tape mark as it's written. Tests run a tape around the pipe from the same words, for generated
+  jobs and diameters, and it ends within a quarter of a millimeter of the point that faces B.
+- Reading what's typed, saving, and how the choice follows a new elbow, an edit, a removal or an undo.
+  A saved stock is put in order as it's read. Tests also read damaged saves, and those of earlier
+  versions.
 - All that the page shows. Page tests read back the figures, the lists and the drawings, and compare
   them with answers that were worked out separately. In Arabic they read the cuts, the reasons, the
   rotation, the sums, the corner view's labels and the copied list, and every line has a translation.
-- The printout, at the width of A4: what's on it, what's left off, and that the longest numbers fit.
+- The layout and the keyboard. Every column of the sums shows from 360 px up, for lengths of up to four
+  digits, as cards where the panel is narrow. For generated jobs, no measurement lies on the pipe in
+  the top, side or corner view. A button that's pressed by keyboard leaves something with the focus.
+- The printout, at the width of A4: what's on it, what's left off, that the longest numbers fit, and
+  that the cuts and the turn end within the height of one sheet.
 
 Four things have only been tried by hand: where the sheets of paper break, that Print calls on the
 browser to print, the message for a browser that refuses to copy, and that your work comes back after
