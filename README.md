@@ -2,12 +2,13 @@
 
 A calculator for a rolling offset: two parallel pipes that miss each other both sideways and
 vertically, joined by two elbows and three pieces of pipe. It's a web page with no server, in English
-and Arabic, and it keeps your measurements and elbows in the browser.
+and Arabic, and it keeps your measurements, obstacles and elbows in the browser.
 
 1. Stand at pipe A, look toward pipe B, and enter the two offsets, the room along the run and any
    bare pipe that your tool needs.
-2. Enter your elbows. The five that it starts with are examples, so measure your own.
-3. Choose one that fits, and read off the three cuts and how far to rotate the first elbow.
+2. Add any obstacles that are in the way.
+3. Enter your elbows. The five that it starts with are examples, so measure your own.
+4. Choose one that fits, and read off the three cuts and how far to rotate the first elbow.
 
 The page draws the route from the top, the side and the corner, and shows the two right triangles
 that solve it. You can turn the corner view, slide the offset along the run, and copy or print the
@@ -33,6 +34,25 @@ It's written in Stet, whose pages are experimental, and has only been tried in C
   diameter, all of this is left out.
 - **A new elbow** becomes your choice as it's added, if it works for the job on the page. Otherwise
   your choice stays.
+- **An obstacle** is a box square to the run, with a name of its own and six faces, in whole
+  millimeters up to 100 m. Near and far are measured from A, and the others from A's center line,
+  each with its side, so nothing takes a minus sign. Where a face is blank, the box has no end that
+  way. A blank or repeated name, six blank faces and faces in the wrong order are refused.
+- **The clearance** starts at 10. Each box is grown on every side by the clearance plus half the
+  pipe's diameter, rounded up. The route *hits* it if its center line, by the lengths shown, goes
+  inside. Touching is clear. With any obstacle, there's no route until both figures can be read.
+- **A blocked elbow** is one that fits, but has no clear *place*, which is a first cut that the slider
+  allows. It's rejected, naming each obstacle that alone rules out every place, or, if none does,
+  each that rules out any, in the order you added them. An elbow that doesn't fit keeps just those
+  reasons. For pipes in line, the notice names any obstacle that the straight pipe hits.
+- **The offset is moved** if it would hit something where it's centered or slid to. It goes to the
+  nearest clear place, toward A on a tie, and the page says how far and to clear what. The slider
+  shows its blocked stretches, and its arrow keys jump over them.
+- **Obstacles are shown** in the top, side and corner views, and are given with the clearance in the
+  copied list and the printout. They're saved with the job, and older saves have none. If one can't
+  be read, the others are kept, and there's a warning beside the cuts, in the copied list and on the
+  printout, until you next change the obstacles.
+- **On a phone,** the cut list comes straight after the measurements and the obstacles.
 - **There's one job,** which all tabs share, so measuring a second replaces the first. A slide
   carries over, until you press Center it.
 - **A Save that another tab has overtaken** may keep both versions of the elbow, which loses nothing.
@@ -44,7 +64,7 @@ It's written in Stet, whose pages are experimental, and has only been tried in C
   doesn't say where the pipe stops. The *allowance* is that length less the socket's depth.
 - **The room** is the distance along the run that the new pipe has to span. If there are couplings
   at A and B, it's measured to the bottom of their sockets, and the straight pieces have to fill
-  those too. Nothing is known about obstacles beside the route.
+  those too.
 - **Both elbows are of one kind,** with an angle from 1° to 90°. Lengths go up to 100 m.
 - **Sockets may touch,** unless you ask for bare pipe.
 - **Digits** can be Western, Arabic or Persian. An angle's decimal mark can be a point or either
