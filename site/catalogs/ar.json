@@ -29,6 +29,7 @@
   "site/src/words.Say.title: Pipe Around the Corner": "ماسورة حول الزاوية",
   "site/src/words.Say.tagline: Join two pipes that don’t line up, with two elbows and three cuts.": "صِلي ماسورتين ليستا على استقامة واحدة، بكوعين وثلاث قطع.",
   "site/src/words.Say.mm: mm": "مم",
+  "site/src/words.Say.comma: ,": "،",
   "site/src/words.Say.measure: Measure the gap": "قيسي المسافة",
   "site/src/words.Say.measure_hint: Stand at pipe A and look toward pipe B. Measure from center line to center line.": "قفي عند الماسورة A وانظري نحو الماسورة B. قيسي من المحور إلى المحور.",
   "site/src/words.Say.sideways_offset: Sideways offset": "الإزاحة الجانبية",
@@ -58,6 +59,7 @@
   "site/src/words.Say.too_tight_bare: Too tight: the middle piece would be {cut} mm, and its two sockets and the bare pipe need {needed}.": "المسار ضيّق: طول القطعة الوسطى {cut} مم، وتجويفاها مع الجزء المكشوف يحتاجان {needed}.",
   "site/src/words.Say.no_pipe_bare: Too tight: there would be no pipe between the elbows, and their two sockets and the bare pipe need {needed} mm.": "المسار ضيّق: لا يبقى مكان لماسورة بين الكوعين، وتجويفاهما مع الجزء المكشوف يحتاجان {needed} مم.",
   "site/src/words.Say.in_line: Not needed: the pipes are already in line.": "لا حاجة إليه: الماسورتان على استقامة واحدة.",
+  "site/src/words.Say.blocked: Blocked by {names}.": "المسار مسدود بسبب: {names}.",
   "site/src/words.Say.cut_list: Cut list": "أطوال القص",
   "site/src/words.Say.for_elbows: For two {angle}° elbows": "لكوعين بزاوية {angle}°",
   "site/src/words.Say.fell_back: The {angle}° elbow that you chose doesn’t work here, so this list is for another.": "كوع {angle}° الذي اخترتِه لا يصلح هنا، فهذه الأطوال لكوع آخر.",

@@ -88,7 +88,30 @@ pub table Damage | entry: Str {
 }
 
 // The obstacles in the owner's cases.
-pub const step = Obstacle { name: "Step", along: Faces { low: 400 }, rightward: Faces {}, upward: Faces { high: 100 } }
-pub const beam = Obstacle { name: "Beam", along: Faces { low: 50, high: 250 }, rightward: Faces {}, upward: Faces { low: 50 } }
-pub const riser = Obstacle { name: "Riser", along: Faces { low: 330, high: 370 }, rightward: Faces { low: -120, high: -80 }, upward: Faces {} }
-pub const duct = Obstacle { name: "Duct", along: Faces {}, rightward: Faces { low: -200, high: -150 }, upward: Faces { low: -100, high: 20 } }
+pub const step = Obstacle {
+  name: "Step",
+  along: Faces { low: 400 },
+  rightward: Faces {},
+  upward: Faces { high: 100 },
+}
+
+pub const beam = Obstacle {
+  name: "Beam",
+  along: Faces { low: 50, high: 250 },
+  rightward: Faces {},
+  upward: Faces { low: 50 },
+}
+
+pub const riser = Obstacle {
+  name: "Riser",
+  along: Faces { low: 330, high: 370 },
+  rightward: Faces { low: -120, high: -80 },
+  upward: Faces {},
+}
+
+pub const duct = Obstacle {
+  name: "Duct",
+  along: Faces {},
+  rightward: Faces { low: -200, high: -150 },
+  upward: Faces { low: -100, high: 20 },
+}

@@ -5,7 +5,7 @@
 // *advance*, and its long side is the *travel*, from one elbow's center to the other's.
 import math
 import ./angle { Angle, cosine, sine, trillion }
-import ./length { Diameter, Length, max_length }
+import ./length { Diameter, Length, Position, max_length }
 
 // Where the far pipe is, for someone who stands at the near one and looks along the run.
 pub data Offset { sideways: Length, vertical: Length, is_left: Bool = false, is_down: Bool = false }
@@ -87,10 +87,10 @@ pub fn Offset.miss_per_millimeter(self, diameter: Diameter) -> Int {
   (4 * @true_offset() + diameter) / (2 * diameter)
 }
 
-pub fn Offset.rightward(self) -> Int {
+pub fn Offset.rightward(self) -> Position {
   if @is_left { -@sideways } else { @sideways }
 }
 
-pub fn Offset.upward(self) -> Int {
+pub fn Offset.upward(self) -> Position {
   if @is_down { -@vertical } else { @vertical }
 }

@@ -91,6 +91,7 @@ pub fn Places.clear_back_from(self, start: Int) -> Length? {
 pub fn Places.nearest_clear(self, aim: Length) -> Length? {
   claim (result is not none) == @has_clear()
   claim if result is some(found) { @is_nearest_clear(found, aim) }
+  claim if @zones.is_empty() and @shortest <= aim <= @longest { result == aim }
 
   toward_a = @clear_back_from(aim) else return @clear_from(aim)
   toward_b = @clear_from(aim) else return toward_a

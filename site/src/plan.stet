@@ -5,7 +5,7 @@ import ./elbow { Elbow }
 import ./route { Job, Route, works }
 import ./stock { Stock }
 
-// With no `first_cut`, the offset is in the middle of the room.
+// With no `first_cut`, the offset aims for the middle of the room.
 pub data Choice { elbow: Elbow? = none, first_cut: Int? = none }
 pub Choice is Json
 
@@ -20,9 +20,17 @@ pub fn planned_route(measured: Job?, stock: Stock, choice: Choice) -> Route? {
     measured == found.job and stock.should_use(found.elbow, found.job, choice.elbow)
   }
 
-  // The first cut is as near to where she slid it as the sockets and the bare pipe allow, or else
-  // it's centered.
+  // It aims as near to where she slid it as the sockets and the bare pipe allow, or else for the
+  // middle.
   claim if result is some(found) {
+    match choice.first_cut {
+      some(cut) => found.aim == cut.clamp(found.shortest_straight(), found.longest_straight())
+      none => found.aims_for_middle()
+    }
+  }
+
+  // With no obstacles, that's just where it is.
+  claim if result is some(found) and found.job.zones.is_empty() {
     match choice.first_cut {
       some(cut) => found.first.cut == cut.clamp(found.shortest_straight(), found.longest_straight())
       none => 0 <= found.last.cut - found.first.cut <= 1

@@ -1,6 +1,12 @@
+import ./angle { Angle }
+import ./helpers { beam, duct, riser, step }
 import ./length { Length }
+import ./obstacle { Faces, Obstacle }
 import ./offset { Offset }
+import ./route { judge }
+import ./slow_model
 import ./stock { example_stock }
+import ./zone { Zone }
 
 const gentle = Elbow { angle: 30.00, socket: 22, center_to_mouth: 28 }
 
@@ -23,3 +29,113 @@ test cuts {
 }
 
 expect planned_route(none, example_stock, Choice {}) is none
+
+fn example_with(obstacles: [Obstacle]) -> Job {
+  Job {
+    offset: Offset { sideways: 200, vertical: 150, is_left: true },
+    room: 700,
+    end_socket: 22,
+    zones: obstacles.map(obstacle => Zone { obstacle, clearance: 10, diameter: 32 }),
+  }
+}
+
+fn cuts_around(obstacles: List<Obstacle>, first_cut: Int?) -> (Int, Int, Int)? {
+  found = try planned_route(example_with(obstacles), example_stock, Choice { first_cut })
+  (found.first.cut, found.middle.cut, found.last.cut)
+}
+
+test cuts_around {
+  [step], none       => (156, 338, 278)
+  [step], 100        => (100, 338, 334)
+  [step], 9000       => (156, 338, 278)
+  [beam], none       => (228, 338, 206)
+  [step, beam], none => (333, 216, 333)
+  [step, beam], 0    => (259, 216, 407)
+  [step, beam], 9000 => (357, 216, 309)
+  [riser], none      => (113, 338, 321)
+  [duct], none       => (217, 338, 217)
+}
+
+type Across = Int where -60 <= it <= 60
+type Along = Int where 0 <= it <= 200
+type Few = Int where 0 <= it <= 20
+type Steep = Angle where it >= 20.00
+
+// A box by its lowest corner and its size, with a bit of `open` for each face that's blank.
+data Crate { near: Along, left: Across, bottom: Across, sizes: [Few; 3], open: u8 }
+
+fn Crate.obstacle(self, name: Str) -> Obstacle {
+  faces = List.filled_by(3, axis => {
+    low = [@near, @left, @bottom][axis]
+    Faces {
+      low: if axis > 0 and (@open >> axis) % 2 == 1 { none } else { low },
+      high: if (@open >> (axis + 3)) % 2 == 1 { none } else { low + @sizes[axis] },
+    }
+  })
+
+  Obstacle { name, along: faces[0], rightward: faces[1], upward: faces[2] }
+}
+
+// This tries every place in turn.
+test "an elbow is offered, placed or blocked just as the slow model says" (
+  rightward: Across,
+  upward: Across,
+  bend: Steep,
+  crates: [Crate?; 4],
+  clearance: Few,
+  slid: Along?,
+) {
+  elbow = Elbow { angle: bend, socket: 3, center_to_mouth: 5 }
+  offset = Offset {
+    sideways: rightward.abs(),
+    vertical: upward.abs(),
+    is_left: rightward < 0,
+    is_down: upward < 0,
+  }
+
+  var zones = List<Zone>()
+  for i, crate in crates {
+    if crate is some(it) {
+      zones.push(Zone { obstacle: it.obstacle("{i}"), clearance, diameter: 5 })
+    }
+  }
+
+  open_job = Job { offset, room: 200, end_socket: 2 }
+  (job, choice) = (Job { ..open_job, zones }, Choice { first_cut: slid.map(it => it) })
+  found = planned_route(job, Stock([elbow]), choice)
+  today = planned_route(open_job, Stock([elbow]), choice) else {
+    expect found is none and judge(job, elbow) == judge(open_job, elbow)
+    return
+  }
+
+  all = List.filled_by(200 - today.advance - 13, i => 5 + i)
+  hit = all.map(
+    cut => zones.filter(
+      zone => slow_model.hits(
+        zone.obstacle,
+        clearance,
+        5,
+        cut + 2,
+        today.advance,
+        200,
+        rightward,
+        upward,
+      )
+    )
+  )
+  clear = all.filter(cut => hit[cut - 5].is_empty())
+  expect found?.first.cut == clear.min_by(cut => ((cut - today.first.cut).abs(), cut))
+  if found is some(route) {
+    expect route.places.hit_at(route.aim) == hit[today.first.cut - 5]
+    return
+  }
+
+  alone = zones.filter(zone => hit.all(there => there.has(zone)))
+  blamed = if alone.is_empty() {
+    zones.filter(zone => hit.any(there => there.has(zone)))
+  } else {
+    alone
+  }
+
+  expect judge(job, elbow) == :rejected([:blocked(blamed)])
+}

@@ -7,15 +7,25 @@
 import ./elbow { Elbow }
 import ./length { Length }
 import ./offset { Offset }
+import ./places { Places }
+import ./zone { Line, Point, Zone }
 
 // The new pipe starts at A and ends at B, which are `room` apart along the run. `end_socket` is how
 // deep it goes into the coupling at each of them, and is 0 if there are none. `bare_pipe` is how
-// much of each piece has to show between its fittings, for her tool to grip.
-pub data Job { offset: Offset, room: Length, end_socket: Length, bare_pipe: Length = 0 }
+// much of each piece has to show between its fittings, for her tool to grip. `zones` has one for
+// each obstacle, in the order that she added them.
+pub data Job {
+  offset: Offset,
+  room: Length,
+  end_socket: Length,
+  bare_pipe: Length = 0,
+  zones: List<Zone> = [],
+}
 
 // One length of pipe, with the allowance for the fitting at each of its ends.
 pub data Piece { start_allowance: Int, cut: Int, end_allowance: Int, center_to_center: Int }
 
+// `aim` is the first cut that it would have if nothing were in the way.
 pub type Route {
   pub readonly job: Job,
   pub readonly elbow: Elbow,
@@ -23,6 +33,8 @@ pub type Route {
   pub readonly first: Piece,
   pub readonly middle: Piece,
   pub readonly last: Piece,
+  pub readonly places: Places,
+  pub readonly aim: Length,
 }
   // Each cut length and its allowances add up to the center-to-center distance.
   claim adds_up(@first) and adds_up(@middle) and adds_up(@last)
@@ -45,6 +57,11 @@ pub type Route {
   claim @middle.cut >= 2 * @elbow.socket + @job.bare_pipe
   claim @first.cut >= @job.end_socket + @elbow.socket + @job.bare_pipe
   claim @last.cut >= @elbow.socket + @job.end_socket + @job.bare_pipe
+  // It's at the clear place that's nearest to its aim.
+  claim @places == places_for(@job, @elbow, @advance)
+  claim @places.shortest <= @aim <= @places.longest
+  claim @places.is_nearest_clear(@first.cut, @aim)
+  claim if @job.zones.is_empty() { @first.cut == @aim }
 
 spec fn adds_up(piece: Piece) -> Bool {
   piece.start_allowance + piece.cut + piece.end_allowance == piece.center_to_center
@@ -73,7 +90,32 @@ pub proof fn can_be_built(route: Route) {
     >= route.first.center_to_center + route.advance + mouth + tool
 }
 
-pub type Reason = in_line | too_long(room_needed: Int) | too_tight(middle_cut: Int, needed: Int)
+// Whoever puts the three cuts together, from A, never comes too near to an obstacle.
+pub proof fn hits_nothing(route: Route) {
+  spec allowance = route.elbow.center_to_mouth - route.elbow.socket
+  spec a = Point { along: 0, rightward: 0, upward: 0 }
+  spec one = Point { ..a, along: route.first.cut + allowance }
+  spec other = Point {
+    along: one.along + route.advance,
+    rightward: route.job.offset.rightward(),
+    upward: route.job.offset.upward(),
+  }
+
+  spec b = Point { ..other, along: other.along + allowance + route.last.cut }
+  claim every zone in route.job.zones {
+    not zone.is_entered(a, one)
+      and not zone.is_entered(one, other)
+      and not zone.is_entered(other, b)
+  }
+
+  prove every zone in route.job.zones { not zone.is_hit(route.places.line, one.along) }
+}
+
+pub type Reason =
+  | in_line
+  | too_long(room_needed: Int)
+  | too_tight(middle_cut: Int, needed: Int)
+  | blocked(List<Zone>)
 
 pub type Verdict = offered(Route) | rejected(List<Reason>)
 
@@ -87,10 +129,33 @@ spec fn pipe_between(job: Job, elbow: Elbow) -> Int {
 
 spec fn is_in_line(job: Job) -> Bool { job.offset.sideways == 0 and job.offset.vertical == 0 }
 
-pub spec fn works(job: Job, elbow: Elbow) -> Bool {
+// Says that the elbow would work if nothing were in the way.
+spec fn fits(job: Job, elbow: Elbow) -> Bool {
   not is_in_line(job)
     and least_room(job, elbow) <= job.room
     and pipe_between(job, elbow) >= 2 * elbow.socket + job.bare_pipe
+}
+
+pub spec fn works(job: Job, elbow: Elbow) -> Bool {
+  fits(job, elbow) and places_for(job, elbow, job.offset.advance(elbow.angle)).has_clear()
+}
+
+// The first cuts that fill the sockets of both straight pieces and show their bare pipe.
+fn places_for(job: Job, elbow: Elbow, advance: Size) -> Places {
+  spec spare = job.room - advance - 2 * (elbow.center_to_mouth + job.end_socket + job.bare_pipe)
+  proved require spare >= 0
+  claim result.shortest == elbow.socket + job.end_socket + job.bare_pipe
+  claim result.longest == result.shortest + spare
+
+  (offset, allowance) = (job.offset, elbow.allowance())
+  shortest = elbow.socket + job.end_socket + job.bare_pipe
+  Places {
+    shortest,
+    longest: job.room - advance - 2 * allowance - shortest,
+    allowance,
+    line: Line { room: job.room, advance, rightward: offset.rightward(), upward: offset.upward() },
+    zones: job.zones,
+  }
 }
 
 spec fn is_true(reason: Reason, job: Job, elbow: Elbow) -> Bool {
@@ -99,18 +164,25 @@ spec fn is_true(reason: Reason, job: Job, elbow: Elbow) -> Bool {
     :too_long(needed) => needed == least_room(job, elbow) and needed > job.room
     :too_tight(cut, needed) =>
       cut == pipe_between(job, elbow) and cut < needed == 2 * elbow.socket + job.bare_pipe
+    :blocked(zones) => fits(job, elbow)
+      and not works(job, elbow)
+      and zones == places_for(job, elbow, job.offset.advance(elbow.angle)).to_blame()
   }
 }
 
-// An elbow that's offered has its offset in the middle of the room.
+// Says that it aims for the middle of the room, and gives an odd millimeter to the last piece.
+pub spec fn Route.aims_for_middle(self) -> Bool { 0 <= @first.cut + @last.cut - 2 * @aim <= 1 }
+
 pub fn judge(job: Job, elbow: Elbow) -> Verdict {
   claim (result is :offered(_)) == works(job, elbow)
   claim match result {
-    :offered(route) =>
-      route.job == job and route.elbow == elbow and 0 <= route.last.cut - route.first.cut <= 1
+    :offered(route) => route.job == job and route.elbow == elbow and route.aims_for_middle()
     :rejected(reasons) => reasons.size > 0
       and every reason in reasons { is_true(reason, job, elbow) }
   }
+
+  // With no obstacles, an elbow only has to fit.
+  claim if job.zones.is_empty() { (result is :offered(_)) == fits(job, elbow) }
 
   // Each reason that's true is given, once. Pipes that are in line need no other.
   claim if result is :rejected(reasons) {
@@ -136,9 +208,12 @@ pub fn judge(job: Job, elbow: Elbow) -> Verdict {
   if not reasons.is_empty() { return :rejected(reasons) }
 
   straight = job.room - advance
-  first = piece(straight / 2, 0, allowance)
-  last = piece(straight - straight / 2, allowance, 0)
-  :offered(Route { job, elbow, advance, first, middle, last })
+  places = places_for(job, elbow, advance)
+  aim = straight / 2 - allowance
+  cut = places.nearest_clear(aim) else return :rejected([:blocked(places.blockers())])
+  first = piece(cut + allowance, 0, allowance)
+  last = piece(straight - first.center_to_center, allowance, 0)
+  :offered(Route { job, elbow, advance, first, middle, last, places, aim })
 }
 
 fn piece(center_to_center: Int, start_allowance: Int, end_allowance: Int) -> Piece {
@@ -152,7 +227,7 @@ pub fn Route.shortest_straight(self) -> Int {
   spec bare = @first.center_to_center - @elbow.center_to_mouth - @job.end_socket
   claim result == @first.cut - (bare - @job.bare_pipe)
 
-  @elbow.socket + @job.end_socket + @job.bare_pipe
+  @places.shortest
 }
 
 // At its longest, it also has all of the room that's to spare.
@@ -160,19 +235,20 @@ pub fn Route.longest_straight(self) -> Int {
   spec spare = @job.room - least_room(@job, @elbow)
   claim result == @elbow.socket + @job.end_socket + @job.bare_pipe + spare
 
-  @first.cut + @last.cut - @shortest_straight()
+  @places.longest
 }
 
-// Returns the route with its first piece as near to `wanted` as the sockets and the bare pipe
-// allow.
+// Returns the route that aims as near to `wanted` as the sockets and the bare pipe allow.
 pub fn Route.with_first_cut(self, wanted: Int) -> Route {
   claim result.job == @job and result.elbow == @elbow
-  claim result.first.cut == wanted.clamp(@shortest_straight(), @longest_straight())
+  claim result.aim == wanted.clamp(@shortest_straight(), @longest_straight())
 
-  shift = wanted.clamp(@shortest_straight(), @longest_straight()) - @first.cut
+  aim = wanted.clamp(@shortest_straight(), @longest_straight())
+  cut = @places.nearest_clear(aim) else panic("a route has no clear place")
+  shift = cut - @first.cut
   first = piece(@first.center_to_center + shift, 0, @elbow.allowance())
   last = piece(@last.center_to_center - shift, @elbow.allowance(), 0)
-  Route { ..self, first, last }
+  Route { ..self, first, last, aim }
 }
 
 // The least room in which these elbows would still fit.

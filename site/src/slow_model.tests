@@ -2,12 +2,26 @@
 import ./obstacle { Obstacle }
 
 // `first` is the distance from A to the first elbow's center.
-pub fn hits(obstacle: Obstacle, clearance: Int, diameter: Int, first: Int, advance: Int, room: Int, rightward: Int, upward: Int) -> Bool {
+pub fn hits(
+  obstacle: Obstacle,
+  clearance: Int,
+  diameter: Int,
+  first: Int,
+  advance: Int,
+  room: Int,
+  rightward: Int,
+  upward: Int,
+) -> Bool {
   growth = clearance + diameter / 2 + diameter % 2
   faces = [obstacle.along, obstacle.rightward, obstacle.upward]
   low: List<Int> = faces.map(it => (it.low else -9_000_000) - growth)
   high: List<Int> = faces.map(it => (it.high else 9_000_000) + growth)
-  stops = [[0, 0, 0], [first, 0, 0], [first + advance, rightward, upward], [room, rightward, upward]]
+  stops = [
+    [0, 0, 0],
+    [first, 0, 0],
+    [first + advance, rightward, upward],
+    [room, rightward, upward],
+  ]
   [1, 2, 3].any(i => not are_apart(stops[i - 1], stops[i], low, high))
 }
 

@@ -82,7 +82,7 @@ spec fn is_preferred(one: Elbow, other: Elbow) -> Bool {
   near < far or (near == far and comes_before(one, other))
 }
 
-// The route has its offset in the middle of the room.
+// The route aims for the middle of the room.
 pub fn Stock.choose(self, job: Job, wanted: Elbow?) -> Route? {
   claim (result is none) == every elbow in @elbows { not works(job, elbow) }
   claim if result is some(found) { found.job == job and @elbows.has(found.elbow) }
@@ -91,14 +91,14 @@ pub fn Stock.choose(self, job: Job, wanted: Elbow?) -> Route? {
   }
 
   claim if result is some(found) {
-    @should_use(found.elbow, job, wanted) and 0 <= found.last.cut - found.first.cut <= 1
+    @should_use(found.elbow, job, wanted) and found.aims_for_middle()
   }
 
   var best: Route? = none
   for at, elbow in @elbows {
     invariant if best is some(found) {
       found.job == job
-        and 0 <= found.last.cut - found.first.cut <= 1
+        and found.aims_for_middle()
         and works(job, found.elbow)
         and @elbows[..at].has(found.elbow)
     }

@@ -4,6 +4,7 @@ import ./length { Diameter }
 import ./offset { Offset }
 import ./route { Route }
 import ./words { say }
+import ./zone { Zone }
 
 pub fn as_message(route: Route, diameter: Diameter?) -> Text {
   offset = route.job.offset
@@ -46,3 +47,7 @@ pub fn tape_mark(offset: Offset, diameter: Diameter) -> Text {
   text = offset.roll_around(diameter).to_fixed(1)
   text.strip_suffix(".0") else text
 }
+
+pub fn names(zones: [Zone]) -> Text { listed(zones.map(zone => zone.obstacle.name)) }
+
+fn listed(items: [Text]) -> Text { items.join("{say(:comma)} ") }

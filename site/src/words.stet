@@ -5,6 +5,7 @@ pub table Say                           | text: Literal? {
   title                                 | `Pipe Around the Corner`
   tagline                               | `Join two pipes that don’t line up, with two elbows and three cuts.`
   mm                                    | `mm`
+  comma                                 | `,`
 
   measure                               | `Measure the gap`
   measure_hint                          | `Stand at pipe A and look toward pipe B. Measure from center line to center line.`
@@ -36,6 +37,7 @@ pub table Say                           | text: Literal? {
   too_tight_bare(cut: Int, needed: Int) | `Too tight: the middle piece would be {cut} mm, and its two sockets and the bare pipe need {needed}.`
   no_pipe_bare(needed: Int)             | `Too tight: there would be no pipe between the elbows, and their two sockets and the bare pipe need {needed} mm.`
   in_line                               | `Not needed: the pipes are already in line.`
+  blocked(names: Text)                  | `Blocked by {names}.`
 
   cut_list                              | `Cut list`
   for_elbows(angle: Text)               | `For two {angle}° elbows`

@@ -3,6 +3,7 @@ import ../angle { Angle, angle_text, radians }
 import ../elbow { Elbow }
 import ../route { Job, Reason, judge }
 import ../state
+import ../summary { names }
 import ../words { say }
 import ./elbow_dialog { ElbowDialog }
 
@@ -82,6 +83,7 @@ fn explain(reason: Reason, job: Job) -> Text {
       say(if cut > 0 { :too_tight_bare(cut, needed) } else { :no_pipe_bare(needed) })
     :too_tight(cut, sockets) if cut > 0 => say(:too_tight(cut, sockets))
     :too_tight(_, sockets) => say(:no_pipe(sockets))
+    :blocked(zones) => say(:blocked(names(zones)))
   }
 }
 
