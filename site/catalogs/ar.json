@@ -46,6 +46,8 @@
   "site/src/words.Say.coupling_hint: Its depth at A and at B, or 0 for none": "عمقه عند A وعند B، أو 0 إن لم توجد وصلة",
   "site/src/words.Say.bare_pipe: Bare pipe": "الجزء المكشوف",
   "site/src/words.Say.bare_pipe_hint: The space that your tool needs between fittings": "ما تحتاجه أداتك من الماسورة بين وصلة وأخرى",
+  "site/src/words.Say.clearance: Clearance": "الخلوص",
+  "site/src/words.Say.clearance_hint: The gap to keep from obstacles. Allow for the fittings’ extra width.": "الفراغ الذي يُترك بين الماسورة والعوائق. احسبي فيه زيادة عرض الوصلات.",
   "site/src/words.Say.bad_length: Enter whole millimeters, from 0 to {most}.": "أدخلي مليمترات بلا كسور، من 0 إلى {most}.",
   "site/src/words.Say.unfinished: Finish the measurements to see the route.": "أكملي القياسات ليظهر المسار.",
   "site/src/words.Say.form_damaged: Your saved measurements couldn’t be read. Enter them again.": "تعذّرت قراءة قياساتك المحفوظة. أدخليها من جديد.",
@@ -79,6 +81,7 @@
   "site/src/words.Say.rotate_hint: Start with its open end pointing up, as you look from A toward B.": "ابدئي وفتحته الحرّة إلى الأعلى، وأنتِ تنظرين من A نحو B.",
   "site/src/words.Say.dial: The first elbow, seen from A: {degrees}° {way}": "الكوع الأول كما يُرى من A: {degrees}° {way}",
   "site/src/words.Say.pipe_diameter: Pipe’s outside diameter": "قطر الماسورة الخارجي",
+  "site/src/words.Say.diameter_is: For an outside diameter of {length} mm": "لقطر خارجي {length} مم",
   "site/src/words.Say.mark: With a tape, that’s <b>{length} mm</b> around the pipe from its top.": "بشريط القياس: <b>{length} مم</b> حول الماسورة بدءًا من أعلاها.",
   "site/src/words.Say.mark_miss: Each millimeter that the mark is off moves the second elbow by {length} mm, so check against B before you fix the joint.": "كل مليمتر من الخطأ في العلامة يزيح الكوع الثاني بمقدار {length} مم، فتحقّقي من المحاذاة مع B قبل تثبيت الوصلة.",
   "site/src/words.Say.mark_hint: Give the diameter, to measure the turn with a tape.": "أدخلي القطر لتقيسي الدوران بشريط القياس.",

@@ -18,13 +18,31 @@ test "a measurement that can't be read is pointed out until it's mended" {
   expect not tab.is_visible("Finish the measurements to see the route.")
 }
 
+test "the diameter and the clearance are with the measurements, even when there's no route" {
+  tab = open_tab("/")
+  tab.type("Room along the run", "5")
+  expect tab.texts(css(".measurements label"))[5..] == ["Pipe’s outside diameter", "Clearance"]
+  expect tab.value("Clearance") == "10"
+  expect tab.has_text(css(".measurements"), "Allow for the fittings’ extra width.")
+}
+
+test "with no obstacles, the cuts need neither the diameter nor the clearance" {
+  tab = open_tab("/")
+  tab.type("Pipe’s outside diameter", each("", "0"))
+  tab.type("Clearance", "")
+  expect tab.texts(css(".problem"))
+    == ["Enter whole millimeters, from 1 to 100000.", "Enter whole millimeters, from 0 to 100000."]
+  expect cuts(tab) == ["217", "338", "217"]
+}
+
 test "the measurements are still there after a reload" {
   tab = open_tab("/")
+  tab.type("Clearance", "25")
   tab.type("Sideways offset", "310")
   tab.click("Right")
   tab.click("Down")
   tab.reload()
-  expect tab.value("Sideways offset") == "310"
+  expect tab.value("Sideways offset") == "310" and tab.value("Clearance") == "25"
   expect tab.texts(css(".segmented [aria-pressed=true]")) == ["Right", "Down"]
 }
 
@@ -95,8 +113,9 @@ test "no button that's pressed by keyboard leaves nothing with the focus" {
   tab.click("Edit the 90° elbow")
   tab.click("Remove")
 
+  // Past the last control, the focus leaves the page or comes round to the first.
   tab.focus("Copy the list")
-  while tab.count(css(".rotation :focus")) == 0 {
+  while has_focus(tab) and tab.count(css("hgroup + * a:focus")) == 0 {
     if tab.count(css("button:focus")) == 1 {
       tab.press("enter")
       if tab.count(css("dialog")) > 0 { tab.press("escape") }

@@ -5,10 +5,12 @@ import unicode
 import ./angle { Angle, Degrees, angle_text }
 import ./elbow { Elbow }
 import ./length { Diameter, Length }
+import ./obstacle { Obstacle }
 import ./offset { Offset }
 import ./route { Job }
+import ./zone { Zone }
 
-pub type Field = sideways | vertical | room | end_socket | bare_pipe | diameter
+pub type Field = sideways | vertical | room | end_socket | bare_pipe | diameter | clearance
 
 pub data JobForm {
   sideways: Text = "200",
@@ -19,6 +21,7 @@ pub data JobForm {
   end_socket: Text = "22",
   bare_pipe: Text = "0",
   diameter: Text = "32",
+  clearance: Text = "10",
 }
 
 pub JobForm is Json
@@ -31,11 +34,24 @@ pub fn JobForm.text(self, field: Field) -> edit Text {
     :end_socket => @end_socket
     :bare_pipe => @bare_pipe
     :diameter => @diameter
+    :clearance => @clearance
   }
 }
 
-// Returns none unless every field can be read, apart from the diameter, which no cut depends on.
-pub fn JobForm.job(self) -> Job? {
+// Returns none unless every field can be read. With no obstacles, no cut depends on the diameter or
+// the clearance, so those needn't be.
+pub fn JobForm.job(self, obstacles: [Obstacle]) -> Job? {
+  claim if result is some(job) { job.zones.map(zone => zone.obstacle) == obstacles }
+
+  var zones = List<Zone>()
+  for obstacle in obstacles {
+    zones.push(Zone {
+      obstacle,
+      clearance: try read_length(@clearance),
+      diameter: try @pipe_diameter(),
+    })
+  }
+
   offset = Offset {
     sideways: try read_length(@sideways),
     vertical: try read_length(@vertical),
@@ -48,6 +64,7 @@ pub fn JobForm.job(self) -> Job? {
     room: try read_length(@room),
     end_socket: try read_length(@end_socket),
     bare_pipe: try read_length(@bare_pipe),
+    zones,
   }
 }
 

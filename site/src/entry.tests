@@ -1,3 +1,5 @@
+import ./helpers { step }
+
 expect read_length(" 250 ") == 250
 expect read_length("٠١٢٣٤") == 1234 and read_length("٥٦٧٨٩") == 56_789
 expect read_length("0") == 0 and read_length("100000") == 100_000
@@ -10,12 +12,19 @@ test "anything but a whole number of millimeters is refused" {
 
 test "a form gives a job only if all that the cuts depend on can be read" {
   offset = Offset { sideways: 200, vertical: 150, is_left: true, is_down: true }
-  expect JobForm { is_down: true }.job() == Job { offset, room: 700, end_socket: 22 }
+  expect JobForm { is_down: true }.job([]) == Job { offset, room: 700, end_socket: 22 }
   for field in Field.all {
     var form = JobForm {}
     form.text(field) = "x"
-    expect (form.job() is none) == (field != :diameter)
+    expect (form.job([]) is none) == (field is not :diameter | :clearance)
+    expect form.job([step]) is none
   }
+}
+
+test "each obstacle is given the clearance and the diameter" {
+  expect JobForm { clearance: "0", diameter: "25" }.job([step])?.zones
+    == [Zone { obstacle: step, clearance: 0, diameter: 25 }].list()
+  expect JobForm { diameter: "0" }.job([step]) is none
 }
 
 test "an angle is read with any decimal mark" {
@@ -60,7 +69,8 @@ test "every field reads the same from any keyboard" (
     var plain = JobForm {}, typed = JobForm {}
     plain.text(field) = "{length}"
     typed.text(field) = typed_on(keyboard, "{length}")
-    expect typed.job() == plain.job() and typed.pipe_diameter() == plain.pipe_diameter()
+    expect typed.job([]) == plain.job([]) and typed.job([step]) == plain.job([step])
+    expect typed.pipe_diameter() == plain.pipe_diameter()
   }
 
   for separator in separators {

@@ -25,6 +25,7 @@ pub fn recover_form(saved: Text?) -> JobForm {
     end_socket: "",
     bare_pipe: "",
     diameter: "",
+    clearance: "",
   }
 }
 

@@ -27,7 +27,7 @@ live saved_choice = storage.slot(choice_key, @recovered_choice, area: :unsent)
 fn saved_text(key: Str) -> Text? { Storage.get(:unsent, key) else Storage.get(:local, key) }
 
 pub live form = @saved_form.value
-pub live job = @form.job()
+pub live job = @form.job([])
 pub live diameter = @form.pipe_diameter()
 pub live elbows = @saved_stock.value.elbows
 pub live choice = @saved_choice.value

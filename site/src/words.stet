@@ -23,6 +23,8 @@ pub table Say                           | text: Literal? {
   coupling_hint                         | `Its depth at A and at B, or 0 for none`
   bare_pipe                             | `Bare pipe`
   bare_pipe_hint                        | `The space that your tool needs between fittings`
+  clearance | `Clearance`
+  clearance_hint | `The gap to keep from obstacles. Allow for the fittings’ extra width.`
   bad_length(most: Int)                 | `Enter whole millimeters, from 0 to {most}.`
   unfinished                            | `Finish the measurements to see the route.`
   form_damaged                          | `Your saved measurements couldn’t be read. Enter them again.`
@@ -59,6 +61,7 @@ pub table Say                           | text: Literal? {
   rotate_hint                           | `Start with its open end pointing up, as you look from A toward B.`
   dial(degrees: Text, way: Text)        | `The first elbow, seen from A: {degrees}° {way}`
   pipe_diameter                         | `Pipe’s outside diameter`
+  diameter_is(length: Int) | `For an outside diameter of {length} mm`
   mark(length: Text)                    | `With a tape, that’s <b>{length} mm</b> around the pipe from its top.`
   mark_miss(length: Int)                | `Each millimeter that the mark is off moves the second elbow by {length} mm, so check against B before you fix the joint.`
   mark_hint                             | `Give the diameter, to measure the turn with a tape.`

@@ -41,6 +41,7 @@ test "the printout has the job, the cuts and the drawings, and none of the butto
     "For two 30° elbows (Socket 22 · center to mouth 28)",
   ]
   expect cuts(tab) == ["161", "988", "162"] and tab.texts(css(".turn")) == ["36.9° clockwise"]
+  expect tab.texts(css(".tape .diameter")) == ["For an outside diameter of 32 mm"]
   expect tab.texts(css("h2")) == [
     "From the corner", "Cut list", "Rotate the first elbow", "From the top", "From the side",
     "The triangle across the run", "The triangle along the run", "How it adds up",

@@ -1,4 +1,4 @@
-import ../entry { Field, read_length }
+import ../entry { Field, JobForm, read_length }
 import ../length { max_length }
 import ../state
 import ../words { say }
@@ -31,11 +31,13 @@ pub view Measurements() {
       <LengthField field={:room} label={say(:room_along_run)} hint={say(:room_hint)}/>
       <LengthField field={:end_socket} label={say(:coupling_socket)} hint={say(:coupling_hint)}/>
       <LengthField field={:bare_pipe} label={say(:bare_pipe)} hint={say(:bare_pipe_hint)}/>
+      <LengthField field={:diameter} label={say(:pipe_diameter)}/>
+      <LengthField field={:clearance} label={say(:clearance)} hint={say(:clearance_hint)}/>
     </div>
   </section>
 }
 
-pub view LengthField(field: Field, label: Str, hint: Str = "") {
+view LengthField(field: Field, label: Str, hint: Str = "") {
   live text = state.form.text(field)
 
   <NumberField
@@ -44,9 +46,14 @@ pub view LengthField(field: Field, label: Str, hint: Str = "") {
     inputmode="numeric"
     text={@text}
     hint={hint}
-    problem={if read_length(@text) is none { say(:bad_length(max_length)) } else { none }}
+    problem={problem(state.form, field)}
     on.enter={state.enter(field, value)}
   />
+}
+
+fn problem(form: JobForm, field: Field) -> Text? {
+  if field == :diameter and form.pipe_diameter() is none { return say(:bad_socket(max_length)) }
+  if read_length(form.text(field)) is none { say(:bad_length(max_length)) } else { none }
 }
 
 // Left stays on the left, whichever way the page's language is read.

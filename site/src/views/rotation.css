@@ -2,7 +2,7 @@
 .turn { font-weight: 600; }
 .turn b { display: block; width: fit-content; color: var(--across); font-size: 2rem; line-height: 1.15; }
 
-.tape { display: grid; grid-template-columns: 10.5rem minmax(0, 1fr); align-items: end; gap: 14px; padding-top: 10px; border-top: 1px solid var(--border); }
+.tape { padding-top: 10px; border-top: 1px solid var(--border); }
 .mark { font-size: 0.875rem; line-height: 1.35; }
 .mark b { white-space: nowrap; }
 

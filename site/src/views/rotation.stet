@@ -2,7 +2,6 @@ import ../offset { Offset }
 import ../state
 import ../summary { tape_mark, way }
 import ../words { say, say_parts }
-import ./measurements { LengthField }
 
 pub view Rotation(offset: Offset) {
   <section class="panel rotation">
@@ -15,7 +14,6 @@ pub view Rotation(offset: Offset) {
       </div>
     </div>
     <div class="tape">
-      <LengthField field={:diameter} label={say(:pipe_diameter)}/>
       <p class="mark">
         if state.diameter is some(diameter) {
           for i, part in say_parts(:mark(tape_mark(offset, diameter))) key i {
@@ -25,6 +23,10 @@ pub view Rotation(offset: Offset) {
           {say(:mark_hint)}
         }
       </p>
+      // The printout doesn't have the diameter's field.
+      if state.diameter is some(diameter) {
+        <p class="hint diameter">{say(:diameter_is(diameter))}</p>
+      }
     </div>
     if state.diameter is some(diameter) {
       <p class="hint miss">{say(:mark_miss(offset.miss_per_millimeter(diameter)))}</p>
