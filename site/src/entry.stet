@@ -4,8 +4,8 @@ import json { Json }
 import unicode
 import ./angle { Angle, Degrees, angle_text }
 import ./elbow { Elbow }
-import ./length { Diameter, Length }
-import ./obstacle { Obstacle }
+import ./length { Diameter, Length, Position }
+import ./obstacle { Faces, Obstacle, are_in_order, is_name }
 import ./offset { Offset }
 import ./route { Job }
 import ./zone { Zone }
@@ -84,6 +84,69 @@ pub fn ElbowForm.elbow(self) -> Elbow? {
   (socket, center_to_mouth) = (try read_socket(@socket), try read_length(@center_to_mouth))
   if center_to_mouth < socket { return none }
   Elbow { angle: try read_angle(@angle), socket, center_to_mouth }
+}
+
+// A face's distance from A's center line. Its side is chosen, so that she never types a minus sign.
+pub data FaceForm { distance: Text = "", is_left_or_down: Bool = false }
+
+fn FaceForm.of(position: Position?, is_usually_left_or_down: Bool) -> FaceForm {
+  is_left_or_down = match position {
+    none | some(0) => is_usually_left_or_down
+    some(at) => at < 0
+  }
+
+  FaceForm { distance: position.map(at => "{at.abs()}") else "", is_left_or_down }
+}
+
+pub fn FaceForm.is_unreadable(self) -> Bool {
+  not in_ascii(@distance).is_empty() and read_length(@distance) is none
+}
+
+fn FaceForm.position(self) -> Position? {
+  distance = try read_length(@distance)
+  if @is_left_or_down { -distance } else { distance }
+}
+
+pub data FacesForm { low: FaceForm, high: FaceForm }
+
+fn FacesForm.of(faces: Faces, has_sides: Bool) -> FacesForm {
+  FacesForm { low: FaceForm.of(faces.low, has_sides), high: FaceForm.of(faces.high, false) }
+}
+
+pub fn FacesForm.are_out_of_order(self) -> Bool {
+  not are_in_order(@low.position(), @high.position())
+}
+
+fn FacesForm.faces(self) -> Faces? {
+  if @low.is_unreadable() or @high.is_unreadable() or @are_out_of_order() { return none }
+  Faces { low: @low.position(), high: @high.position() }
+}
+
+pub data ObstacleForm { name: Text, along: FacesForm, rightward: FacesForm, upward: FacesForm }
+
+// With no obstacle, the form is blank.
+pub fn ObstacleForm.of(obstacle: Obstacle?) -> ObstacleForm {
+  ObstacleForm {
+    name: obstacle?.name else "",
+    along: FacesForm.of(obstacle?.along else Faces {}, false),
+    rightward: FacesForm.of(obstacle?.rightward else Faces {}, true),
+    upward: FacesForm.of(obstacle?.upward else Faces {}, true),
+  }
+}
+
+pub fn ObstacleForm.has_no_faces(self) -> Bool {
+  [@along, @rightward, @upward].all(pair => pair.faces() == Faces {})
+}
+
+pub fn ObstacleForm.obstacle(self) -> Obstacle? {
+  name = unicode.trim(@name)
+  if not is_name(name) or @has_no_faces() { return none }
+  Obstacle {
+    name,
+    along: try @along.faces(),
+    rightward: try @rightward.faces(),
+    upward: try @upward.faces(),
+  }
 }
 
 // No angle has thousands, so a comma can only be a decimal mark.

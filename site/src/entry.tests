@@ -1,4 +1,4 @@
-import ./helpers { step }
+import ./helpers { duct, step }
 
 expect read_length(" 250 ") == 250
 expect read_length("٠١٢٣٤") == 1234 and read_length("٥٦٧٨٩") == 56_789
@@ -40,6 +40,33 @@ test "an elbow's form reads back as that elbow" (elbow: Elbow) {
 
 expect ElbowForm { angle: "45", socket: "0", center_to_mouth: "9" }.elbow() is none
 expect ElbowForm { angle: "45", socket: "10", center_to_mouth: "9" }.elbow() is none
+
+test "an obstacle's form reads back as that obstacle" (obstacle: Obstacle) {
+  expect ObstacleForm.of(obstacle).obstacle()
+    == Obstacle { ..obstacle, name: unicode.trim(obstacle.name) }
+}
+
+// Taken for a blank, it would leave the box with no end that way.
+test "a face that can't be read is refused, and one that's only spaces is blank" {
+  var form = ObstacleForm.of(duct)
+  for typed in ["-5", "12.5", "100001", "x"] {
+    form.upward.high.distance = typed
+    expect form.obstacle() is none
+  }
+
+  form.upward.high.distance = " "
+  expect form.obstacle()?.upward == Faces { low: -100 }
+  form.upward.high.distance = "٢٠"
+  expect form.obstacle() == duct
+}
+
+test "faces are put in order by their sides as well as their distances" {
+  var form = ObstacleForm.of(duct)
+  form.upward.high.is_left_or_down = true
+  expect form.obstacle()?.upward == Faces { low: -100, high: -20 }
+  form.upward.low.is_left_or_down = false
+  expect form.upward.are_out_of_order() and form.obstacle() is none
+}
 
 // Each keyboard's digits run on from its zero.
 table Keyboard | zero: Char {
