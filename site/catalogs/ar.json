@@ -51,6 +51,35 @@
   "site/src/words.Say.bad_length: Enter whole millimeters, from 0 to {most}.": "أدخلي مليمترات بلا كسور، من 0 إلى {most}.",
   "site/src/words.Say.unfinished: Finish the measurements to see the route.": "أكملي القياسات ليظهر المسار.",
   "site/src/words.Say.form_damaged: Your saved measurements couldn’t be read. Enter them again.": "تعذّرت قراءة قياساتك المحفوظة. أدخليها من جديد.",
+  "site/src/words.Say.obstacles: Obstacles": "العوائق",
+  "site/src/words.Say.no_obstacles: Add anything that’s in the way, and the route will keep clear of it.": "أضيفي كل ما يعترض الطريق، ليبتعد عنه المسار.",
+  "site/src/words.Say.add_obstacle: Add an obstacle": "إضافة عائق",
+  "site/src/words.Say.edit_obstacle: Edit {name}": "تعديل {name}",
+  "site/src/words.Say.obstacle_name: Name": "الاسم",
+  "site/src/words.Say.obstacle_hint: Measure near and far from A, as you did the room, and the rest from A’s center line, looking toward B. Leave a face blank if there’s no end that way.": "قيسي الوجهين القريب والبعيد من A كما قستِ المسافة المتاحة، والباقي من محور A وأنتِ تنظرين نحو B. اتركي الوجه فارغًا إن لم تكن للعائق نهاية في تلك الجهة.",
+  "site/src/words.Say.near_face: Near face": "الوجه القريب",
+  "site/src/words.Say.far_face: Far face": "الوجه البعيد",
+  "site/src/words.Say.left_face: Left face": "الوجه الأيسر",
+  "site/src/words.Say.right_face: Right face": "الوجه الأيمن",
+  "site/src/words.Say.bottom_face: Bottom face": "الوجه السفلي",
+  "site/src/words.Say.top_face: Top face": "الوجه العلوي",
+  "site/src/words.Say.side_of: {face}: which way from A’s center line": "{face}: جهته من محور A",
+  "site/src/words.Say.no_name: Give it a name.": "أعطيه اسمًا.",
+  "site/src/words.Say.name_taken: You already have an obstacle with this name.": "لديكِ عائق آخر بهذا الاسم.",
+  "site/src/words.Say.no_faces: Give at least one face.": "أدخلي وجهًا واحدًا على الأقل.",
+  "site/src/words.Say.far_before_near: The far face can’t be nearer than the near face.": "لا يمكن أن يكون الوجه البعيد أقرب من الوجه القريب.",
+  "site/src/words.Say.right_before_left: The right face can’t be to the left of the left face.": "لا يمكن أن يقع الوجه الأيمن على يسار الوجه الأيسر.",
+  "site/src/words.Say.top_below_bottom: The top face can’t be below the bottom face.": "لا يمكن أن يقع الوجه العلوي تحت الوجه السفلي.",
+  "site/src/words.Say.near_is: near {length}": "القريب {length}",
+  "site/src/words.Say.far_is: far {length}": "البعيد {length}",
+  "site/src/words.Say.left_face_is: left face {place}": "الوجه الأيسر {place}",
+  "site/src/words.Say.right_face_is: right face {place}": "الوجه الأيمن {place}",
+  "site/src/words.Say.bottom_is: bottom {place}": "الوجه السفلي {place}",
+  "site/src/words.Say.top_is: top {place}": "الوجه العلوي {place}",
+  "site/src/words.Say.leftward: {length} left": "{length} يسارًا",
+  "site/src/words.Say.rightward: {length} right": "{length} يمينًا",
+  "site/src/words.Say.downward: {length} down": "{length} للأسفل",
+  "site/src/words.Say.upward: {length} up": "{length} للأعلى",
   "site/src/words.Say.choose_elbow: Choose an elbow": "اختاري الكوع",
   "site/src/words.Say.elbow_name: {angle}° elbow": "كوع {angle}°",
   "site/src/words.Say.elbow_sizes: Socket {socket} · center to mouth {mouth}": "التجويف {socket} · من المركز إلى الفوهة {mouth}",

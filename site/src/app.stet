@@ -7,6 +7,7 @@ import ./views/cut_list { CutList }
 import ./views/elbow_list { ElbowList }
 import ./views/masthead { Masthead }
 import ./views/measurements { Measurements }
+import ./views/obstacle_list { ObstacleList }
 import ./views/rotation { Rotation }
 import ./views/route_views { CornerView, FlatViews }
 import ./views/sums { Sums }
@@ -19,7 +20,7 @@ view Page() {
   <div class="page">
     <Masthead/>
     <main class="workbench">
-      <div class="inputs screen-only"><Measurements/><ElbowList/></div>
+      <div class="inputs screen-only"><Measurements/><ObstacleList/><ElbowList/></div>
       <div class="results">
         if state.route is some(route) { <Results route={route}/> } else { <NoRoute/> }
       </div>

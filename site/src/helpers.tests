@@ -115,3 +115,38 @@ pub const duct = Obstacle {
   rightward: Faces { low: -200, high: -150 },
   upward: Faces { low: -100, high: 20 },
 }
+
+// Fills in the open dialog. Each face is a field's label, and what goes in it, as in "120 Left".
+pub fn fill_obstacle(tab: BrowserTab, name: Str, faces: [(Str, Str)]) {
+  tab.type("Name", name)
+  for (label, entry) in faces {
+    (distance, side) = entry.cut(' ')
+    tab.type(label, distance)
+    if side is some(way) { tab.click(css("[aria-label^='{label}:'] button", text: way)) }
+  }
+
+  tab.click("Save")
+}
+
+pub fn add_obstacle(tab: BrowserTab, name: Str) {
+  tab.click("Add an obstacle")
+  match name {
+    "Step" => fill_obstacle(tab, name, [("Near face", "400"), ("Top face", "100 Up")])
+    "Beam" => fill_obstacle(tab, name, [("Near face", "50"), ("Far face", "250"), ("Bottom face", "50 Up")])
+    "Riser" => fill_obstacle(tab, name, [("Near face", "330"), ("Far face", "370"), ("Left face", "120 Left"), ("Right face", "80 Left")])
+    "Duct" => fill_obstacle(tab, name, [("Left face", "200 Left"), ("Right face", "150 Left"), ("Bottom face", "100 Down"), ("Top face", "20 Up")])
+    else => panic("that isn't one of the owner's obstacles")
+  }
+}
+
+pub fn remove_obstacle(tab: BrowserTab, name: Str) {
+  tab.click("Edit {name}")
+  tab.click("Remove")
+}
+
+pub fn obstacle_names(tab: BrowserTab) -> List<Text> { tab.texts(css(".obstacles strong")) }
+
+pub fn verdict_on(tab: BrowserTab, angle: Str) -> List<Text> {
+  at = tab.texts(css(".choice strong")).find("{angle}° elbow") else panic("there's no such elbow")
+  tab.texts(css(".elbows li:nth-child({at + 1}) .verdict"))
+}

@@ -3,6 +3,7 @@
 import json { Json }
 import ./elbow { Elbow }
 import ./entry { JobForm }
+import ./obstacle { Obstacle, Obstacles }
 import ./plan { Choice }
 import ./stock { Stock, example_stock }
 
@@ -14,6 +15,14 @@ pub fn recover_stock(saved: Text?) -> Stock {
   text = saved else return example_stock
   entries = json.try_decode<Entries>(text) else return Stock([])
   Stock(entries.elbows.filter_map(entry => json.try_decode<Elbow>(entry.text())))
+}
+
+data ObstacleEntries { obstacles: List<json.RawJson> }
+ObstacleEntries is Json
+
+pub fn recover_obstacles(saved: Text?) -> Obstacles {
+  entries = json.try_decode<ObstacleEntries>(saved else "") else return Obstacles([])
+  Obstacles(entries.obstacles.filter_map(entry => json.try_decode<Obstacle>(entry.text())))
 }
 
 pub fn recover_form(saved: Text?) -> JobForm {

@@ -1,39 +1,56 @@
 // What the page knows. It's saved in the browser, and everything else is worked out from it.
 import storage
+import extra/undo
 import widgets/toasts
 import ./angle { angle_text }
 import ./elbow { Elbow }
 import ./entry { Field }
+import ./obstacle { Obstacle, Obstacles }
 import ./plan { planned_route }
-import ./recovery { recover_choice, recover_form, recover_stock }
+import ./recovery { recover_choice, recover_form, recover_obstacles, recover_stock }
 import ./route { judge }
 import ./words { say }
 
 const form_key = "pipe-corner.job"
 const stock_key = "pipe-corner.stock"
 const choice_key = "pipe-corner.choice"
+const obstacles_key = "pipe-corner.obstacles"
 
 // These stand in while nothing that can be read is saved.
 var recovered_form = recover_form(saved_text(form_key))
 var recovered_stock = recover_stock(saved_text(stock_key))
 var recovered_choice = recover_choice(saved_text(choice_key))
+var recovered_obstacles = recover_obstacles(saved_text(obstacles_key))
+
+var obstacle_history = undo.History<Obstacles>.new()
 
 // This is the one area that outlasts a browser that's killed.
 live saved_form = storage.slot(form_key, @recovered_form, area: :unsent)
 live saved_stock = storage.slot(stock_key, @recovered_stock, area: :unsent)
 live saved_choice = storage.slot(choice_key, @recovered_choice, area: :unsent)
 
+// These are apart from the form, so that damage to them isn't saved over as she types.
+live saved_obstacles = storage.slot(obstacles_key, @recovered_obstacles, area: :unsent, on.outside_change: follow_other_tab())
+
+// Undo would now erase what the other tab did.
+fn follow_other_tab() {
+  @obstacle_history.clear()
+  @recovered_obstacles = recover_obstacles(saved_text(obstacles_key))
+}
+
 // Earlier versions of the page saved in `:local`.
 fn saved_text(key: Str) -> Text? { Storage.get(:unsent, key) else Storage.get(:local, key) }
 
 pub live form = @saved_form.value
-pub live job = @form.job([])
+pub live obstacles = @saved_obstacles.value
+pub live job = @form.job(@obstacles.all)
 pub live diameter = @form.pipe_diameter()
 pub live elbows = @saved_stock.value.elbows
 pub live choice = @saved_choice.value
 pub live route = planned_route(@job, @saved_stock.value, @choice)
 pub live is_form_damaged = @saved_form.is_unreadable
 pub live is_stock_damaged = @saved_stock.is_unreadable
+pub live can_undo_obstacles = @obstacle_history.can_undo()
 
 pub fn enter(field: Field, typed: Str) { @saved_form.change(it => it.text(field) = typed) }
 pub fn set_left(is_left: Bool) { @saved_form.change(it => it.is_left = is_left) }
@@ -72,4 +89,27 @@ pub action remove_elbow(elbow: Elbow) {
     @saved_stock.change(stock => stock.add(elbow))
     if was_chosen and @choice.elbow is none { choose(elbow) }
   }
+}
+
+// `replaced` is the name of the obstacle that she was editing.
+pub fn save_obstacle(obstacle: Obstacle, replaced: Text?) {
+  change_obstacles(obstacles => obstacles.put(obstacle, replaced))
+}
+
+pub fn remove_obstacle(name: Str) { change_obstacles(obstacles => obstacles.remove(name)) }
+
+// A change that leaves them as they were isn't saved, and is no step to undo.
+fn change_obstacles(make_change: fn(edit Obstacles)) {
+  @saved_obstacles.read_again()
+  var changed = copy @obstacles
+  make_change(edit changed)
+  if changed == @obstacles { return }
+  @obstacle_history.record(@obstacles)
+  @saved_obstacles.set(changed)
+}
+
+pub fn undo_obstacles() {
+  @saved_obstacles.read_again()
+  var earlier = copy @obstacles
+  if @obstacle_history.undo(edit earlier) { @saved_obstacles.set(earlier) }
 }

@@ -1,6 +1,7 @@
 // Puts a route into words, for a message or the top of a printout.
 import ./angle { angle_text }
 import ./length { Diameter }
+import ./obstacle { Obstacle }
 import ./offset { Offset }
 import ./route { Route }
 import ./words { say }
@@ -49,5 +50,25 @@ pub fn tape_mark(offset: Offset, diameter: Diameter) -> Text {
 }
 
 pub fn names(zones: [Zone]) -> Text { listed(zones.map(zone => zone.obstacle.name)) }
+
+// Gives each face that isn't blank, as in "near 400, top 100 up".
+pub fn faces_text(obstacle: Obstacle) -> Text {
+  var faces = List<Text>()
+  if obstacle.along.low is some(at) { faces.push(say(:near_is(at))) }
+  if obstacle.along.high is some(at) { faces.push(say(:far_is(at))) }
+  if obstacle.rightward.low is some(at) { faces.push(say(:left_face_is(to_side(at)))) }
+  if obstacle.rightward.high is some(at) { faces.push(say(:right_face_is(to_side(at)))) }
+  if obstacle.upward.low is some(at) { faces.push(say(:bottom_is(to_level(at)))) }
+  if obstacle.upward.high is some(at) { faces.push(say(:top_is(to_level(at)))) }
+  listed(faces)
+}
+
+fn to_side(at: Int) -> Text {
+  if at == 0 { "0" } else { say(if at < 0 { :leftward(-at) } else { :rightward(at) }) }
+}
+
+fn to_level(at: Int) -> Text {
+  if at == 0 { "0" } else { say(if at < 0 { :downward(-at) } else { :upward(at) }) }
+}
 
 fn listed(items: [Text]) -> Text { items.join("{say(:comma)} ") }

@@ -29,6 +29,36 @@ pub table Say                           | text: Literal? {
   unfinished                            | `Finish the measurements to see the route.`
   form_damaged                          | `Your saved measurements couldn’t be read. Enter them again.`
 
+  obstacles | `Obstacles`
+  no_obstacles | `Add anything that’s in the way, and the route will keep clear of it.`
+  add_obstacle | `Add an obstacle`
+  edit_obstacle(name: Text) | `Edit {name}`
+  obstacle_name | `Name`
+  obstacle_hint | `Measure near and far from A, as you did the room, and the rest from A’s center line, looking toward B. Leave a face blank if there’s no end that way.`
+  near_face | `Near face`
+  far_face | `Far face`
+  left_face | `Left face`
+  right_face | `Right face`
+  bottom_face | `Bottom face`
+  top_face | `Top face`
+  side_of(face: Text) | `{face}: which way from A’s center line`
+  no_name | `Give it a name.`
+  name_taken | `You already have an obstacle with this name.`
+  no_faces | `Give at least one face.`
+  far_before_near | `The far face can’t be nearer than the near face.`
+  right_before_left | `The right face can’t be to the left of the left face.`
+  top_below_bottom | `The top face can’t be below the bottom face.`
+  near_is(length: Int) | `near {length}`
+  far_is(length: Int) | `far {length}`
+  left_face_is(place: Text) | `left face {place}`
+  right_face_is(place: Text) | `right face {place}`
+  bottom_is(place: Text) | `bottom {place}`
+  top_is(place: Text) | `top {place}`
+  leftward(length: Int) | `{length} left`
+  rightward(length: Int) | `{length} right`
+  downward(length: Int) | `{length} down`
+  upward(length: Int) | `{length} up`
+
   choose_elbow                          | `Choose an elbow`
   elbow_name(angle: Text)               | `{angle}° elbow`
   elbow_sizes(socket: Int, mouth: Int)  | `Socket {socket} · center to mouth {mouth}`

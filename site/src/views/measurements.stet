@@ -57,9 +57,9 @@ fn problem(form: JobForm, field: Field) -> Text? {
 }
 
 // Left stays on the left, whichever way the page's language is read.
-view Either(label: Str, first: Str, second: Str, is_first: Bool, on.choose: Bool) {
+pub view Either(label: Str, first: Str, second: Str, is_first: Bool, on.choose: Bool) {
   <div class="segmented" role="group" aria-label={label} dir="ltr">
-    <button aria-pressed={is_first} on.click={on.choose(true)}>{first}</button>
-    <button aria-pressed={not is_first} on.click={on.choose(false)}>{second}</button>
+    <button type="button" aria-pressed={is_first} on.click={on.choose(true)}>{first}</button>
+    <button type="button" aria-pressed={not is_first} on.click={on.choose(false)}>{second}</button>
   </div>
 }

@@ -1,0 +1,117 @@
+import test_tabs { BrowserTab, css, open_tab }
+import ../helpers { add_obstacle, cuts, fill_obstacle, obstacle_names, remove_obstacle }
+
+with test_tabs
+
+fn problems(tab: BrowserTab) -> List<Text> { tab.texts(css("dialog :is(.problem, .alert)")) }
+
+test "obstacles are listed with their faces, in the order they were added, and are saved" {
+  tab = open_tab("/")
+  for name in ["Step", "Riser", "Duct", "Beam"] { add_obstacle(tab, name) }
+  tab.reload()
+  expect tab.texts(css(".obstacles :is(strong, small)")) == [
+    "Step",
+    "near 400, top 100 up",
+    "Riser",
+    "near 330, far 370, left face 120 left, right face 80 left",
+    "Duct",
+    "left face 200 left, right face 150 left, bottom 100 down, top 20 up",
+    "Beam",
+    "near 50, far 250, bottom 50 up",
+  ]
+  expect tab.stored_keys(:local).is_empty()
+}
+
+test "an impossible obstacle isn't saved, and the form says why" {
+  tab = open_tab("/")
+  add_obstacle(tab, "Step")
+  tab.click("Add an obstacle")
+  expect problems(tab).is_empty()
+  fill_obstacle(tab, " ", [("Near face", "-5")])
+  expect problems(tab) == ["Give it a name.", "Enter whole millimeters, from 0 to 100000."]
+  fill_obstacle(tab, "Step", [("Near face", "300")])
+  expect problems(tab) == ["You already have an obstacle with this name."]
+    and tab.is_focused("Name")
+  fill_obstacle(tab, "Post", [("Far face", "200")])
+  expect problems(tab) == ["The far face can’t be nearer than the near face."]
+  fill_obstacle(tab, "Post", [("Near face", ""), ("Far face", "")])
+  expect problems(tab) == ["Give at least one face."]
+  fill_obstacle(tab, "Post", [("Left face", "80 Left"), ("Right face", "120 Left")])
+  expect problems(tab) == ["The right face can’t be to the left of the left face."]
+  fill_obstacle(tab, "Post", [("Left face", ""), ("Bottom face", "1 Up"), ("Top face", "5 Down")])
+  expect problems(tab) == ["The top face can’t be below the bottom face."]
+  tab.click("Cancel")
+  expect obstacle_names(tab) == ["Step"]
+
+  tab.click("Add an obstacle")
+  fill_obstacle(tab, "Sheet", [("Near face", "300"), ("Far face", "300")])
+  expect obstacle_names(tab) == ["Step", "Sheet"] and tab.count(css("dialog")) == 0
+}
+
+test "an edit starts from the obstacle's faces, and keeps its place in the list" {
+  tab = open_tab("/")
+  for name in ["Riser", "Duct"] { add_obstacle(tab, name) }
+  tab.click("Edit Riser")
+  expect ["Name", "Near face", "Right face", "Top face"].map(field => tab.value(field))
+    == ["Riser", "330", "80", ""]
+  expect tab.texts(css("dialog [aria-pressed=true]")) == ["Left", "Left", "Down", "Up"]
+  fill_obstacle(tab, "Post", [("Left face", "60 Right"), ("Right face", "90 Right")])
+  expect obstacle_names(tab) == ["Post", "Duct"] and cuts(tab) == ["217", "338", "217"]
+  expect tab.is_visible("near 330, far 370, left face 60 right, right face 90 right")
+}
+
+test "Undo takes back a removal, an edit and an addition in turn" {
+  tab = open_tab("/")
+  expect not tab.is_visible("Undo")
+  for name in ["Step", "Duct"] { add_obstacle(tab, name) }
+  tab.click("Edit Step")
+  fill_obstacle(tab, "Step", [("Near face", "380")])
+  remove_obstacle(tab, "Step")
+  expect obstacle_names(tab) == ["Duct"] and cuts(tab) == ["217", "338", "217"]
+
+  // This changes nothing, so it isn't a step.
+  tab.click("Edit Duct")
+  tab.click("Save")
+
+  tab.click("Undo")
+  expect obstacle_names(tab) == ["Step", "Duct"] and cuts(tab) == ["136", "338", "298"]
+  tab.click("Undo")
+  expect cuts(tab) == ["156", "338", "278"]
+  tab.click("Undo")
+  expect obstacle_names(tab) == ["Step"]
+  tab.press_in("Undo", "enter")
+  expect obstacle_names(tab).is_empty() and not tab.is_visible("Undo")
+  expect tab.count(css(":focus")) == 1
+}
+
+test "no way out of the dialog leaves nothing with the focus" {
+  tab = open_tab("/")
+  add_obstacle(tab, "Step")
+  tab.press_in("Edit Step", "enter")
+  tab.type("Name", "Ledge")
+  tab.press_in(each("Save", "Cancel", "Remove"), "enter")
+  expect tab.count(css(":focus")) == 1 and tab.count(css("dialog")) == 0
+}
+
+test "two tabs keep each other's obstacles, and neither can undo the other's" {
+  (one, other) = (open_tab("/"), open_tab("/"))
+  add_obstacle(one, "Step")
+  one.click("Add an obstacle")
+  add_obstacle(other, "Beam")
+  fill_obstacle(one, "Beam", [("Near face", "900")])
+  expect problems(one) == ["You already have an obstacle with this name."]
+  fill_obstacle(one, "Wall", [])
+  expect obstacle_names(other) == ["Step", "Beam", "Wall"] and not other.is_visible("Undo")
+  one.click("Undo")
+  expect obstacle_names(other) == ["Step", "Beam"] and not one.is_visible("Undo")
+}
+
+test "the page still keeps clear of obstacles when the browser can't save them" {
+  tab = open_tab("/")
+  add_obstacle(tab, "Duct")
+  tab.set_storage_full(true)
+  for name in ["Step", "Beam"] { add_obstacle(tab, name) }
+  expect obstacle_names(tab) == ["Duct", "Step", "Beam"] and cuts(tab) == ["333", "216", "333"]
+  tab.click("Undo")
+  expect obstacle_names(tab) == ["Duct", "Step"]
+}
