@@ -34,6 +34,8 @@ body { background: var(--bench); }
   background: var(--sheet);
 }
 .panel > header { display: flex; flex-wrap: wrap; align-items: center; justify-content: space-between; gap: 8px; }
+/* An obstacle's name may be one long word. */
+.moved, .verdict, .notice { overflow-wrap: anywhere; }
 .panel h2 { font-size: 1.05rem; }
 .panel :is(h2, p) { margin: 0; }
 .sums { --background: var(--sheet); }

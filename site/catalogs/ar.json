@@ -100,8 +100,12 @@
   "site/src/words.Say.total: {length} mm of pipe in all, before saw cuts": "المجموع {length} مم من المواسير، دون هدر القص",
   "site/src/words.Say.slide: Slide the offset along the run": "حرّكي الكوعين على طول الخط",
   "site/src/words.Say.center_it: Center it": "إلى المنتصف",
+  "site/src/words.Say.moved_toward_a: Moved {length} mm toward A to clear {names}.": "أُزيح الكوعان {length} مم نحو A لتفادي {names}.",
+  "site/src/words.Say.moved_toward_b: Moved {length} mm toward B to clear {names}.": "أُزيح الكوعان {length} مم نحو B لتفادي {names}.",
   "site/src/words.Say.straight_through: The pipes are in line, so they need no elbows. There are {room} mm between them.": "الماسورتان على استقامة واحدة، فلا حاجة إلى أكواع. المسافة بينهما {room} مم.",
+  "site/src/words.Say.straight_hits: The straight pipe hits {names}.": "الماسورة المستقيمة تصطدم بما يلي: {names}.",
   "site/src/words.Say.none_works: None of your elbows works here. A sharper one needs less room, and a gentler one leaves more pipe between the sockets.": "لا يصلح هنا أيّ من أكواعك. الزاوية الأكبر تحتاج مسافة أقل، والزاوية الأصغر تترك ماسورة أطول بين التجويفين.",
+  "site/src/words.Say.all_blocked: None of your elbows works here, since obstacles block those that fit. Check the obstacles and the clearance, or try an elbow of another angle.": "لا يصلح هنا أيّ من أكواعك، فالعوائق تسدّ مسار كل كوع تكفيه المسافة. راجعي العوائق والخلوص، أو جرّبي كوعًا بزاوية أخرى.",
   "site/src/words.Say.rotate: Rotate the first elbow": "أديري الكوع الأول",
   "site/src/words.Say.clockwise: clockwise": "مع عقارب الساعة",
   "site/src/words.Say.counterclockwise: counterclockwise": "عكس عقارب الساعة",

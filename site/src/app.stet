@@ -3,6 +3,7 @@ import site
 import widgets/toasts
 import ./route { Route }
 import ./state
+import ./summary { names }
 import ./views/cut_list { CutList }
 import ./views/elbow_list { ElbowList }
 import ./views/masthead { Masthead }
@@ -47,8 +48,13 @@ view NoRoute() {
         none => "{say(:unfinished)}"
         some(job) if job.offset.is_zero() => "{say(:straight_through(job.room))}"
         some(_) if state.elbows.is_empty() => "{say(:no_elbows)}"
+        some(_) if state.is_any_blocked => "{say(:all_blocked)}"
         some(_) => "{say(:none_works)}"
       }
     </p>
+    if state.job is some(job) and job.offset.is_zero() {
+      hit = job.zones.filter(zone => zone.blocks_straight(job.room))
+      if not hit.is_empty() { <p class="alert danger">{say(:straight_hits(names(hit)))}</p> }
+    }
   </div>
 }

@@ -150,3 +150,5 @@ pub fn verdict_on(tab: BrowserTab, angle: Str) -> List<Text> {
   at = tab.texts(css(".choice strong")).find("{angle}° elbow") else panic("there's no such elbow")
   tab.texts(css(".elbows li:nth-child({at + 1}) .verdict"))
 }
+
+pub fn moved(tab: BrowserTab) -> Text { tab.texts(css(".moved")).join("") }

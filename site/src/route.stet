@@ -119,6 +119,10 @@ pub type Reason =
 
 pub type Verdict = offered(Route) | rejected(List<Reason>)
 
+pub fn Verdict.is_blocked(self) -> Bool {
+  self is :rejected(reasons) and reasons.any(reason => reason is :blocked(_))
+}
+
 spec fn least_room(job: Job, elbow: Elbow) -> Int {
   job.offset.advance(elbow.angle) + 2 * (elbow.center_to_mouth + job.end_socket + job.bare_pipe)
 }

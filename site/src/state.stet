@@ -48,6 +48,7 @@ pub live diameter = @form.pipe_diameter()
 pub live elbows = @saved_stock.value.elbows
 pub live choice = @saved_choice.value
 pub live route = planned_route(@job, @saved_stock.value, @choice)
+pub live is_any_blocked = @job is some(measured) and @elbows.any(elbow => judge(measured, elbow).is_blocked())
 pub live is_form_damaged = @saved_form.is_unreadable
 pub live is_stock_damaged = @saved_stock.is_unreadable
 pub live can_undo_obstacles = @obstacle_history.can_undo()

@@ -80,8 +80,12 @@ pub table Say                           | text: Literal? {
   total(length: Int)                    | `{length} mm of pipe in all, before saw cuts`
   slide                                 | `Slide the offset along the run`
   center_it                             | `Center it`
+  moved_toward_a(length: Int, names: Text) | `Moved {length} mm toward A to clear {names}.`
+  moved_toward_b(length: Int, names: Text) | `Moved {length} mm toward B to clear {names}.`
   straight_through(room: Int)           | `The pipes are in line, so they need no elbows. There are {room} mm between them.`
+  straight_hits(names: Text) | `The straight pipe hits {names}.`
   none_works                            | `None of your elbows works here. A sharper one needs less room, and a gentler one leaves more pipe between the sockets.`
+  all_blocked | `None of your elbows works here, since obstacles block those that fit. Check the obstacles and the clearance, or try an elbow of another angle.`
 
   rotate                                | `Rotate the first elbow`
   clockwise                             | `clockwise`

@@ -86,7 +86,20 @@ pub fn Zone.blocked(self, line: Line) -> Stretch {
   }
 }
 
-// The same for the middle piece alone, which is level with the zone for the steps that are in both
+// Says whether one straight pipe from A to B would hit the zone.
+pub fn Zone.blocks_straight(self, room: Length) -> Bool {
+  spec a = Point { along: 0, rightward: 0, upward: 0 }
+  claim result == @is_entered(a, Point { ..a, along: room })
+
+  proof {
+    straight_piece(self, 0, room, 0, 0)
+    straight_piece(self, room, room, 0, 0)
+  }
+
+  @blocked(Line { room, advance: 0, rightward: 0, upward: 0 }).has(room)
+}
+
+// What's blocked for the middle piece alone, which is level with the zone for the steps that are in both
 // `one` and `other`.
 fn blocked_middle(along: Gap, one: Gap, other: Gap, steps: Int, advance: Length) -> Stretch {
   (enters, leaves) = (max(0, max(one.low, other.low)), min(steps, min(one.high, other.high)))

@@ -27,3 +27,6 @@ li { display: grid; grid-template-columns: auto minmax(0, 1fr) minmax(7rem, auto
 .slider { display: grid; grid-template-columns: 1fr auto; align-items: center; padding-top: 6px; border-top: 1px solid var(--border); }
 .slider label { font-size: 0.875rem; }
 .slider input { grid-column: 1 / -1; width: 100%; }
+
+.moved { color: var(--across); font-size: 0.875rem; font-weight: 600; }
+.moved:empty { display: none; }

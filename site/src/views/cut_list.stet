@@ -1,6 +1,7 @@
 import ../angle { angle_text }
 import ../route { Route }
 import ../state
+import ../summary { names }
 import ../words { say }
 
 pub view CutList(route: Route) {
@@ -30,7 +31,16 @@ pub view CutList(route: Route) {
     </ol>
     <p class="hint total">{say(:total(route.total_cut()))}</p>
     <Slider route={route}/>
+    // It's below the slider, which would otherwise jump from under her finger as this appears.
+    <p class="moved" role="status">{moved_text(route)}</p>
   </section>
+}
+
+fn moved_text(route: Route) -> Text {
+  shift = route.first.cut - route.aim
+  if shift == 0 { return "" }
+  hit = names(route.places.hit_at(route.aim))
+  say(if shift < 0 { :moved_toward_a(-shift, hit) } else { :moved_toward_b(shift, hit) })
 }
 
 view Cut(number: Int, name: Str, length: Int, children: view()) {
