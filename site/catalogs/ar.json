@@ -100,6 +100,8 @@
   "site/src/words.Say.total: {length} mm of pipe in all, before saw cuts": "المجموع {length} مم من المواسير، دون هدر القص",
   "site/src/words.Say.slide: Slide the offset along the run": "حرّكي الكوعين على طول الخط",
   "site/src/words.Say.center_it: Center it": "إلى المنتصف",
+  "site/src/words.Say.blocked_cuts: First cuts that are blocked: {stretches} mm": "أطوال القطعة الأولى المسدودة: {stretches} مم",
+  "site/src/words.Say.from_to: {from} to {to}": "من {from} إلى {to}",
   "site/src/words.Say.moved_toward_a: Moved {length} mm toward A to clear {names}.": "أُزيح الكوعان {length} مم نحو A لتفادي {names}.",
   "site/src/words.Say.moved_toward_b: Moved {length} mm toward B to clear {names}.": "أُزيح الكوعان {length} مم نحو B لتفادي {names}.",
   "site/src/words.Say.straight_through: The pipes are in line, so they need no elbows. There are {room} mm between them.": "الماسورتان على استقامة واحدة، فلا حاجة إلى أكواع. المسافة بينهما {room} مم.",

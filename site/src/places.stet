@@ -98,6 +98,21 @@ pub fn Places.nearest_clear(self, aim: Length) -> Length? {
   if aim - toward_a <= toward_b - aim { toward_a } else { toward_b }
 }
 
+// The places that aren't clear, from A toward B. Stretches that meet are joined.
+pub fn Places.blocked(self) -> List<Stretch> {
+  var joined = List<Stretch>()
+  for stretch in @zones.map(zone => @blocked_by(zone)).sorted_by(it => it.from) {
+    if stretch.to < stretch.from { continue }
+    if joined.last() is some(last) and stretch.from <= last.to + 1 {
+      joined[joined.size - 1].to = max(last.to, stretch.to)
+    } else {
+      joined.push(stretch)
+    }
+  }
+
+  joined
+}
+
 // What the route would hit at this place.
 pub fn Places.hit_at(self, cut: Int) -> List<Zone> {
   claim if @shortest <= cut <= @longest { result == @zones.filter(zone => @hits(zone, cut)) }

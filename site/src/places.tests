@@ -35,3 +35,20 @@ test "an obstacle that blocks every place by itself is named without the others"
   wall = Obstacle { ..step, name: "Wall", upward: Faces {} }
   expect names(places_with([step, wall, beam]).blockers()) == ["Wall"]
 }
+
+test "blocked stretches are in order, and are joined unless there's a clear place between" {
+  // Riser blocks 114 to 320. A copy that's further along blocks as many, further along.
+  for (shift, expected) in [
+    (50, [(114, 370)].list()),
+    (207, [(114, 390)].list()),
+    (208, [(114, 320), (322, 390)].list()),
+  ] {
+    other = Obstacle {
+      ..riser,
+      name: "Other",
+      along: Faces { low: 330 + shift, high: 370 + shift },
+    }
+
+    expect places_with([other, duct, riser]).blocked().map(it => (it.from, it.to)) == expected
+  }
+}

@@ -61,15 +61,18 @@ type Along = Int where 0 <= it <= 200
 type Few = Int where 0 <= it <= 20
 type Steep = Angle where it >= 20.00
 
-// A box by its lowest corner and its size, with a bit of `open` for each face that's blank.
-data Crate { near: Along, left: Across, bottom: Across, sizes: [Few; 3], open: u8 }
+// A box that's often in the way, since it starts near a point that's `share` twentieths of the way
+// across the offset. Its faces are numbered from 0 to 5, and those in `blank` are left out.
+data Crate { near: Along, share: Few, shifts: [Few; 2], sizes: [Few; 3], blank: [Few; 2] }
 
-fn Crate.obstacle(self, name: Str) -> Obstacle {
+fn Crate.obstacle(self, name: Str, offset: Offset) -> Obstacle {
+  left = offset.rightward() * @share / 20 + 5 - @shifts[0]
+  bottom = offset.upward() * @share / 20 + 5 - @shifts[1]
   faces = List.filled_by(3, axis => {
-    low = [@near, @left, @bottom][axis]
+    low = [@near, left, bottom][axis]
     Faces {
-      low: if axis > 0 and (@open >> axis) % 2 == 1 { none } else { low },
-      high: if (@open >> (axis + 3)) % 2 == 1 { none } else { low + @sizes[axis] },
+      low: if @blank.has(5 - axis) { none } else { low },
+      high: if @blank.has(2 - axis) { none } else { low + @sizes[axis] },
     }
   })
 
@@ -81,7 +84,7 @@ test "an elbow is offered, placed or blocked just as the slow model says" (
   rightward: Across,
   upward: Across,
   bend: Steep,
-  crates: [Crate?; 4],
+  crates: [Crate; 3],
   clearance: Few,
   slid: Along?,
 ) {
@@ -95,9 +98,11 @@ test "an elbow is offered, placed or blocked just as the slow model says" (
 
   var zones = List<Zone>()
   for i, crate in crates {
-    if crate is some(it) {
-      zones.push(Zone { obstacle: it.obstacle("{i}"), clearance, diameter: 5 })
-    }
+    zones.push(Zone {
+      obstacle: crate.obstacle("{i}", offset),
+      clearance: clearance / 4,
+      diameter: 5,
+    })
   }
 
   open_job = Job { offset, room: 200, end_socket: 2 }
@@ -113,7 +118,7 @@ test "an elbow is offered, placed or blocked just as the slow model says" (
     cut => zones.filter(
       zone => slow_model.hits(
         zone.obstacle,
-        clearance,
+        zone.clearance,
         5,
         cut + 2,
         today.advance,
@@ -127,6 +132,10 @@ test "an elbow is offered, placed or blocked just as the slow model says" (
   expect found?.first.cut == clear.min_by(cut => ((cut - today.first.cut).abs(), cut))
   if found is some(route) {
     expect route.places.hit_at(route.aim) == hit[today.first.cut - 5]
+    stretches = route.places.blocked()
+    expect stretches.flat_map(it => List.filled_by(it.to - it.from + 1, i => it.from + i))
+      == all.filter(cut => not clear.has(cut))
+    for i in 1..stretches.size { expect stretches[i - 1].to + 1 < stretches[i].from }
     return
   }
 

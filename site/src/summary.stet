@@ -71,4 +71,4 @@ fn to_level(at: Int) -> Text {
   if at == 0 { "0" } else { say(if at < 0 { :downward(-at) } else { :upward(at) }) }
 }
 
-fn listed(items: [Text]) -> Text { items.join("{say(:comma)} ") }
+pub fn listed(items: [Text]) -> Text { items.join("{say(:comma)} ") }

@@ -80,6 +80,8 @@ pub table Say                           | text: Literal? {
   total(length: Int)                    | `{length} mm of pipe in all, before saw cuts`
   slide                                 | `Slide the offset along the run`
   center_it                             | `Center it`
+  blocked_cuts(stretches: Text) | `First cuts that are blocked: {stretches} mm`
+  from_to(from: Int, to: Int) | `{from} to {to}`
   moved_toward_a(length: Int, names: Text) | `Moved {length} mm toward A to clear {names}.`
   moved_toward_b(length: Int, names: Text) | `Moved {length} mm toward B to clear {names}.`
   straight_through(room: Int)           | `The pipes are in line, so they need no elbows. There are {room} mm between them.`

@@ -1,7 +1,8 @@
 import ../angle { angle_text }
 import ../route { Route }
 import ../state
-import ../summary { names }
+import ../stretch { Stretch }
+import ../summary { listed, names }
 import ../words { say }
 
 pub view CutList(route: Route) {
@@ -62,6 +63,7 @@ view Bar(length: Int, start: Int, end: Int, longest: Int) {
 
 view Slider(route: Route) {
   live is_stuck = route.shortest_straight() == route.longest_straight()
+  live blocked = route.places.blocked()
 
   // This disables its own button, so the focus has to move. A slider that's stuck can't take it.
   fn center() {
@@ -74,15 +76,63 @@ view Slider(route: Route) {
     <button class="small ghost" disabled={state.choice.first_cut is none} on.click={center()}>
       {say(:center_it)}
     </button>
+    <Blocked
+      stretches={@blocked}
+      shortest={route.shortest_straight()}
+      longest={route.longest_straight()}
+    />
     <input
       id="slide"
       type="range"
       dir="ltr"
+      aria-describedby="blocked-cuts"
       min={route.shortest_straight()}
       max={route.longest_straight()}
       disabled={@is_stuck}
       value={route.first.cut}
       on.input={state.slide(value)}
+      on.keydown={jump(event)}
     />
+    <p id="blocked-cuts" class="hint">
+      if not @blocked.is_empty() { {say(:blocked_cuts(listed(@blocked.map(stretch_text))))} }
+    </p>
   </div>
+}
+
+// One step into a blocked stretch would only be moved back, so an arrow key goes to its far side.
+fn jump(event: KeyEvent) {
+  route = state.route else return
+  if event.alt or event.ctrl or event.meta { return }
+  next = match event.key {
+    "ArrowRight" | "ArrowUp" => route.places.clear_from(route.first.cut + 1)
+    "ArrowLeft" | "ArrowDown" => route.places.clear_back_from(route.first.cut - 1)
+    else => return
+  }
+
+  event.prevent_default()
+  if next is some(cut) { state.slide(cut) }
+}
+
+// It lies behind the slider's track.
+view Blocked(stretches: [Stretch], shortest: Int, longest: Int) {
+  <svg
+    class="blocked"
+    viewBox="{shortest} 0 {max(longest - shortest, 1)} 1"
+    preserveAspectRatio="none"
+    aria-hidden="true"
+  >
+    for stretch in stretches key stretch.from {
+      // It reaches to the clear place on either side, so that one blocked place has a width.
+      (from, to) = (max(stretch.from - 1, shortest), min(stretch.to + 1, longest))
+      <rect x={from} width={to - from} height="1"/>
+    }
+  </svg>
+}
+
+fn stretch_text(stretch: Stretch) -> Text {
+  if stretch.from == stretch.to {
+    "{stretch.from}"
+  } else {
+    say(:from_to(stretch.from, stretch.to))
+  }
 }

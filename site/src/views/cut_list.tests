@@ -1,5 +1,5 @@
 import test_tabs { css, open_tab }
-import ../helpers { choose, cuts, measure }
+import ../helpers { add_obstacle, choose, cuts, measure, moved }
 
 with test_tabs
 
@@ -101,4 +101,50 @@ test "there's nothing to cut when there's no route" {
   expect tab.is_visible(
     "The pipes are in line, so they need no elbows. There are 650 mm between them."
   )
+}
+
+test "the slider shows its blocked stretch, and an arrow key jumps over it" {
+  tab = open_tab("/")
+  expect tab.count(css(".blocked rect")) == 0 and not tab.screen().contains("blocked")
+  add_obstacle(tab, "Riser")
+  expect tab.is_visible("First cuts that are blocked: 114 to 320 mm")
+  expect cuts(tab) == ["113", "338", "321"]
+    and moved(tab) == "Moved 104 mm toward A to clear Riser."
+
+  (toward_b, toward_a) = each(("right", "left"), ("up", "down"))
+  tab.press_in(slider, toward_b)
+  expect cuts(tab) == ["321", "338", "113"] and moved(tab) == "" and tab.value(slider) == "321"
+  tab.press_in(slider, toward_a)
+  expect cuts(tab) == ["113", "338", "321"] and moved(tab) == ""
+  tab.press_in(slider, toward_a)
+  expect cuts(tab) == ["112", "338", "322"]
+}
+
+test "the blocked stretch is drawn between the clear places, in either language" {
+  tab = open_tab("/")
+  add_obstacle(tab, "Riser")
+  if each(false, true) { tab.click("العربية") }
+  (track, drawn) = (tab.bounding_box(css("#slide")), tab.bounding_box(css(".blocked rect")))
+
+  // The slider goes from 44 to 390, and its thumb is 16 pixels wide.
+  scale = (track.width - 16.0) / 346.0
+  expect drawn.overlaps(track)
+  expect drawn.x.is_near(track.x + 8.0 + F64(113 - 44) * scale, 1.5)
+  expect drawn.width.is_near(F64(321 - 113) * scale, 1.5)
+}
+
+test "the slider can't be left in a blocked stretch, even one that runs to its end" {
+  tab = open_tab("/")
+  for name in ["Step", "Beam"] { add_obstacle(tab, name) }
+  expect tab.is_visible("First cuts that are blocked: 44 to 258, 358 to 622 mm")
+  for slid in ["500", "600"] {
+    tab.type(slider, slid)
+    expect cuts(tab) == ["357", "216", "309"] and tab.value(slider) == "357"
+  }
+
+  tab.press_in(slider, "right")
+  expect cuts(tab) == ["357", "216", "309"] and moved(tab) == "Moved 243 mm toward A to clear Step."
+  tab.press_in(slider, "home")
+  expect cuts(tab) == ["259", "216", "407"] and tab.value(slider) == "259"
+  expect moved(tab) == "Moved 215 mm toward B to clear Beam."
 }
