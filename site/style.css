@@ -81,4 +81,5 @@ body { background: var(--bench); }
 
   /* This leaves room for the cuts and the turn on the first sheet. */
   .corner .drawing { max-height: 400px !important; }
+  .answer:has(.alert) .corner .drawing { max-height: 280px !important; }
 }

@@ -53,6 +53,7 @@
   "site/src/words.Say.form_damaged: Your saved measurements couldn’t be read. Enter them again.": "تعذّرت قراءة قياساتك المحفوظة. أدخليها من جديد.",
   "site/src/words.Say.obstacles: Obstacles": "العوائق",
   "site/src/words.Say.no_obstacles: Add anything that’s in the way, and the route will keep clear of it.": "أضيفي كل ما يعترض الطريق، ليبتعد عنه المسار.",
+  "site/src/words.Say.obstacles_damaged: Some of your saved obstacles couldn’t be read, so the pipe may hit them. Add any that are missing before you cut.": "تعذّرت قراءة بعض عوائقك المحفوظة، وقد تصطدم بها الماسورة. أضيفي ما ينقص منها قبل القص.",
   "site/src/words.Say.add_obstacle: Add an obstacle": "إضافة عائق",
   "site/src/words.Say.edit_obstacle: Edit {name}": "تعديل {name}",
   "site/src/words.Say.obstacle_name: Name": "الاسم",
@@ -176,6 +177,9 @@
   "site/src/words.Say.cut_is: {number}. {name}: {length} mm": "{number}. {name}\u200f: {length} مم",
   "site/src/words.Say.rotation_is: Rotate the first elbow from the top, looking from A: {degrees}° {way}": "أديري الكوع الأول من الأعلى، وأنتِ تنظرين من A\u200f: {degrees}° {way}",
   "site/src/words.Say.mark_is: Tape mark: {length} mm around the pipe from its top, for an outside diameter of {diameter} mm": "علامة شريط القياس: {length} مم حول الماسورة بدءًا من أعلاها، لقطر خارجي {diameter} مم",
+  "site/src/words.Say.obstacles_are: Obstacles, in mm from A and its center line:": "العوائق، بالمليمتر من A ومن محورها:",
+  "site/src/words.Say.obstacle_is: {name}: {faces}": "\u200f{name}\u200f: {faces}",
+  "site/src/words.Say.clearance_is: Clearance: {length} mm": "الخلوص: {length} مم",
   "document: Pipe Around the Corner": "ماسورة حول الزاوية",
   "text: Your changes couldn't be saved on this device.": "تعذّر حفظ تغييراتك على هذا الجهاز.",
   "text: A change wasn't kept, because its item has been closed, replaced or removed.": "لم يُحفظ أحد التغييرات لأن عنصره أُغلق أو استُبدل أو حُذف.",

@@ -8,7 +8,7 @@ import ./views/cut_list { CutList }
 import ./views/elbow_list { ElbowList }
 import ./views/masthead { Masthead }
 import ./views/measurements { Measurements }
-import ./views/obstacle_list { ObstacleList }
+import ./views/obstacle_list { LostObstacles, ObstacleList, PrintedObstacles }
 import ./views/rotation { Rotation }
 import ./views/route_views { CornerView, FlatViews }
 import ./views/sums { Sums }
@@ -36,6 +36,7 @@ view Results(route: Route) {
     <CutList route={route}/>
     <Rotation offset={route.job.offset}/>
   </div>
+  <PrintedObstacles zones={route.job.zones}/>
   <div class="pair"><FlatViews route={route}/><Triangles route={route}/></div>
   <Sums route={route}/>
 }
@@ -56,5 +57,6 @@ view NoRoute() {
       hit = job.zones.filter(zone => zone.blocks_straight(job.room))
       if not hit.is_empty() { <p class="alert danger">{say(:straight_hits(names(hit)))}</p> }
     }
+    <LostObstacles/>
   </div>
 }

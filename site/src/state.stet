@@ -29,14 +29,20 @@ live saved_form = storage.slot(form_key, @recovered_form, area: :unsent)
 live saved_stock = storage.slot(stock_key, @recovered_stock, area: :unsent)
 live saved_choice = storage.slot(choice_key, @recovered_choice, area: :unsent)
 
-// These are apart from the form, so that damage to them isn't saved over as she types.
-live saved_obstacles = storage.slot(obstacles_key, @recovered_obstacles, area: :unsent, on.outside_change: follow_other_tab())
+// These are apart from the form, so that damage to them isn't saved over as she types. Once
+// another tab has changed them, Undo would erase its work.
+live saved_obstacles = storage.slot(
+  obstacles_key,
+  @recovered_obstacles,
+  area: :unsent,
+  on.outside_change: @obstacle_history.clear(),
+)
 
-// Undo would now erase what the other tab did.
-fn follow_other_tab() {
-  @obstacle_history.clear()
-  @recovered_obstacles = recover_obstacles(saved_text(obstacles_key))
-}
+// The slot doesn't tell of one damaged text that's replaced by another.
+live obstacle_watch = storage.watch(
+  obstacles_key,
+  on.outside_change: @recovered_obstacles = recover_obstacles(saved_text(obstacles_key)),
+)
 
 // Earlier versions of the page saved in `:local`.
 fn saved_text(key: Str) -> Text? { Storage.get(:unsent, key) else Storage.get(:local, key) }
@@ -48,9 +54,13 @@ pub live diameter = @form.pipe_diameter()
 pub live elbows = @saved_stock.value.elbows
 pub live choice = @saved_choice.value
 pub live route = planned_route(@job, @saved_stock.value, @choice)
-pub live is_any_blocked = @job is some(measured) and @elbows.any(elbow => judge(measured, elbow).is_blocked())
+
+pub live is_any_blocked =
+  @job is some(measured) and @elbows.any(elbow => judge(measured, elbow).is_blocked())
+
 pub live is_form_damaged = @saved_form.is_unreadable
 pub live is_stock_damaged = @saved_stock.is_unreadable
+pub live is_obstacle_lost = @saved_obstacles.is_unreadable
 pub live can_undo_obstacles = @obstacle_history.can_undo()
 
 pub fn enter(field: Field, typed: Str) { @saved_form.change(it => it.text(field) = typed) }

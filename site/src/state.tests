@@ -1,6 +1,6 @@
 // What's saved comes back as she left it, or else the page says that it hasn't.
 import test_tabs { BrowserTab, TabStorageArea, css, open_blank_tab, open_tab }
-import ./helpers { Damage, cuts, measure }
+import ./helpers { Damage, add_obstacle, cuts, measure, obstacle_names }
 
 with test_tabs
 
@@ -42,6 +42,7 @@ test "a job that was saved before there was bare pipe has none, and no warning" 
   tab.store(each(TabStorageArea.unsent, TabStorageArea.local), form_key, saved)
   tab.reload()
   expect tab.value("Bare pipe") == "0" and cuts(tab) == ["44", "338", "44"]
+  expect tab.value("Clearance") == "10" and obstacle_names(tab).is_empty()
   expect tab.count(css(".alert, .problem")) == 0
 }
 
@@ -88,4 +89,57 @@ test "what an earlier version saved is carried on with" {
   tab.click("Remove")
   tab.reload()
   expect cuts(tab) == ["207", "980", "208"] and tab.texts(css(".choice strong")) == ["30° elbow"]
+}
+
+test "a job that was saved before there were obstacles has none, and no warning" {
+  offset = `"sideways":"300","vertical":"400","is_left":true,"is_down":false`
+  sizes = `"room":"1201","end_socket":"22","bare_pipe":"5","diameter":""`
+  tab = open_with(form_key, "\{{offset},{sizes}}")
+  expect cuts(tab) == ["342", "691", "343"] and tab.value("Clearance") == "10"
+  expect obstacle_names(tab).is_empty() and tab.count(css(".alert")) == 0
+}
+
+const saved_step = `{"name":"Step","along":{"low":400},"rightward":{},"upward":{"high":100}}`
+const broken_beam = `{"name":"Beam","along":{"low":250,"high":50},"rightward":{},"upward":{}}`
+const lost = "Some of your saved obstacles couldn’t be read, so the pipe may hit them. Add any that are missing before you cut."
+
+test "she's warned of an obstacle that can't be read, until she next changes the obstacles" {
+  tab = open_with(obstacles_key, `{"obstacles":[` + "{saved_step},{broken_beam}]}")
+  expect cuts(tab) == ["156", "338", "278"] and tab.texts(css(".cut-list .alert")) == [lost]
+
+  // None of these changes the obstacles.
+  tab.type("Room along the run", "")
+  expect tab.texts(css(".notice .alert")) == [lost]
+  tab.type("Room along the run", "700")
+  tab.type("Clearance", "10")
+  tab.click("Edit Step")
+  tab.click("Save")
+  tab.reload()
+  expect cuts(tab) == ["156", "338", "278"] and tab.texts(css(".cut-list .alert")) == [lost]
+  tab.click("Copy the list")
+  expect (tab.copied() else "").lines()[2] == lost
+  tab.set_printing(true)
+  expect tab.is_visible(lost)
+  tab.set_printing(false)
+
+  add_obstacle(tab, "Duct")
+  expect not tab.is_visible(lost)
+  tab.reload()
+  expect obstacle_names(tab) == ["Step", "Duct"] and not tab.is_visible(lost)
+}
+
+test "she's warned even if no obstacle is left, or a name was saved twice" {
+  tab = open_tab("/")
+  for (saved, kept) in [
+    ("", 0),
+    (`{}`, 0),
+    (`{"obstacles":null}`, 0),
+    (`{"obstacles":[{"name":"St`, 0),
+    (`{"obstacles":[` + "{saved_step},{saved_step}]}", 1),
+  ] {
+    tab.store(:unsent, obstacles_key, saved)
+    tab.click("Copy the list")
+    expect obstacle_names(tab).size == kept and tab.texts(css(".cut-list .alert")) == [lost]
+    expect (tab.copied() else "").contains(lost)
+  }
 }

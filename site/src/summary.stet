@@ -7,9 +7,11 @@ import ./route { Route }
 import ./words { say }
 import ./zone { Zone }
 
-pub fn as_message(route: Route, diameter: Diameter?) -> Text {
+pub fn as_message(route: Route, diameter: Diameter?, is_obstacle_lost: Bool = false) -> Text {
   offset = route.job.offset
-  var lines = heading(route) + [
+  var lines = heading(route)
+  if is_obstacle_lost { lines.push(say(:obstacles_damaged)) }
+  lines += [
     say(:cut_is(1, say(:first_piece), route.first.cut)),
     say(:cut_is(2, say(:middle_piece), route.middle.cut)),
     say(:cut_is(3, say(:last_piece), route.last.cut)),
@@ -17,7 +19,14 @@ pub fn as_message(route: Route, diameter: Diameter?) -> Text {
   ]
 
   if diameter is some(known) { lines.push(say(:mark_is(tape_mark(offset, known), known))) }
-  lines.join("\n")
+  (lines + obstacle_lines(route.job.zones)).join("\n")
+}
+
+// Says what the route keeps clear of, and by how much. With no obstacles there's nothing to say.
+pub fn obstacle_lines(zones: [Zone]) -> List<Text> {
+  first = zones.first() else return []
+  lines = zones.map(zone => say(:obstacle_is(zone.obstacle.name, faces_text(zone.obstacle))))
+  [say(:obstacles_are)] + lines + [say(:clearance_is(first.clearance))]
 }
 
 // Says which job and which elbows the cuts are for.

@@ -31,6 +31,7 @@ pub table Say                           | text: Literal? {
 
   obstacles | `Obstacles`
   no_obstacles | `Add anything that’s in the way, and the route will keep clear of it.`
+  obstacles_damaged | `Some of your saved obstacles couldn’t be read, so the pipe may hit them. Add any that are missing before you cut.`
   add_obstacle | `Add an obstacle`
   edit_obstacle(name: Text) | `Edit {name}`
   obstacle_name | `Name`
@@ -164,6 +165,9 @@ pub table Say                           | text: Literal? {
   cut_is(number: Int, name: Text, length: Int) | `{number}. {name}: {length} mm`
   rotation_is(degrees: Text, way: Text) | `Rotate the first elbow from the top, looking from A: {degrees}° {way}`
   mark_is(length: Text, diameter: Int)  | `Tape mark: {length} mm around the pipe from its top, for an outside diameter of {diameter} mm`
+  obstacles_are | `Obstacles, in mm from A and its center line:`
+  obstacle_is(name: Text, faces: Text) | `{name}: {faces}`
+  clearance_is(length: Int) | `Clearance: {length} mm`
 }
 
 pub Say is translated

@@ -4,6 +4,7 @@ import ../state
 import ../stretch { Stretch }
 import ../summary { listed, names }
 import ../words { say }
+import ./obstacle_list { LostObstacles }
 
 pub view CutList(route: Route) {
   (socket, end_socket) = (route.elbow.socket, route.job.end_socket)
@@ -16,6 +17,7 @@ pub view CutList(route: Route) {
       // She may have two elbows of this angle.
       <span class="hint sizes">{say(:elbow_sizes(socket, route.elbow.center_to_mouth))}</span>
     </header>
+    <LostObstacles/>
     if state.choice.elbow is some(wanted) and wanted != route.elbow {
       <p class="alert warning" role="status">{say(:fell_back(angle_text(wanted.angle)))}</p>
     }

@@ -41,7 +41,9 @@ action copy_list() {
   skip if running
 
   route = state.route else return
-  if await Clipboard.write(as_message(route, state.diameter)) {
+  if await Clipboard.write(
+    as_message(route, state.diameter, is_obstacle_lost: state.is_obstacle_lost)
+  ) {
     toasts.show(say(:copied), kind: :success)
   } else {
     toasts.show(say(:not_copied), kind: :error)

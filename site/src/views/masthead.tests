@@ -1,5 +1,5 @@
 import test_tabs { css, open_tab }
-import ../helpers { choose, cuts, measure }
+import ../helpers { add_obstacle, choose, cuts, fill_obstacle, measure, moved }
 
 with test_tabs
 
@@ -64,11 +64,41 @@ test "the copied list and the printout give the bare pipe, if she has asked for 
   expect tab.texts(css("hgroup p")) == heading
 }
 
+test "the copied list and the printout give each obstacle, and the clearance" {
+  tab = open_tab("/")
+  tab.type("Room along the run", "6000")
+  tab.click("Add an obstacle")
+  fill_obstacle(tab, "Step", [("Near face", "1500"), ("Top face", "100 Up")])
+  add_obstacle(tab, "Duct")
+  tab.reload()
+  expect cuts(tab) == ["1256", "338", "4478"]
+  lines: List<Text> = [
+    "Obstacles, in mm from A and its center line:",
+    "Step: near 1500, top 100 up",
+    "Duct: left face 200 left, right face 150 left, bottom 100 down, top 20 up",
+    "Clearance: 10 mm",
+  ]
+  tab.click("Copy the list")
+  expect (tab.copied() else "").lines()[7..].join("\n") == lines.join("\n")
+  expect tab.texts(css(".printed-obstacles p")).is_empty()
+  tab.set_printing(true)
+  expect tab.texts(css(".printed-obstacles p")) == lines
+  expect moved(tab) == "Moved 1611 mm toward A to clear Step."
+}
+
 // A sheet of Letter, which is shorter than A4, is 980 pixels tall inside those margins.
 test "the cuts and the turn fit on the first sheet, with every line that can come before them" {
   tab = open_tab("/")
   tab.type("Bare pipe", "10")
   tab.type("Room along the run", "7000")
+  if each(false, true) {
+    // Her choice is blocked, the offset is moved and an obstacle is lost.
+    choose(tab, "30")
+    step = `{"name":"Step","along":{"low":400},"rightward":{},"upward":{"high":100}}`
+    tab.store(:unsent, "pipe-corner.obstacles", `{"obstacles":[null,` + "{step}]}")
+    expect tab.count(css(".cut-list .alert")) == 2 and moved(tab) != ""
+  }
+
   if each(false, true) { tab.click("العربية") }
   tab.resize(paper_width, 1000)
   tab.set_printing(true)

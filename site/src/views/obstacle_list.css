@@ -15,3 +15,6 @@ li {
 .about { display: grid; gap: 1px; line-height: 1.3; overflow-wrap: anywhere; }
 small { color: var(--muted-foreground); font-size: 0.78rem; }
 .edit { flex: none; color: var(--muted-foreground); }
+
+.printed-obstacles { gap: 2px; overflow-wrap: anywhere; }
+.printed-obstacles p:first-child { font-weight: 600; }

@@ -1,8 +1,9 @@
 import icons { Icon }
 import ../obstacle { Obstacle }
 import ../state
-import ../summary { faces_text }
+import ../summary { faces_text, obstacle_lines }
 import ../words { say }
+import ../zone { Zone }
 import ./obstacle_dialog { ObstacleDialog }
 
 type Editing = nothing | new_obstacle | listed(Obstacle)
@@ -47,4 +48,19 @@ pub view ObstacleList() {
       :listed(obstacle) => <ObstacleDialog original={obstacle} on.close={@editing = :nothing}/>
     }
   </section>
+}
+
+pub view LostObstacles() {
+  if state.is_obstacle_lost {
+    <p class="alert warning" role="status">{say(:obstacles_damaged)}</p>
+  }
+}
+
+// It comes after the cuts and the turn, which a long list would push off the first sheet.
+pub view PrintedObstacles(zones: [Zone]) {
+  if not zones.is_empty() {
+    <section class="panel paper-only printed-obstacles">
+      for i, line in obstacle_lines(zones) key i { <p>{line}</p> }
+    </section>
+  }
 }
