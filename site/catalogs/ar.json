@@ -125,6 +125,7 @@
   "site/src/words.Say.from_top: From the top": "من الأعلى",
   "site/src/words.Say.from_side: From the side": "من الجانب",
   "site/src/words.Say.shortened: The straight pieces are drawn shorter than they are.": "القطعتان المستقيمتان مرسومتان أقصر من طولهما الحقيقي.",
+  "site/src/words.Say.far_faces: Far from the pipe, obstacles are cut off, or drawn nearer than they are.": "ما بَعُد من العوائق عن الماسورة مقصوص في الرسم، أو مرسوم أقرب من موضعه الحقيقي.",
   "site/src/words.Say.sideways_is: sideways {length}": "جانبيًا {length}",
   "site/src/words.Say.up_is: up {length}": "للأعلى {length}",
   "site/src/words.Say.down_is: down {length}": "للأسفل {length}",

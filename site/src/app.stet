@@ -55,7 +55,9 @@ view NoRoute() {
     </p>
     if state.job is some(job) and job.offset.is_zero() {
       hit = job.zones.filter(zone => zone.blocks_straight(job.room))
-      if not hit.is_empty() { <p class="alert danger">{say(:straight_hits(names(hit)))}</p> }
+      if not hit.is_empty() {
+        <p class="alert danger">{say(:straight_hits(names(hit)))}</p>
+      }
     }
     <LostObstacles/>
   </div>

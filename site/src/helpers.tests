@@ -132,9 +132,16 @@ pub fn add_obstacle(tab: BrowserTab, name: Str) {
   tab.click("Add an obstacle")
   match name {
     "Step" => fill_obstacle(tab, name, [("Near face", "400"), ("Top face", "100 Up")])
-    "Beam" => fill_obstacle(tab, name, [("Near face", "50"), ("Far face", "250"), ("Bottom face", "50 Up")])
-    "Riser" => fill_obstacle(tab, name, [("Near face", "330"), ("Far face", "370"), ("Left face", "120 Left"), ("Right face", "80 Left")])
-    "Duct" => fill_obstacle(tab, name, [("Left face", "200 Left"), ("Right face", "150 Left"), ("Bottom face", "100 Down"), ("Top face", "20 Up")])
+    "Beam" =>
+      fill_obstacle(tab, name, [("Near face", "50"), ("Far face", "250"), ("Bottom face", "50 Up")])
+    "Riser" => fill_obstacle(tab, name, [
+      ("Near face", "330"), ("Far face", "370"), ("Left face", "120 Left"),
+      ("Right face", "80 Left"),
+    ])
+    "Duct" => fill_obstacle(tab, name, [
+      ("Left face", "200 Left"), ("Right face", "150 Left"), ("Bottom face", "100 Down"),
+      ("Top face", "20 Up"),
+    ])
     else => panic("that isn't one of the owner's obstacles")
   }
 }

@@ -73,11 +73,19 @@ pub fn faces_text(obstacle: Obstacle) -> Text {
 }
 
 fn to_side(at: Int) -> Text {
-  if at == 0 { "0" } else { say(if at < 0 { :leftward(-at) } else { :rightward(at) }) }
+  if at == 0 {
+    "0"
+  } else {
+    say(if at < 0 { :leftward(-at) } else { :rightward(at) })
+  }
 }
 
 fn to_level(at: Int) -> Text {
-  if at == 0 { "0" } else { say(if at < 0 { :downward(-at) } else { :upward(at) }) }
+  if at == 0 {
+    "0"
+  } else {
+    say(if at < 0 { :downward(-at) } else { :upward(at) })
+  }
 }
 
 pub fn listed(items: [Text]) -> Text { items.join("{say(:comma)} ") }

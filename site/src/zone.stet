@@ -99,8 +99,8 @@ pub fn Zone.blocks_straight(self, room: Length) -> Bool {
   @blocked(Line { room, advance: 0, rightward: 0, upward: 0 }).has(room)
 }
 
-// What's blocked for the middle piece alone, which is level with the zone for the steps that are in both
-// `one` and `other`.
+// What's blocked for the middle piece alone, which is level with the zone for the steps that are in
+// both `one` and `other`.
 fn blocked_middle(along: Gap, one: Gap, other: Gap, steps: Int, advance: Length) -> Stretch {
   (enters, leaves) = (max(0, max(one.low, other.low)), min(steps, min(one.high, other.high)))
   if enters >= leaves { return Stretch { from: 1, to: 0 } }

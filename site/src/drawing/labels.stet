@@ -16,15 +16,15 @@ pub fn patches_along(from: Spot, to: Spot, radius: F64) -> List<Patch> {
 }
 
 // `anchor` is the point that the label is about.
-pub data Placed { text: Text, ink: Ink, anchor: Spot, center: Spot, width: F64 }
+pub data Placed { text: Text, ink: Ink, hue: Int, anchor: Spot, center: Spot, width: F64 }
 
 // The labels are already in the screen's coordinates, and earlier ones get the better places. But a
-// ruler's can only move up or down, so they go ahead of a triangle's.
+// ruler's can only move up or down, so they go ahead of a triangle's. Obstacles' names go last.
 pub fn place_labels(labels: [Label], pipe: [Patch], frame: Spot) -> List<Placed> {
   rulers = labels.filter(label => label.ink == :ruler)
   columns = spread(rulers, frame.x)
-  var placed = List<Placed>()
-  for label in labels.sorted_by(it => it.away_from is not none) {
+  var placed = List<Placed>(), bottom = frame.y
+  for label in labels.sorted_by(it => (it.ink == :obstacle, it.away_from is not none)) {
     keep_off = if label.ink is :piece | :end { pipe[..0] } else { pipe }
     sides = other_sides(labels, label)
     column = rulers.find(label).map(at => columns[at])
@@ -34,7 +34,13 @@ pub fn place_labels(labels: [Label], pipe: [Patch], frame: Spot) -> List<Placed>
       free = anywhere(nearby[0], frame).filter(it => it.is_clear_of(placed, keep_off))
     }
 
-    placed.push(free.min_by(it => cost(it, label, sides)) else nearby[0])
+    // There may be any number of names, so one that finds no room gets a row below the frame.
+    if free.is_empty() and label.ink == :obstacle {
+      bottom += label_height + 4.0
+      free.push(Placed { ..nearby[0], center: vec2(nearby[0].center.x, bottom - label_height / 2.0) })
+    }
+
+    placed.push(free.min_by(it => cost(it, label, sides, pipe)) else nearby[0])
   }
 
   placed
@@ -74,7 +80,7 @@ fn candidates(label: Label, column: F64?) -> List<Placed> {
       clear = (direction.x.abs() * width + direction.y.abs() * label_height) / 2.0 + 4.0
       for distance in [0.0, clear, clear + 14.0, clear + 30.0, clear + 54.0, clear + 80.0] {
         center = on_line + direction * distance
-        found.push(Placed { text: label.text, ink: label.ink, anchor, center, width })
+        found.push(Placed { text: label.text, ink: label.ink, hue: label.hue, anchor, center, width })
       }
     }
   }
@@ -82,11 +88,16 @@ fn candidates(label: Label, column: F64?) -> List<Placed> {
   found
 }
 
-// Only a triangle's label may move level, since a ruler's would slide onto the next span.
+// Only a triangle's label or an obstacle's may move level, since a ruler's would slide onto the
+// next span.
 fn directions(label: Label) -> List<Spot> {
   heading = (label.to - label.from).xy().normalize() else vec2(1.0, 0.0)
   square: List<Spot> = [vec2(heading.y, -heading.x), vec2(-heading.y, heading.x)]
-  if label.away_from is none { square } else { square + [vec2(1.0, 0.0), vec2(-1.0, 0.0)] }
+  if label.away_from is none and label.ink != :obstacle {
+    square
+  } else {
+    square + [vec2(1.0, 0.0), vec2(-1.0, 0.0)]
+  }
 }
 
 // This is a guess from the number of letters, of which Arabic's are the narrower.
@@ -117,11 +128,17 @@ fn Placed.kept_in(self, frame: Spot) -> Placed {
   Placed { ..self, center: @center.max(half).min(frame - half) }
 }
 
-fn cost(candidate: Placed, label: Label, sides: [Patch]) -> Int {
+fn cost(candidate: Placed, label: Label, sides: [Patch], pipe: [Patch]) -> Int {
   middle = label.from.xy().mix(label.to.xy(), 0.5)
   leader = (candidate.center - candidate.anchor).length()
   distance = (leader + (candidate.anchor - middle).length()).to_int_clamped(0, 10_000)
   if label.ink is :piece | :end { return distance }
+
+  // A name that pointed at the pipe wouldn't show which obstacle it's for.
+  if label.ink == :obstacle {
+    is_on_pipe = pipe.any(patch => (patch.center - candidate.anchor).length() < patch.radius + 4.0)
+    return distance + if is_on_pipe { 150 } else { 0 }
+  }
 
   covered = sides.count(patch => candidate.covers(patch))
   is_inside = label.away_from is some(inside)

@@ -15,7 +15,10 @@ pub fn Model.new(route: Route) -> Model {
 
   // The pipe's width is guessed from its socket, and is kept from hiding a small offset's
   // triangles.
-  radius = min(0.7 * F64(route.elbow.socket), 0.08 * F64(route.middle.center_to_center))
+  var radius = min(0.7 * F64(route.elbow.socket), 0.08 * F64(route.middle.center_to_center))
+
+  // A guess that was too wide could seem to hit an obstacle.
+  if route.job.zones.first() is some(zone) { radius = min(radius, F64(zone.diameter) / 2.0) }
   Model { route, a: along(0.0), first, second, b, radius }
 }
 
@@ -35,6 +38,19 @@ fn drawn_length(route: Route, center_to_center: Int) -> F64 {
   covered = covered_length(route)
   F64(covered)
     + F64((center_to_center - covered) * most_bare_length(route)) / F64(bare_length(route))
+}
+
+// How far from A to draw something that's `distance` along the run. It loses its share of whatever
+// bare pipe is shrunk before it, so it stays where it is against the fittings.
+pub fn Model.drawn_distance(self, distance: Int) -> F64 {
+  route = @route
+  if not is_shortened(route) { return F64(distance) }
+  (first, last) = (route.first.center_to_center, route.last.center_to_center)
+  covered = covered_length(route)
+  last_starts = first + route.advance + route.elbow.center_to_mouth
+  bare = (distance - route.job.end_socket).clamp(0, first - covered)
+    + (distance - last_starts).clamp(0, last - covered)
+  F64(distance - bare) + F64(bare * most_bare_length(route)) / F64(bare_length(route))
 }
 
 // Only what shows is modeled, so each pipe stops at the mouth of its socket.

@@ -1,18 +1,36 @@
 // Flattens a scene into shapes that fit a frame of pixels.
 import vectors { Vec2, vec2, vec3 }
 import ./camera { Camera, Point }
-import ./labels { Patch, Placed, patches_along, place_labels }
-import ./scene { Ink, Label, Scene, Solid, Triangle }
+import ./labels { Patch, Placed, label_height, patches_along, place_labels }
+import ./scene { Block, Ink, Label, Scene, Solid, Triangle }
 import ./tube { Tube, points_text }
 
 const margin = 26.0
 const thinnest_radius = 2.5
 
+// A label could hide a block that's fewer pixels than this from corner to corner.
+const small_block = 120.0
+
+// How much taller a frame has to be for a scene's obstacles, which reach beyond the pipe.
+pub fn extra_height(scene: Scene) -> F64 {
+  if scene.blocks.is_empty() { 0.0 } else { 70.0 }
+}
+
 // `right_angle` is the small square that marks one.
 pub data Face { ink: Ink, points: Text, right_angle: Text }
 
-// The tubes are in the order to paint them, from the back to the front.
-pub data Picture { guides: List<Text>, faces: List<Face>, tubes: List<Tube>, labels: List<Placed> }
+// One side of a block.
+pub data Pane { points: Text, is_face: Bool }
+
+// The tubes are in the order to paint them, from the back to the front. The blocks go behind them
+// all, so that none hides the pipe.
+pub data Picture {
+  blocks: List<List<Pane>>,
+  guides: List<Text>,
+  faces: List<Face>,
+  tubes: List<Tube>,
+  labels: List<Placed>,
+}
 
 pub fn Picture.new(scene: Scene, camera: Camera, frame: Vec2<F64>) -> Picture {
   lens = Lens(scene, camera, frame)
@@ -20,15 +38,23 @@ pub fn Picture.new(scene: Scene, camera: Camera, frame: Vec2<F64>) -> Picture {
     scene.solids.map(solid => lens.solid(solid)).sorted_by(solid => depth(solid).ordered_bits())
 
   Picture {
+    blocks: scene.blocks.map(block => lens.panes(block)),
     guides: scene.guides.map(line => lens.outline(line)),
     faces: scene.triangles.map(triangle => lens.face(triangle)),
     tubes: solids.map(solid => Tube(solid)),
     labels: place_labels(
       scene.labels.map(label => lens.label(label)),
-      solids.flat_map(patches_on),
+      solids.flat_map(patches_on) + scene.blocks.flat_map(block => lens.patches_if_small(block)),
       frame,
     ),
   }
+}
+
+// It's more than the frame's if any names had to go below that.
+pub fn Picture.height(self, frame: Vec2<F64>) -> F64 {
+  var height = frame.y
+  for label in @labels { height = max(height, label.center.y + label_height / 2.0 + 1.0) }
+  height.round()
 }
 
 // An elbow goes by its center, so it's behind just those pipes that leave it toward the viewer.
@@ -63,6 +89,9 @@ fn Lens.new(scene: Scene, camera: Camera, frame: Vec2<F64>) -> Lens {
 // The points that have to be in the frame, each with the room that it needs around it.
 fn extremes(scene: Scene) -> List<(Point, F64)> {
   scene.solids.flat_map(solid => solid.spine.map(point => (point, solid.radius)))
+    + scene.blocks.flat_map(
+      block => block.sides.flat_map(side => side.corners.map(point => (point, 0.0)))
+    )
     + scene.guides.flat_map(line => line.map(point => (point, 0.0)))
     + scene.triangles.flat_map(triangle => triangle.points().map(point => (point, 0.0)))
 }
@@ -73,6 +102,15 @@ fn Lens.place(self, point: Point) -> Point {
 
 fn Lens.outline(self, points: [Point]) -> Text {
   points_text(points.map(point => @place(point).xy()))
+}
+
+fn Lens.panes(self, block: Block) -> List<Pane> {
+  block.sides.map(side => Pane { points: @outline(side.corners), is_face: side.is_face })
+}
+
+fn Lens.patches_if_small(self, block: Block) -> List<Patch> {
+  (from, to) = (@place(block.low).xy(), @place(block.high).xy())
+  if (to - from).length() < small_block { patches_along(from, to, 4.0) } else { [] }
 }
 
 fn Lens.solid(self, solid: Solid) -> Solid {

@@ -2,18 +2,25 @@
 import vectors { vec3 }
 import ../angle { angle_text }
 import ../words { say }
+import ./blocks { Axis, block_of }
 import ./camera { Point }
 import ./model { Model, along }
-import ./scene { Label, Scene, Triangle }
+import ./scene { Label, Scene, Triangle, hue_of }
+
+// A name that's longer would cover much of a phone's drawing.
+const longest_name = 24
 
 pub fn corner_scene(model: Model) -> Scene {
   sides = across_labels(model) + along_labels(model, model.along_triangle())
-  Scene {
+  var scene = Scene {
     solids: model.solids(),
     guides: model.box(),
     triangles: triangles(model),
     labels: names(model) + sides,
   }
+
+  add_obstacles(edit scene, model, none)
+  scene
 }
 
 // Below the route, a ruler shows how the room is shared out.
@@ -27,6 +34,7 @@ pub fn top_scene(model: Model) -> Scene {
   }
 
   scene.measure(say(:to_center_is(route.last.center_to_center)), model.second, model.b, level)
+  add_obstacles(edit scene, model, :upward)
   scene
 }
 
@@ -34,6 +42,7 @@ pub fn side_scene(model: Model) -> Scene {
   level = vec3(0.0, min(model.b.y, 0.0) - ruler_gap(model), 0.0)
   var scene = flat_scene(model, vertical_label(model))
   scene.measure(say(:room_is(model.route.job.room)), model.a, model.b, level)
+  add_obstacles(edit scene, model, :rightward)
   scene
 }
 
@@ -59,6 +68,33 @@ fn flat_scene(model: Model, offset: List<Label>) -> Scene {
   // The triangle across the run is seen edge on, so its label keeps clear of the other one.
   labels = names(model) + offset.map(label => Label { ..label, away_from: model.second })
   Scene { solids: model.solids(), triangles: triangles(model), labels }
+}
+
+fn add_obstacles(edit scene: Scene, model: Model, seen_along: Axis?) {
+  for i, zone in model.route.job.zones {
+    block = block_of(model, zone.obstacle, seen_along)
+    scene.labels.push(Label {
+      text: short_name(zone.obstacle.name),
+      ink: :obstacle,
+      from: block.low,
+      to: block.high,
+      hue: hue_of(i),
+    })
+
+    scene.blocks.push(block)
+  }
+}
+
+// The end is kept, since that's often where two names differ.
+fn short_name(name: Str) -> Text {
+  if name.char_count() <= longest_name { return name }
+  var short = ""
+  for i, letter in name.chars.list() {
+    if i == longest_name - 9 { short.push_char('…') }
+    if i < longest_name - 9 or i >= name.char_count() - 8 { short.push_char(letter) }
+  }
+
+  short
 }
 
 fn ruler_gap(model: Model) -> F64 { model.radius + 0.1 * model.b.length() }

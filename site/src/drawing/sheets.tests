@@ -3,11 +3,13 @@ import vectors { Vec2, vec2 }
 import ../angle { Angle }
 import ../elbow { Elbow }
 import ../length { Length }
+import ../obstacle { Faces, Obstacle }
 import ../offset { Offset }
 import ../route { Job, judge }
+import ../zone { Zone }
 import ./camera { from_corner, from_side, from_top }
 import ./labels { Placed, label_height }
-import ./picture { Picture }
+import ./picture { Picture, extra_height }
 
 with Intl = messages.English {}
 
@@ -188,5 +190,148 @@ test "a small offset's label doesn't take the ruler's place" {
   picture = Picture(top_scene(model), from_top, vec2(280.0, 215.0))
   for label in picture.labels.filter(it => it.ink == :ruler) {
     expect gap_to(label, label.anchor) <= label_height
+  }
+}
+
+// The job is for 45° elbows, and a slide of `slid`.
+fn model_around(obstacles: [Obstacle], offset: Offset, room: Length, slid: Int) -> Model? {
+  zones = obstacles.map(obstacle => Zone { obstacle, clearance: 10, diameter: 32 })
+  elbow = Elbow { angle: 45.00, socket: 22, center_to_mouth: 30 }
+  :offered(found) = judge(Job { offset, room, end_socket: 22, zones }, elbow) else return none
+  Model(found.with_first_cut(slid))
+}
+
+test "a face is drawn where it is against the fittings, even if the straight pieces are shortened" (
+  room: Length,
+  slid: Length,
+  distance: Length,
+) {
+  model = model_around([], Offset { sideways: 200, vertical: 150 }, room, slid) else return
+  first = model.route.first.center_to_center
+  for (at, drawn) in [
+    (0, 0.0), (22, 22.0), (first - 30, model.first.x - 30.0), (first, model.first.x),
+    (first + 100, model.first.x + 100.0), (first + 280, model.second.x + 30.0),
+    (room - 22, model.b.x - 22.0), (room + 40, model.b.x + 40.0),
+  ] {
+    expect model.drawn_distance(at).is_near(drawn, 1e-6)
+  }
+
+  expect model.drawn_distance(distance) < model.drawn_distance(distance + 1)
+}
+
+// A box that's beside the job, or anywhere out to the limit.
+data Crate {
+  near: Spare,
+  left: Across,
+  bottom: Across,
+  size: Spare,
+  is_open: [Bool; 5],
+  is_far: Bool,
+  letters: u8,
+}
+
+fn Crate.obstacle(self, number: Int) -> Obstacle {
+  scale = if @is_far { 16 } else { 1 }
+  faces = List.filled_by(3, axis => {
+    low = [@near, @left, @bottom][axis] * scale
+    Faces {
+      low: if axis > 0 and @is_open[axis + 2] { none } else { low },
+      high: if @is_open[axis] { none } else { low + @size * scale },
+    }
+  })
+
+  Obstacle {
+    name: "{number}{"x".repeat(@letters / 4)}",
+    along: faces[0],
+    rightward: faces[1],
+    upward: faces[2],
+  }
+}
+
+fn points_in(text: Str) -> List<Vec2<F64>> {
+  numbers = text.replace(",", " ").split(' ').list().filter_map(word => word.to_float())
+  List.filled_by(numbers.size / 2, i => vec2(numbers[2 * i], numbers[2 * i + 1]))
+}
+
+// From one end of the pipe to the other, in pixels.
+fn drawn_size(picture: Picture) -> F64 {
+  points = picture.tubes.flat_map(tube => points_in(tube.spine))
+  var (low, high) = (points[0], points[0])
+  for point in points { (low, high) = (low.min(point), high.max(point)) }
+  (high - low).length()
+}
+
+test "any obstacle is drawn in the frame and named, and the pipe is neither covered nor shrunk far" (
+  rightward: Across,
+  upward: Across,
+  room: Length,
+  slid: Length,
+  crates: [Crate; 6],
+  width: Width,
+) {
+  set_time_limit(120s)
+  offset = Offset {
+    sideways: rightward.abs(),
+    vertical: upward.abs(),
+    is_left: rightward < 0,
+    is_down: upward < 0,
+  }
+
+  var obstacles = List<Obstacle>()
+  for i, crate in crates {
+    obstacle = crate.obstacle(i)
+    if model_around(obstacles + [obstacle], offset, room, slid) is not none {
+      obstacles.push(obstacle)
+    }
+  }
+
+  model = model_around(obstacles, offset, room, slid) else return
+  for (scene, camera) in [
+    (top_scene(model), from_top),
+    (side_scene(model), from_side),
+    (corner_scene(model), from_corner(offset)),
+  ] {
+    frame = vec2(F64(width), 215.0 + extra_height(scene))
+    picture = Picture(scene, camera, frame)
+    expect picture.blocks.size == obstacles.size
+    for point in picture.blocks.flat_map(panes => panes.flat_map(pane => points_in(pane.points))) {
+      expect 0.0 <= point.x <= frame.x and 0.0 <= point.y <= frame.y
+    }
+
+    named = picture.labels.filter(label => label.ink == :obstacle)
+    expect named.map(label => label.text[0]) == obstacles.map(obstacle => obstacle.name[0])
+    for i, label in picture.labels {
+      expect label.width / 2.0 <= label.center.x <= frame.x - label.width / 2.0
+      expect label_height / 2.0 <= label.center.y <= picture.height(frame) - label_height / 2.0
+      expect i < 5 or not is_on_pipe(label, picture)
+      expect not picture.labels[..i].any(other => other.overlaps(label))
+    }
+
+    alone = Picture(Scene { ..scene, blocks: [], labels: [] }, camera, vec2(frame.x, 215.0))
+    expect drawn_size(picture) >= 0.4 * drawn_size(alone)
+  }
+}
+
+expect short_name("The far wall of the upstairs kitchen") == "The far wall of… kitchen"
+expect short_name("ج".repeat(24)) == "ج".repeat(24)
+
+test "names that don't fit in the frame go below it, and not on the pipe or each other" {
+  ledge = Obstacle {
+    name: "Ledge",
+    along: Faces { low: 300 },
+    rightward: Faces {},
+    upward: Faces { high: -90 },
+  }
+
+  obstacles = List.filled_by(30, i => Obstacle { ..ledge, name: "The ledge with number {i}" })
+  model = model_around(obstacles, Offset { sideways: 200, vertical: 150 }, 700, 217)
+    else panic("the elbow was rejected")
+  frame = vec2(280.0, 285.0)
+  picture = Picture(side_scene(model), from_side, frame)
+  expect picture.labels.size == 37 and picture.height(frame) > frame.y
+  for i, label in picture.labels {
+    expect i < 5 or not is_on_pipe(label, picture)
+    expect not picture.labels[..i].any(other => other.overlaps(label))
+    expect label.center.y + label_height / 2.0 <= picture.height(frame)
   }
 }

@@ -15,6 +15,13 @@
 [data-ink] { color: var(--foreground); }
 [data-ink="across"] { color: var(--across); }
 [data-ink="along"] { color: var(--along); }
+[data-ink="obstacle"] { color: light-dark(#7a3f9d, #d3a6f0); }
+[data-ink="obstacle"][data-hue="1"] { color: light-dark(#6f6400, #d8cc62); }
+[data-ink="obstacle"][data-hue="2"] { color: light-dark(#b02a63, #f79cc0); }
+[data-ink="obstacle"][data-hue="3"] { color: light-dark(#4d5a66, #b4c2cf); }
+
+.block { fill: currentColor; fill-opacity: 0.07; }
+.wall { fill-opacity: 0.16; stroke: currentColor; stroke-width: 1.5; }
 
 .face { fill: none; stroke: currentColor; }
 .face polygon { fill: currentColor; fill-opacity: 0.16; stroke-width: 2; }

@@ -2,16 +2,17 @@ import page
 import vectors { vec2 }
 import ../drawing/camera { Camera }
 import ../drawing/labels { Placed, label_height }
-import ../drawing/picture { Picture }
-import ../drawing/scene { Scene }
+import ../drawing/picture { Picture, extra_height }
+import ../drawing/scene { Scene, hue_of }
 import ../drawing/tube { Tube }
 
 // It's drawn in the screen's own pixels, so that its lines and words are the same size on a phone.
 pub view Drawing(scene: Scene, camera: Camera, label: Str, tallest: F64) {
   var id = page.uuid()
   var width = 480.0
-  live height = min(tallest, (0.85 * @width).round())
-  live picture = Picture(scene, camera, vec2(@width, @height))
+  live frame = vec2(@width, min(tallest, (0.85 * @width).round()) + extra_height(scene))
+  live picture = Picture(scene, camera, @frame)
+  live height = @picture.height(@frame)
 
   task follow_width {
     await page.watch_rect("#drawing-{@id}", box => {
@@ -27,6 +28,13 @@ pub view Drawing(scene: Scene, camera: Camera, label: Str, tallest: F64) {
     role="img"
     aria-label={label}
   >
+    for i, panes in @picture.blocks key i {
+      <g class="block" data-ink="obstacle" data-hue={hue_of(i)}>
+        for j, pane in panes key j {
+          <polygon class.wall={pane.is_face} points={pane.points}/>
+        }
+      </g>
+    }
     for i, points in @picture.guides key i { <polyline class="guide" points={points}/> }
     for i, face in @picture.faces key i {
       <g class="face" data-ink={face.ink}>
@@ -56,14 +64,14 @@ view TubeShape(tube: Tube) {
 view Leader(placed: Placed) {
   (anchor, center) = (placed.anchor, placed.center)
 
-  <g class="leader" data-ink={placed.ink}>
+  <g class="leader" data-ink={placed.ink} data-hue={placed.hue}>
     <line x1={anchor.x} y1={anchor.y} x2={center.x} y2={center.y}/>
     <circle cx={anchor.x} cy={anchor.y} r="2"/>
   </g>
 }
 
 view Tag(placed: Placed) {
-  <g class="tag" data-ink={placed.ink} transform="translate({placed.center.x} {placed.center.y})">
+  <g class="tag" data-ink={placed.ink} data-hue={placed.hue} transform="translate({placed.center.x} {placed.center.y})">
     <rect
       x={-placed.width / 2.0}
       y={-label_height / 2.0}

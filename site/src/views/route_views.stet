@@ -1,4 +1,5 @@
 import icons { Icon }
+import ../drawing/blocks { has_far_faces }
 import ../drawing/camera { Camera, from_corner, from_side, from_top }
 import ../drawing/model { Model, is_shortened }
 import ../drawing/sheets { corner_scene, side_scene, top_scene }
@@ -74,4 +75,5 @@ pub view FlatViews(route: Route) {
 
 view ScaleNote(route: Route) {
   if is_shortened(route) { <p class="hint scale-note">{say(:shortened)}</p> }
+  if has_far_faces(Model(route)) { <p class="hint far-note">{say(:far_faces)}</p> }
 }

@@ -1,5 +1,5 @@
 import test_tabs { BoundingBox, BrowserTab, css, open_blank_tab, open_tab }
-import ../helpers { choose, measure, points_of }
+import ../helpers { add_obstacle, choose, fill_obstacle, measure, points_of }
 
 with test_tabs
 
@@ -92,6 +92,63 @@ test "in a short room, the top view's measurements are off the pipe and beside w
       })
     }
   }
+}
+
+// The centers of the two elbows, which are the ends of the travel.
+fn elbow_centers(tab: BrowserTab, sheet: Str) -> ((F64, F64), (F64, F64)) {
+  corners = points_of(tab, "{sheet} .face[data-ink=along] polygon")
+  (corners[0], corners[2])
+}
+
+// The corners of a block's side, counting near, far, bottom, top, left and right from 1.
+fn side_of(tab: BrowserTab, sheet: Str, side: Int) -> List<(F64, F64)> {
+  points_of(tab, "{sheet} .block polygon:nth-child({side})")
+}
+
+test "a step begins between the elbows and lies below the pipe, in a room that's drawn shortened" {
+  tab = open_tab("/")
+  tab.type("Room along the run", "6000")
+  tab.click("Add an obstacle")
+  fill_obstacle(tab, "Step", [("Near face", "1500"), ("Top face", "100 Up")])
+  expect tab.count(css(".scale-note")) == 3 and tab.count(css(".far-note")) == 0
+  expect tab.texts(css(".tag[data-ink=obstacle]")) == ["Step", "Step", "Step"]
+
+  // The first elbow is 1264 from A, so the step begins 236 into the advance of 250.
+  (first, second) = elbow_centers(tab, ".side")
+  for (x, _) in side_of(tab, ".side", 1) {
+    expect ((x - first.0) / (second.0 - first.0)).is_near(236.0 / 250.0, 0.001)
+  }
+
+  for (_, y) in side_of(tab, ".side", 4) {
+    expect ((y - first.1) / (second.1 - first.1)).is_near(100.0 / 150.0, 0.001)
+  }
+
+  // On the screen, y is downward. Only the faces that are seen edge on are outlined.
+  expect side_of(tab, ".side", 3).all(((_, y)) => y > first.1)
+  expect [".corner", ".top", ".side"].map(sheet => tab.count(css("{sheet} .wall"))) == [2, 1, 2]
+}
+
+test "an obstacle stays on its own side in the top view, and is painted behind the pipe" {
+  tab = open_tab("/")
+  add_obstacle(tab, "Riser")
+  for (button, share) in [("Left", 120.0 / 200.0), ("Right", -120.0 / 200.0)] {
+    tab.click(button)
+    (first, second) = elbow_centers(tab, ".top")
+    for (_, y) in side_of(tab, ".top", 5) {
+      expect ((y - first.1) / (second.1 - first.1)).is_near(share, 0.001)
+    }
+  }
+
+  expect tab.count(css(".block:has(~ .tube)")) == 3 and tab.count(css(".tube ~ .block")) == 0
+}
+
+test "an obstacle that's far away is drawn at the edge, and each drawing says so" {
+  tab = open_tab("/")
+  tab.click("Add an obstacle")
+  fill_obstacle(tab, "Roof", [("Bottom face", "100000 Up")])
+  expect tab.count(css(".far-note")) == 3
+  (first, second) = elbow_centers(tab, ".side")
+  expect side_of(tab, ".side", 3).all(((_, y)) => 0.0 < y < second.1) and first.1 - second.1 > 40.0
 }
 
 const turntable = "Turn the drawing by dragging, or with the arrow keys"
