@@ -62,9 +62,10 @@ body { background: var(--bench); }
   .page { padding: 12px 10px 24px; }
   .workbench { grid-template-columns: minmax(0, 1fr); }
 
-  /* On a phone, the drawing comes straight after the measurements that change it. */
+  /* On a phone, the cuts come straight after all that she enters for the job, and then the drawing. */
   .inputs, .results, .answer { display: contents; }
-  .measurements, .corner, .notice { order: -1; }
+  .measurements, .obstacles, .cut-list, .notice { order: -2; }
+  .corner { order: -1; }
 }
 
 @media screen {

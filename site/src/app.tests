@@ -1,5 +1,5 @@
 import test_tabs { BrowserTab, css, open_tab }
-import ./helpers { chosen, cuts, measure }
+import ./helpers { add_obstacle, chosen, cuts, fill_obstacle, measure }
 
 with test_tabs
 
@@ -21,7 +21,7 @@ test "a measurement that can't be read is pointed out until it's mended" {
 test "the diameter and the clearance are with the measurements, even when there's no route" {
   tab = open_tab("/")
   tab.type("Room along the run", "5")
-  expect tab.texts(css(".measurements label"))[5..] == ["Pipe’s outside diameter", "Clearance"]
+  expect tab.texts(css(".measurements label"))[5..] == ["Clearance", "Pipe’s outside diameter"]
   expect tab.value("Clearance") == "10"
   expect tab.has_text(css(".measurements"), "Allow for the fittings’ extra width.")
 }
@@ -31,7 +31,7 @@ test "with no obstacles, the cuts need neither the diameter nor the clearance" {
   tab.type("Pipe’s outside diameter", each("", "0"))
   tab.type("Clearance", "")
   expect tab.texts(css(".problem"))
-    == ["Enter whole millimeters, from 1 to 100000.", "Enter whole millimeters, from 0 to 100000."]
+    == ["Enter whole millimeters, from 0 to 100000.", "Enter whole millimeters, from 1 to 100000."]
   expect cuts(tab) == ["217", "338", "217"]
 }
 
@@ -95,6 +95,38 @@ test "the page fits a small phone and a laptop, even with the longest numbers" {
     tab.resize(width, 800)
     expect not tab.overflows_horizontally(css("html"))
     expect not tab.overflows_horizontally(css(".cut-list"))
+  }
+}
+
+test "on a phone, the cut list comes straight after the measurements and the obstacles" {
+  tab = open_tab("/")
+  add_obstacle(tab, "Step")
+  if each(false, true) { tab.click("العربية") }
+  tab.resize(390, 800)
+  [measurements, obstacles, cut_list] = [".measurements", ".obstacles", ".cut-list"].map(
+    panel => tab.bounding_box(css(panel)).y
+  ) else panic("a panel is missing")
+  expect measurements < obstacles < cut_list
+  others = tab.bounding_boxes(css(".panel:not(.measurements, .obstacles, .cut-list, .paper-only)"))
+  expect others.size == 8 and others.all(panel => panel.y > cut_list)
+}
+
+test "on a phone, an obstacle is entered without scrolling sideways, whatever its name" {
+  set_time_limit(120s)
+  tab = open_tab("/")
+  tab.resize(each(340, 390), 700)
+  tab.click("Add an obstacle")
+  fill_obstacle(tab, "W".repeat(90), [("Near face", "400"), ("Top face", "100 Up")])
+  if each(false, true) { tab.click("العربية") }
+  expect cuts(tab) == ["156", "338", "278"]
+  expect not tab.overflows_horizontally(css("html, .panel"))
+
+  tab.click(css(".obstacles .edit"))
+  (page, frame) = (tab.bounding_box(css("html")), tab.bounding_box(css("dialog")))
+  expect 0.0 <= frame.x and frame.x + frame.width <= page.width
+  expect not tab.overflows_horizontally(css("dialog"))
+  for box in tab.bounding_boxes(css("dialog :is(input, button)")) {
+    expect frame.x <= box.x and box.x + box.width <= frame.x + frame.width
   }
 }
 

@@ -31,8 +31,8 @@ pub view Measurements() {
       <LengthField field={:room} label={say(:room_along_run)} hint={say(:room_hint)}/>
       <LengthField field={:end_socket} label={say(:coupling_socket)} hint={say(:coupling_hint)}/>
       <LengthField field={:bare_pipe} label={say(:bare_pipe)} hint={say(:bare_pipe_hint)}/>
-      <LengthField field={:diameter} label={say(:pipe_diameter)}/>
       <LengthField field={:clearance} label={say(:clearance)} hint={say(:clearance_hint)}/>
+      <div class="whole-row"><LengthField field={:diameter} label={say(:pipe_diameter)}/></div>
     </div>
   </section>
 }
