@@ -13,7 +13,7 @@ const small_block = 120.0
 
 // How much taller a frame has to be for a scene's obstacles, which reach beyond the pipe.
 pub fn extra_height(scene: Scene) -> F64 {
-  if scene.blocks.is_empty() { 0.0 } else { 70.0 }
+  if scene.blocks.is_empty() { 0.0 } else { 40.0 }
 }
 
 // `right_angle` is the small square that marks one.
@@ -27,6 +27,7 @@ pub data Pane { points: Text, is_face: Bool }
 pub data Picture {
   blocks: List<List<Pane>>,
   guides: List<Text>,
+  arrows: List<Text>,
   faces: List<Face>,
   tubes: List<Tube>,
   labels: List<Placed>,
@@ -36,17 +37,17 @@ pub fn Picture.new(scene: Scene, camera: Camera, frame: Vec2<F64>) -> Picture {
   lens = Lens(scene, camera, frame)
   solids =
     scene.solids.map(solid => lens.solid(solid)).sorted_by(solid => depth(solid).ordered_bits())
+  keep_off = solids.flat_map(patches_on)
+    + scene.blocks.flat_map(block => lens.patches_if_small(block))
+    + scene.arrows.flat_map(line => line.map(point => Patch { center: lens.place(point).xy(), radius: 1.0 }))
 
   Picture {
     blocks: scene.blocks.map(block => lens.panes(block)),
     guides: scene.guides.map(line => lens.outline(line)),
+    arrows: scene.arrows.map(line => lens.outline(line)),
     faces: scene.triangles.map(triangle => lens.face(triangle)),
     tubes: solids.map(solid => Tube(solid)),
-    labels: place_labels(
-      scene.labels.map(label => lens.label(label)),
-      solids.flat_map(patches_on) + scene.blocks.flat_map(block => lens.patches_if_small(block)),
-      frame,
-    ),
+    labels: place_labels(scene.labels.map(label => lens.label(label)), keep_off, frame),
   }
 }
 
@@ -92,7 +93,7 @@ fn extremes(scene: Scene) -> List<(Point, F64)> {
     + scene.blocks.flat_map(
       block => block.sides.flat_map(side => side.corners.map(point => (point, 0.0)))
     )
-    + scene.guides.flat_map(line => line.map(point => (point, 0.0)))
+    + (scene.guides + scene.arrows).flat_map(line => line.map(point => (point, 0.0)))
     + scene.triangles.flat_map(triangle => triangle.points().map(point => (point, 0.0)))
 }
 

@@ -32,6 +32,7 @@ pub data Scene {
   solids: List<Solid> = [],
   blocks: List<Block> = [],
   guides: List<List<Point>> = [],
+  arrows: List<List<Point>> = [],
   triangles: List<Triangle> = [],
   labels: List<Label> = [],
 }

@@ -46,8 +46,34 @@ pub fn side_scene(model: Model) -> Scene {
   scene
 }
 
+// It's seen from A, where an arrow turns from straight up to face B.
 pub fn across_scene(model: Model) -> Scene {
-  Scene { triangles: [model.across_triangle()], labels: across_labels(model) }
+  (a, b) = (model.first, model.opposite_first())
+  (roll, reach) = (model.route.job.offset.roll(), 0.35 * (b - a).length())
+  arc = List.filled_by(25, step => model.turned_to(roll * F64(step) / 24.0, reach))
+
+  // A small turn has a small head, so that it doesn't reach back past the top.
+  head = min(10.0, roll / 2.0)
+  barbs =
+    [1.0 - head / 100.0, 1.0 + head / 100.0].map(out => model.turned_to(roll - head, out * reach))
+  ends: List<Label> = [
+    Label { text: "A", ink: :end, from: a, to: a },
+    Label { text: "B", ink: :end, from: b, to: b },
+  ]
+  turn = Label {
+    text: "{roll.to_fixed(1)}°",
+    ink: :across,
+    from: arc[12],
+    to: arc[12],
+    away_from: a,
+  }
+
+  Scene {
+    guides: [[a, model.turned_to(0.0, 1.2 * reach)]],
+    arrows: [arc + [barbs[0], arc[24], barbs[1]]],
+    triangles: [model.across_triangle()],
+    labels: ends + [turn] + across_labels(model),
+  }
 }
 
 // The triangle along the run is stood upright, so that from the side it has its true shape.

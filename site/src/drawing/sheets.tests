@@ -7,7 +7,7 @@ import ../obstacle { Faces, Obstacle }
 import ../offset { Offset }
 import ../route { Job, judge }
 import ../zone { Zone }
-import ./camera { from_corner, from_side, from_top }
+import ./camera { from_a, from_corner, from_side, from_top }
 import ./labels { Placed, label_height }
 import ./picture { Picture, extra_height }
 
@@ -84,6 +84,7 @@ test "even on a phone, labels stay in the frame and off each other" (offset: Off
     Picture(corner_scene(model), from_corner(offset), frame),
     Picture(top_scene(model), from_top, frame),
     Picture(side_scene(model), from_side, frame),
+    Picture(across_scene(model), from_a, frame),
   ] {
     for i, label in picture.labels {
       expect label.width / 2.0 <= label.center.x <= frame.x - label.width / 2.0

@@ -23,6 +23,7 @@
 .block { fill: currentColor; fill-opacity: 0.07; }
 .wall { fill-opacity: 0.16; stroke: currentColor; stroke-width: 1.5; }
 
+.arrow { fill: none; stroke: currentColor; stroke-width: 1.5; }
 .face { fill: none; stroke: currentColor; }
 .face polygon { fill: currentColor; fill-opacity: 0.16; stroke-width: 2; }
 

@@ -36,6 +36,7 @@ pub view Drawing(scene: Scene, camera: Camera, label: Str, tallest: F64) {
       </g>
     }
     for i, points in @picture.guides key i { <polyline class="guide" points={points}/> }
+    for i, points in @picture.arrows key i { <polyline class="arrow" data-ink="across" points={points}/> }
     for i, face in @picture.faces key i {
       <g class="face" data-ink={face.ink}>
         <polygon points={face.points}/>

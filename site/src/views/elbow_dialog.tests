@@ -84,7 +84,7 @@ test "the Arabic keyboard's comma and Persian digits are understood" {
   expect tab.texts(css(".chosen :is(strong, small)"))
     == ["67.5° elbow", "Socket 22 · center to mouth 34"]
   tab.type("Sideways offset", "۲۰۰")
-  expect tab.texts(css(".across .tag")).first() == "sideways 200"
+  expect tab.texts(css(".across .tag"))[3] == "sideways 200"
   tab.type("Sideways offset", "١،٢٠٠")
   expect tab.attribute("Sideways offset", "aria-invalid") == "true" and cuts(tab).is_empty()
 }

@@ -18,13 +18,42 @@ test "the triangles have their true shapes, and show their working" with test_ta
     "223.61 ÷ sin 22.5° = 584",
     "223.61 × cot 22.5° = 540",
   ]
-  expect tab.texts(css(".across .tag")) == ["sideways 100", "up 200", "true offset 224"]
+  expect tab.texts(css(".across .tag"))
+    == ["A", "B", "26.6°", "sideways 100", "up 200", "true offset 224"]
   expect tab.texts(css(".along .tag")) == ["22.5°", "advance 540", "travel 584", "true offset 224"]
   expect proportion(tab, ".across") == "-0.50" and proportion(tab, ".along") == "2.41"
 
   tab.click("Down")
   expect tab.texts(css("dd"))[1] == "180° − atan(100 ÷ 200) = 153.4°"
   expect proportion(tab, ".across") == "0.50"
+}
+
+fn center_of(tab: BrowserTab, letter: Str) -> (F64, F64) {
+  at = tab.texts(css(".across .tag")).find(letter) else panic("that end isn't marked")
+  moved = tab.attribute(css(".across .tag:nth-child({at + 1} of .tag)"), "transform") else ""
+  numbers =
+    moved.replace("translate(", "").replace(")", "").words().list().filter_map(it => it.to_float())
+  (numbers[0], numbers[1])
+}
+
+// The direction from one spot on the screen to another, in degrees clockwise from straight up.
+fn bearing(from: (F64, F64), to: (F64, F64)) -> F64 {
+  (to.0 - from.0).atan2(from.1 - to.1).to_degrees()
+}
+
+test "the triangle across the run marks A, B and the turn from straight up to B" with test_tabs {
+  tab = open_tab("/")
+  for (button, turn) in [("Right", 53.1), ("Down", 126.9), ("Left", -126.9), ("Up", -53.1)] {
+    tab.click(button)
+    (a, b) = (center_of(tab, "A"), center_of(tab, "B"))
+    expect bearing(a, b).is_near(turn, 0.1)
+    arrow = points_of(tab, ".across .arrow")
+    for (at, share) in [(0, 0.0), (12, 0.5), (24, 1.0)] {
+      expect bearing(a, arrow[at]).is_near(share * turn, 0.1)
+    }
+
+    expect tab.texts(css(".across .tag"))[2] == "{turn.abs().to_fixed(1)}°"
+  }
 }
 
 test "triangles that are only lines are still worked out" with test_tabs {
