@@ -30,7 +30,7 @@ test "after damage, the bare pipe has to be entered again like the other measure
   tab = open_with(form_key, `{"bare_pipe":"10","room":7`)
   measure(tab, 200, 150, 700)
   tab.type("Coupling socket", "22")
-  expect tab.value("Bare pipe") == "" and cuts(tab).is_empty()
+  expect tab.value("Bare pipe") == "" and cuts(tab).is_empty() and tab.value("Clearance") == ""
   tab.type("Bare pipe", "10")
   expect cuts(tab) == ["217", "338", "217"]
 }

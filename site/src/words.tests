@@ -1,7 +1,7 @@
 // Reads the page in Arabic. Within a line, the numbers all differ, so that two can't change places.
 import messages
 import test_tabs { BrowserTab, css, open_tab }
-import ./helpers { choose, measure }
+import ./helpers { add_obstacle, choose, measure, moved }
 
 with test_tabs
 
@@ -105,6 +105,42 @@ test "in Arabic, an elbow's three measurements go where their labels say" {
   tab.click("تعديل كوع 30°")
   expect ["الزاوية", "عمق التجويف", "من المركز إلى الفوهة"].map(field => tab.value(field))
     == ["30", "22", "28"]
+}
+
+test "in Arabic, the page says what's blocked, what was moved and where each obstacle is" {
+  tab = open_tab("/")
+  for name in ["Step", "Riser", "Duct"] { add_obstacle(tab, name) }
+  tab.click("العربية")
+  expect tab.texts(css(".verdict"))[2] == "المسار مسدود بسبب: Step، Riser."
+  expect moved(tab) == "أُزيح الكوعان 104 مم نحو A لتفادي Step، Riser."
+  expect tab.is_visible("أطوال القطعة الأولى المسدودة: من 114 إلى 390 مم")
+  tab.click("نسخ الأطوال")
+  expect (tab.copied() else "").replace(right_to_left, "").lines()[7..] == [
+    "العوائق، بالمليمتر من A ومن محورها:",
+    "Step: القريب 400، الوجه العلوي 100 للأعلى",
+    "Riser: القريب 330، البعيد 370، الوجه الأيسر 120 يسارًا، الوجه الأيمن 80 يسارًا",
+    "Duct: الوجه الأيسر 200 يسارًا، الوجه الأيمن 150 يسارًا، الوجه السفلي 100 للأسفل، الوجه العلوي 20 للأعلى",
+    "الخلوص: 10 مم",
+  ]
+}
+
+test "in Arabic, an obstacle's faces go where their labels say" {
+  tab = open_tab("/")
+  tab.resize(390, 800)
+  tab.click("العربية")
+  tab.click("إضافة عائق")
+  tab.type("الاسم", "جسر")
+  for i, face in ["القريب", "البعيد", "الأيسر", "الأيمن", "السفلي", "العلوي"] {
+    tab.type("الوجه {face}", "٩٠{i}")
+  }
+
+  tab.click(css("[aria-label^='الوجه السفلي'] button", text: "أعلى"))
+  tab.click("حفظ")
+  tab.click("English")
+  expect tab.texts(css(".obstacles :is(strong, small)")) == [
+    "جسر",
+    "near 900, far 901, left face 902 left, right face 903 right, bottom 904 up, top 905 up",
+  ]
 }
 
 const english: [u8] = embed "words.stet"
