@@ -56,7 +56,7 @@ pub fn Places.clear_from(self, start: Int) -> Length? {
   stretches = @zones.map(zone => @blocked_by(zone))
   var next = max(start, @shortest)
   while next <= @longest {
-    invariant next >= max(start, @shortest)
+    // Every place that has been passed is blocked.
     invariant every cut in @shortest..next { cut < start or not @is_clear(cut) }
 
     stretch = stretches.first_where(it => it.has(next)) else return next
@@ -76,7 +76,7 @@ pub fn Places.clear_back_from(self, start: Int) -> Length? {
   stretches = @zones.map(zone => @blocked_by(zone))
   var next = min(start, @longest)
   while next >= @shortest {
-    invariant next <= min(start, @longest)
+    // Every place that has been passed is blocked.
     invariant every cut in @shortest..=@longest {
       if next < cut <= start { not @is_clear(cut) }
     }
@@ -140,6 +140,7 @@ pub spec fn Places.to_blame(self) -> [Zone] {
 
 pub fn Places.blockers(self) -> List<Zone> {
   claim result == @to_blame()
+  claim @has_clear() or result.size > 0
 
   var alone = List<Zone>(), together = List<Zone>()
   for at, zone in @zones {

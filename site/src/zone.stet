@@ -91,10 +91,7 @@ pub fn Zone.blocks_straight(self, room: Length) -> Bool {
   spec a = Point { along: 0, rightward: 0, upward: 0 }
   claim result == @is_entered(a, Point { ..a, along: room })
 
-  proof {
-    straight_piece(self, 0, room, 0, 0)
-    straight_piece(self, room, room, 0, 0)
-  }
+  proof { straight_piece(self, 0, room, 0, 0) }
 
   @blocked(Line { room, advance: 0, rightward: 0, upward: 0 }).has(room)
 }

@@ -37,7 +37,10 @@ pub fn place_labels(labels: [Label], pipe: [Patch], frame: Spot) -> List<Placed>
     // There may be any number of names, so one that finds no room gets a row below the frame.
     if free.is_empty() and label.ink == :obstacle {
       bottom += label_height + 4.0
-      free.push(Placed { ..nearby[0], center: vec2(nearby[0].center.x, bottom - label_height / 2.0) })
+      free.push(Placed {
+        ..nearby[0],
+        center: vec2(nearby[0].center.x, bottom - label_height / 2.0),
+      })
     }
 
     placed.push(free.min_by(it => cost(it, label, sides, pipe)) else nearby[0])
@@ -80,7 +83,14 @@ fn candidates(label: Label, column: F64?) -> List<Placed> {
       clear = (direction.x.abs() * width + direction.y.abs() * label_height) / 2.0 + 4.0
       for distance in [0.0, clear, clear + 14.0, clear + 30.0, clear + 54.0, clear + 80.0] {
         center = on_line + direction * distance
-        found.push(Placed { text: label.text, ink: label.ink, hue: label.hue, anchor, center, width })
+        found.push(Placed {
+          text: label.text,
+          ink: label.ink,
+          hue: label.hue,
+          anchor,
+          center,
+          width,
+        })
       }
     }
   }

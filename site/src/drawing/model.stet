@@ -100,8 +100,8 @@ pub fn Model.across_triangle(self) -> Triangle {
   Triangle { ink: :across, start, corner: vec3(end.x, start.y, end.z), end }
 }
 
-// The point that's `reach` across the run from the first elbow, once that's been turned from the top
-// toward B's side by so many degrees.
+// The point that's `reach` across the run from the first elbow, once that's been turned from the
+// top toward B's side by so many degrees.
 pub fn Model.turned_to(self, degrees: F64, reach: F64) -> Point {
   turn = (if @route.job.offset.is_left { -degrees } else { degrees }).to_radians()
   @first + vec3(0.0, turn.cos(), turn.sin()) * reach

@@ -39,7 +39,10 @@ pub fn Picture.new(scene: Scene, camera: Camera, frame: Vec2<F64>) -> Picture {
     scene.solids.map(solid => lens.solid(solid)).sorted_by(solid => depth(solid).ordered_bits())
   keep_off = solids.flat_map(patches_on)
     + scene.blocks.flat_map(block => lens.patches_if_small(block))
-    + scene.arrows.flat_map(line => line.map(point => Patch { center: lens.place(point).xy(), radius: 1.0 }))
+    + scene.arrows.flat_map(line => line.map(point => Patch {
+      center: lens.place(point).xy(),
+      radius: 1.0,
+    }))
 
   Picture {
     blocks: scene.blocks.map(block => lens.panes(block)),
@@ -54,7 +57,10 @@ pub fn Picture.new(scene: Scene, camera: Camera, frame: Vec2<F64>) -> Picture {
 // It's more than the frame's if any names had to go below that.
 pub fn Picture.height(self, frame: Vec2<F64>) -> F64 {
   var height = frame.y
-  for label in @labels { height = max(height, label.center.y + label_height / 2.0 + 1.0) }
+  for label in @labels {
+    height = max(height, label.center.y + label_height / 2.0 + 1.0)
+  }
+
   height.round()
 }
 

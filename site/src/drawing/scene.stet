@@ -26,7 +26,14 @@ pub fn Triangle.center(self) -> Point { (@start + @corner + @end) / 3.0 }
 
 // A label names the line from `from` to `to`. It goes on that line, unless it has a point to keep
 // away from. An obstacle's name has its block's `hue`.
-pub data Label { text: Text, ink: Ink, from: Point, to: Point, away_from: Point? = none, hue: Int = 0 }
+pub data Label {
+  text: Text,
+  ink: Ink,
+  from: Point,
+  to: Point,
+  away_from: Point? = none,
+  hue: Int = 0,
+}
 
 pub data Scene {
   solids: List<Solid> = [],

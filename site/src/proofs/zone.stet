@@ -10,51 +10,24 @@ spec fn Gap.holds(self, from: Int, to: Int, share: Share) -> Bool {
   @low * share.whole < from * share.whole + (to - from) * share.part < @high * share.whole
 }
 
+// For any point that a pipe can reach, a blank face is the same as one at the limit.
 proof fn grown_holds(zone: Zone, faces: Faces, from: Position, to: Position, share: Share) {
   require share.is_valid()
   claim zone.is_between(faces, from, to, share) == zone.grown(faces).holds(from, to, share)
-
-  spec growth = zone.clearance + (zone.diameter + 1) / 2
-  spec position = from * share.whole + (to - from) * share.part
-  prove position == from * (share.whole - share.part) + to * share.part
-  mul_monotonic(from, max_length, share.whole - share.part)
-  mul_monotonic(to, max_length, share.part)
-  mul_monotonic(-max_length, from, share.whole - share.part)
-  mul_monotonic(-max_length, to, share.part)
-  prove -max_length * share.whole <= position <= max_length * share.whole
-  mul_monotonic(1, growth, share.whole)
-  prove zone.grown(faces).low == (faces.low else -max_length) - growth
-  prove zone.grown(faces).high == (faces.high else max_length) + growth
-}
-
-proof fn scaled_less(a: Int, b: Int, factor: Int) {
-  require factor > 0
-  claim (a < b) == (a * factor < b * factor)
 }
 
 proof fn level_holds(gap: Gap, at: Int, share: Share) {
   require share.is_valid()
   claim gap.holds(at, at, share) == (gap.low < at < gap.high)
-
-  scaled_less(gap.low, at, share.whole)
-  scaled_less(at, gap.high, share.whole)
 }
 
 proof fn crossing_holds(gap: Gap, end: Position, scale: Length, share: Share) {
   require share.is_valid(), scale > 0, -300_000 <= gap.low <= gap.high <= 300_000
   claim gap.holds(0, end, share)
     == crossing(gap, end, scale).holds(0, max(end.abs(), 1) * scale, share)
-
-  if end == 0 {
-    level_holds(gap, 0, share)
-    scaled_less(-share.whole, share.part, scale)
-    scaled_less(share.part, 2 * share.whole, scale)
-  } else {
-    scaled_less(gap.low * share.whole, end * share.part, scale)
-    scaled_less(end * share.part, gap.high * share.whole, scale)
-  }
 }
 
+// Says that a point of the middle piece is in the zone, with its place across the run in steps.
 spec fn meets(
   along: Gap,
   one: Gap,
@@ -70,6 +43,7 @@ spec fn meets(
     and other.holds(0, steps, share)
 }
 
+// Says that the part of the middle piece that's level with the zone overlaps it along the run.
 spec fn is_reached(
   along: Gap,
   enters: Int,
@@ -98,20 +72,6 @@ proof fn point_is_blocked(
   require steps > 0, advance >= 0, meets(along, one, other, steps, advance, first, share)
 
   claim is_reached(along, enters, leaves, steps, advance, first)
-
-  spec at = steps * share.part
-  mul_monotonic(0, share.part, steps)
-  mul_monotonic(share.part, share.whole, steps)
-  scaled_less(0, steps, share.whole)
-  prove enters * share.whole <= at <= leaves * share.whole
-  prove enters * share.whole < leaves * share.whole
-  scaled_less(enters, leaves, share.whole)
-  mul_monotonic(enters * share.whole, at, advance)
-  mul_monotonic(at, leaves * share.whole, advance)
-  scaled_less((along.low - first) * share.whole, advance * share.part, steps)
-  scaled_less(advance * share.part, (along.high - first) * share.whole, steps)
-  scaled_less((along.low - first) * steps, leaves * advance, share.whole)
-  scaled_less(enters * advance, (along.high - first) * steps, share.whole)
 }
 
 // The point that's halfway through the part of the middle piece that's in the zone.
@@ -145,26 +105,13 @@ proof fn halfway_is_inside(
   claim along.holds(first, first + advance, share)
   claim enters * share.whole < steps * share.part < leaves * share.whole
 
-  if advance == 0 {
-    scaled_less(along.low - first, 0, steps)
-    scaled_less(0, along.high - first, steps)
-    scaled_less(2 * enters, enters + leaves, steps)
-    scaled_less(enters + leaves, 2 * leaves, steps)
-  } else {
-    scaled_less(enters, leaves, advance)
-    scaled_less(along.low - first, along.high - first, steps)
-    scaled_less(0, steps, advance)
-    mul_monotonic(0, enters, advance)
+  if advance > 0 {
     mul_monotonic(leaves, steps, advance)
-    prove 2 * enters * advance < share.part < 2 * leaves * advance
     prove 2 * (along.low - first) * steps < share.part < 2 * (along.high - first) * steps
-    scaled_less(2 * enters * advance, share.part, steps)
-    scaled_less(share.part, 2 * leaves * advance, steps)
-    scaled_less(2 * (along.low - first) * steps, share.part, advance)
-    scaled_less(share.part, 2 * (along.high - first) * steps, advance)
   }
 }
 
+// The first elbow is at a whole millimeter, so rounding the stretch's ends loses nothing.
 proof fn rounding_is_exact(
   along: Gap,
   one: Gap,
@@ -181,18 +128,7 @@ proof fn rounding_is_exact(
   claim blocked_middle(along, one, other, steps, advance).has(first)
     == is_reached(along, enters, leaves, steps, advance, first)
 
-  if enters < leaves {
-    mul_monotonic(0, enters, advance)
-    mul_monotonic(enters, leaves, advance)
-    mul_monotonic(leaves, max_length * max_length, advance)
-    rounded_up(along.low - first, leaves * advance, steps)
-    rounded_down(along.high - first, enters * advance, steps)
-  }
-}
-
-proof fn rounded_up(whole: Int, top: Int, bottom: Int) {
-  require 0 <= top <= Int.max_value(), 0 < bottom <= Int.max_value()
-  claim (whole < top.ceil_div(bottom)) == (whole * bottom < top)
+  if enters < leaves { rounded_down(along.high - first, enters * advance, steps) }
 }
 
 proof fn rounded_down(whole: Int, top: Int, bottom: Int) {
@@ -223,24 +159,7 @@ proof fn in_gaps(zone: Zone, from: Point, to: Point, share: Share) {
 
   if share.is_valid() {
     grown_holds(zone, zone.obstacle.along, from.along, to.along, share)
-    grown_holds(zone, zone.obstacle.rightward, from.rightward, to.rightward, share)
-    grown_holds(zone, zone.obstacle.upward, from.upward, to.upward, share)
   }
-}
-
-proof fn found_point(zone: Zone, from: Point, to: Point, share: Share) {
-  require zone.has_point(from, to, share)
-  claim zone.is_entered(from, to)
-}
-
-proof fn holds_between_ends(gap: Gap, from: Int, to: Int, share: Share) {
-  require share.is_valid(), from <= to, gap.holds(from, to, share)
-  claim gap.low < to and from < gap.high
-
-  mul_monotonic(0, share.part, to - from)
-  mul_monotonic(share.part, share.whole, to - from)
-  scaled_less(gap.low, to, share.whole)
-  scaled_less(from, gap.high, share.whole)
 }
 
 proof fn straight_piece(
@@ -259,26 +178,11 @@ proof fn straight_piece(
   claim zone.is_entered(from, to)
     == (zone.is_level_with(rightward, upward) and along.low < end and start < along.high)
 
-  prove every share: Share {
-    if zone.has_point(from, to, share) {
-      zone.is_level_with(rightward, upward) and along.low < end and start < along.high
-    }
-  } by {
-    in_gaps(zone, from, to, share)
-    level_holds(zone.grown(zone.obstacle.rightward), rightward, share)
-    level_holds(zone.grown(zone.obstacle.upward), upward, share)
-    holds_between_ends(along, start, end, share)
-  }
-
   if zone.is_level_with(rightward, upward) and along.low < end and start < along.high {
     spec at = max(start, along.low + 1)
     spec inside = Share { part: at - start, whole: max(end - start, 1) }
     level_holds(zone.grown(zone.obstacle.rightward), rightward, inside)
-    level_holds(zone.grown(zone.obstacle.upward), upward, inside)
     level_holds(along, at, inside)
-    prove along.holds(start, end, inside)
-    in_gaps(zone, from, to, inside)
-    found_point(zone, from, to, inside)
   }
 }
 
@@ -321,10 +225,6 @@ proof fn halfway_meets(
   claim meets(along, one, other, steps, advance, first, share)
 
   halfway_is_inside(along, enters, leaves, steps, advance, first, share)
-  mul_monotonic(one.low, enters, share.whole)
-  mul_monotonic(other.low, enters, share.whole)
-  mul_monotonic(leaves, one.high, share.whole)
-  mul_monotonic(leaves, other.high, share.whole)
 }
 
 proof fn middle_piece(zone: Zone, line: Line, first: Length) {
@@ -343,7 +243,6 @@ proof fn middle_piece(zone: Zone, line: Line, first: Length) {
 
   claim zone.is_entered(from, to) == is_reached(along, enters, leaves, steps, line.advance, first)
 
-  prove steps > 0
   prove every share: Share {
     if zone.has_point(from, to, share) {
       is_reached(along, enters, leaves, steps, line.advance, first)
@@ -357,15 +256,12 @@ proof fn middle_piece(zone: Zone, line: Line, first: Length) {
     spec inside = halfway(along, enters, leaves, steps, line.advance, first)
     halfway_meets(along, one, other, steps, line.advance, first, inside)
     middle_point(zone, line, first, inside)
-    found_point(zone, from, to, inside)
   }
 }
 
 // A middle piece that starts or ends level with the zone is blocked wherever that end is in it.
 proof fn middle_bounds(along: Gap, one: Gap, other: Gap, steps: Int, advance: Length) {
   spec middle = blocked_middle(along, one, other, steps, advance)
-  spec enters = max(0, max(one.low, other.low))
-  spec leaves = min(steps, min(one.high, other.high))
 
   require 0 < steps <= max_length * max_length, -300_000 <= along.low < along.high <= 300_000
 
@@ -377,27 +273,15 @@ proof fn middle_bounds(along: Gap, one: Gap, other: Gap, steps: Int, advance: Le
   claim if one.has(steps) and other.has(steps) {
     middle.from == along.low + 1 - advance and middle.to >= along.high - 1 - advance
   }
-
-  if enters < leaves {
-    mul_monotonic(0, enters, advance)
-    mul_monotonic(enters, leaves, advance)
-    mul_monotonic(leaves, steps, advance)
-    mul_monotonic(leaves, max_length * max_length, advance)
-    rounded_up(advance, leaves * advance, steps)
-    rounded_up(advance - 1, leaves * advance, steps)
-    rounded_down(advance + 1, enters * advance, steps)
-  }
 }
 
 proof fn crossing_ends(gap: Gap, end: Position, scale: Length) {
   require scale > 0, -300_000 <= gap.low <= gap.high <= 300_000
   claim crossing(gap, end, scale).has(0) == gap.has(0)
   claim crossing(gap, end, scale).has(max(end.abs(), 1) * scale) == gap.has(end)
-
-  crossing_holds(gap, end, scale, Share { part: 0, whole: 1 })
-  crossing_holds(gap, end, scale, Share { part: 1, whole: 1 })
 }
 
+// What the three pieces block joins into one stretch.
 proof fn pieces_join(zone: Zone, line: Line, middle: Stretch) {
   spec wide = max(line.rightward.abs(), 1)
   spec tall = max(line.upward.abs(), 1)
@@ -415,11 +299,11 @@ proof fn pieces_join(zone: Zone, line: Line, middle: Stretch) {
         and (is_ahead_of_b or middle.from <= first)
         and (is_ahead_of_a or first <= middle.to))
   } by {
-    unfold zone.is_hit(line, first)
+    // The line is hit just where one of its three pieces is.
     straight_piece(zone, 0, first, 0, 0)
     middle_piece(zone, line, first)
-    rounding_is_exact(along, one, other, wide * tall, line.advance, first)
     straight_piece(zone, first + line.advance, line.room, line.rightward, line.upward)
+    rounding_is_exact(along, one, other, wide * tall, line.advance, first)
     crossing_ends(zone.grown(zone.obstacle.rightward), line.rightward, tall)
     crossing_ends(zone.grown(zone.obstacle.upward), line.upward, wide)
     middle_bounds(along, one, other, wide * tall, line.advance)

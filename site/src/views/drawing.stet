@@ -36,7 +36,9 @@ pub view Drawing(scene: Scene, camera: Camera, label: Str, tallest: F64) {
       </g>
     }
     for i, points in @picture.guides key i { <polyline class="guide" points={points}/> }
-    for i, points in @picture.arrows key i { <polyline class="arrow" data-ink="across" points={points}/> }
+    for i, points in @picture.arrows key i {
+      <polyline class="arrow" data-ink="across" points={points}/>
+    }
     for i, face in @picture.faces key i {
       <g class="face" data-ink={face.ink}>
         <polygon points={face.points}/>
@@ -72,7 +74,12 @@ view Leader(placed: Placed) {
 }
 
 view Tag(placed: Placed) {
-  <g class="tag" data-ink={placed.ink} data-hue={placed.hue} transform="translate({placed.center.x} {placed.center.y})">
+  <g
+    class="tag"
+    data-ink={placed.ink}
+    data-hue={placed.hue}
+    transform="translate({placed.center.x} {placed.center.y})"
+  >
     <rect
       x={-placed.width / 2.0}
       y={-label_height / 2.0}
