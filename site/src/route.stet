@@ -92,13 +92,14 @@ pub proof fn can_be_built(route: Route) {
 
 // Whoever puts the three cuts together, from A, never comes too near to an obstacle.
 pub proof fn hits_nothing(route: Route) {
+  spec offset = route.job.offset
   spec allowance = route.elbow.center_to_mouth - route.elbow.socket
   spec a = Point { along: 0, rightward: 0, upward: 0 }
   spec one = Point { ..a, along: route.first.cut + allowance }
   spec other = Point {
     along: one.along + route.advance,
-    rightward: route.job.offset.rightward(),
-    upward: route.job.offset.upward(),
+    rightward: if offset.is_left { -offset.sideways } else { offset.sideways },
+    upward: if offset.is_down { -offset.vertical } else { offset.vertical },
   }
 
   spec b = Point { ..other, along: other.along + allowance + route.last.cut }
