@@ -5,7 +5,7 @@ vertically, joined by two elbows and three pieces of pipe. It's a web page with 
 and Arabic, and it keeps your measurements, obstacles and elbows in the browser.
 
 1. Stand at pipe A, look toward pipe B, and enter the two offsets, the room along the run and any
-   bare pipe that your tool needs.
+   bare pipe that your tool needs. With obstacles, it needs the clearance and the pipe's diameter too.
 2. Add any obstacles that are in the way.
 3. Enter your elbows. The five that it starts with are examples, so measure your own.
 4. Choose one that fits, and read off the three cuts and how far to rotate the first elbow.
@@ -52,6 +52,7 @@ It's written in Stet, whose pages are experimental, and has only been tried in C
   copied list and the printout. They're saved with the job, and older saves have none. If one can't
   be read, the others are kept, and there's a warning beside the cuts, in the copied list and on the
   printout, until you next change the obstacles.
+- **The triangle across the run** is seen from A, and marks A, B and the turn.
 - **On a phone,** the cut list comes straight after the measurements and the obstacles.
 - **There's one job,** which all tabs share, so measuring a second replaces the first. A slide
   carries over, until you press Center it.
@@ -74,27 +75,44 @@ It's written in Stet, whose pages are experimental, and has only been tried in C
   angle, then by socket, and then by center to mouth, each from the smallest.
 - **If what's saved is damaged,** the page says so. It keeps each elbow that it can still read, and
   doesn't put the examples in place of the rest, or of your measurements.
+- **Two names are the same** if they differ only in capitals, or in spaces at their ends.
+- **Undo for obstacles** is a button above their list, which takes back additions, edits and removals
+  one at a time. It lasts until you reload, or another tab changes the obstacles. A Save that changes
+  nothing isn't a change, so it doesn't end the warning of a lost obstacle.
+- **Obstacles are drawn at their own size,** without the clearance, and behind the pipe. A side with no
+  end has no outline of its own. More than a fifth of the drawn route away from the pipe, an obstacle
+  is cut off or drawn at the edge, and the drawing says so. A name of over 24 letters is shortened
+  there, and names that find no room go in rows below.
 - The Arabic hasn't been read by a native speaker, and the trade's local words may differ.
 
 ## The rules
 
-These are proved for every input, in site/src/offset.stet, route.stet, stock.stet and plan.stet.
+These are proved for every input, in site/src/offset.stet, obstacle.stet, zone.stet, places.stet,
+route.stet, stock.stet, plan.stet and entry.stet.
 
 - Each cut and its allowances add up to its center-to-center distance, in whole millimeters. The two
   straight distances and the advance add up to the room, and the total is all of the pipe.
-- An elbow is offered if, and only if, the pipes are out of line, the route fits the room, and each
-  piece is long enough to fill the sockets at both its ends and still show the bare pipe.
+- An elbow is offered if, and only if, the pipes are out of line, the route fits the room, each
+  piece is long enough to fill the sockets at both its ends and still show the bare pipe, and at least
+  one place is clear.
+- No route hits an obstacle, wherever it's slid: no point of its center line is inside a grown box.
+  Every obstacle in the list counts. The fittings' width is only covered by your clearance.
 - No cut is zero or less, and no elbow runs into the other, into a coupling, or past A or B. Each
   stays at least the bare pipe away from those. That's measured along the center line, since the
   page doesn't know how wide a fitting is.
 - A rejected elbow gets every reason that's true, once, with the right numbers, and no other. If the
-  pipes are in line, that's the only reason given.
+  pipes are in line, that's the only reason given. It's called blocked only if it fits, and then names
+  the obstacles described above, in order, and at least one.
+- No two obstacles have one name. Adding, editing or removing one leaves the others, in their order.
 - The stock is in order, with each kind once. Adding or removing an elbow leaves the others alone.
 - Once the measurements can be read, there's a route exactly when one of your elbows works, and it's
   for those measurements. It has the elbow that you chose if that's in stock and works, and otherwise
   the stand-in that's described above.
-- The offset is centered to within a millimeter until you slide it. Then the first cut is as near to
-  where you slid it as the sockets and the bare pipe allow, and all of these rules still hold.
+- With no obstacles, the offset is centered to within a millimeter until you slide it. Then the first
+  cut is as near to where you slid it as the sockets and the bare pipe allow. With obstacles, it's at
+  the clear place that's nearest to that one, toward A on a tie. All of these rules still hold.
+- The list of what a place hits is exact, and so are the next clear place in either direction and
+  whether a straight pipe hits an obstacle. Showing them, and the arrow keys, are only tested.
 - The true offset, the travel and the advance are each the nearest millimeter to the exact answer,
   for the sine and cosine that they're given. The rules above are about these rounded lengths.
 - The tape mark is within a quarter of a millimeter of the turn that's been worked out, on every
@@ -114,12 +132,17 @@ figures that are handed to the views. All that's before and after is only tested
   That the turn is from 0° to 180° is also checked on every call.
 - The tape mark as it's written. Tests run a tape around the pipe from the same words, for generated
   jobs and diameters, and it ends within a quarter of a millimeter of the point that faces B.
-- Reading what's typed, saving, and how the choice follows a new elbow, an edit, a removal or an undo.
+- The stretches that the slider shows as blocked. For generated jobs, they're compared with a slow
+  model that tries every place, as are the cuts and the obstacles that are named.
+- Reading what's typed, saving, Undo, and how the choice follows a new elbow, an edit or a removal.
   A saved stock is put in order as it's read. Tests also read damaged saves, and those of earlier
   versions.
 - All that the page shows. Page tests read back the figures, the lists and the drawings, and compare
   them with answers that were worked out separately. In Arabic they read the cuts, the reasons, the
   rotation, the sums, the corner view's labels and the copied list, and every line has a translation.
+- The obstacles in the drawings. For generated jobs, each is in the frame and named, no name lies on
+  the pipe or another label, the pipe keeps at least two fifths of its size, and a face keeps its
+  place against the fittings where the straight pieces are shortened.
 - The layout and the keyboard. Every column of the sums shows from 360 px up, for lengths of up to four
   digits, as cards where the panel is narrow. For generated jobs, no measurement lies on the pipe in
   the top, side or corner view. A button that's pressed by keyboard leaves something with the focus.
@@ -132,11 +155,13 @@ the browser is killed.
 
 ## The code
 
-In site/src, the rules are in offset, elbow, route, stock and plan, and have no vars or views. entry
-reads the forms, state holds what's saved, and recovery makes what it can of a damaged save. words has
-the English, which site/catalogs translates. drawing/ turns a route into flat shapes and places their
-labels, and views/ has the markup.
+In site/src, the rules are in offset, elbow, obstacle, zone, places, route, stock and plan, and have
+no vars or views. zone works out what one obstacle blocks, with its lemmas in proofs/, and places
+finds what's left. entry reads the forms, state holds what's saved, and recovery makes what it can of
+a damaged save. words has the English, which site/catalogs translates. drawing/ turns a route into
+flat shapes and places their labels, and views/ has the markup.
 
-It uses Stet's look, icons, dialog, toasts and data table. It leaves out extra/zoomable, because a
-drag on the corner view turns it, and each drawing is already fitted to its frame. It leaves out
-widgets/tabs, so that all the views can be seen and printed together.
+It uses Stet's look, icons, dialog, toasts, undo and data table. It leaves out extra/zoomable, because
+a drag on the corner view turns it, and each drawing is already fitted to its frame. It leaves out
+widgets/tabs, so that all the views can be seen and printed together. The slider is the browser's own,
+since widgets/range_slider is for two thumbs.
