@@ -11,8 +11,8 @@ and Arabic, and it keeps your measurements, obstacles and elbows in the browser.
 4. Choose one that fits, and read off the three cuts and how far to rotate the first elbow.
 
 The page draws the route from the top, the side and the corner, and shows the two right triangles
-that solve it. You can turn the corner view, slide the offset along the run, and copy or print the
-list.
+that solve it. You can turn the corner view, slide the offset along the run, use an offcut as a
+straight piece, and copy or print the list.
 
     stet run --watch    # serves it at http://127.0.0.1:8080
     stet prove
@@ -20,6 +20,14 @@ list.
     stet release        # writes site/dist, which works in any folder of a static host
 
 It's written in Stet, whose pages are experimental, and has only been tried in Chromium.
+
+## A question for the owner
+
+**What should happen to an offcut that won't do?** The ticket makes the piece exactly as long as the
+offcut, but that could leave a socket unfilled, leave too little bare pipe, or put the pipe through
+an obstacle. Those rules come first. So such an offcut isn't used: it stays in its field, which says
+why, nothing is marked, and the cuts are as if the field were blank. The page doesn't trim it, or
+look for another elbow that would take it. It's used as soon as the job allows.
 
 ## What the owner has decided
 
@@ -52,8 +60,17 @@ It's written in Stet, whose pages are experimental, and has only been tried in C
   copied list and the printout. They're saved with the job, and older saves have none. If one can't
   be read, the others are kept, and there's a warning beside the cuts, in the copied list and on the
   printout, until you next change the obstacles.
+- **An offcut** is typed beside the slider, for the first piece or the last, and is read as the other
+  lengths are. That piece is exactly that long, and the other straight piece takes up the difference.
+  It's marked "Offcut: no cut needed" in the cut list, the copied list and the printout, and still
+  counts in the total. Text that can't be read is pointed out, and the cuts are as if it were blank.
+- **The offcut stays** as the measurements or the elbow change. It's saved with the job, and older
+  saves have none. Moving the slider or pressing Center it empties the field. If you empty it
+  yourself, the offset goes back to where it was centered or slid to.
 - **The triangle across the run** is seen from A, and marks A, B and the turn.
 - **On a phone,** the cut list comes straight after the measurements and the obstacles.
+- **There's no limit on obstacles,** the pipe is drawn in front of them, and only the arrow keys jump a
+  blocked stretch.
 - **There's one job,** which all tabs share, so measuring a second replaces the first. A slide
   carries over, until you press Center it.
 - **A Save that another tab has overtaken** may keep both versions of the elbow, which loses nothing.
@@ -83,6 +100,8 @@ It's written in Stet, whose pages are experimental, and has only been tried in C
   end has no outline of its own. More than a fifth of the drawn route away from the pipe, an obstacle
   is cut off or drawn at the edge, and the drawing says so. A name of over 24 letters is shortened
   there, and names that find no room go in rows below.
+- **The choice of first or last piece stays** when the offcut's field is emptied. Spaces alone count
+  as blank. Why an offcut isn't used is only said on the screen, since the cuts are right without it.
 - The Arabic hasn't been read by a native speaker, and the trade's local words may differ.
 
 ## The rules
