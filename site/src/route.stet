@@ -6,6 +6,7 @@
 //     ├──────────────── room ──────────────┤
 import ./elbow { Elbow }
 import ./length { Length }
+import ./offcut { Misfit, Offcut, Straight }
 import ./offset { Offset }
 import ./places { Places }
 import ./zone { Line, Point, Zone }
@@ -25,7 +26,8 @@ pub data Job {
 // One length of pipe, with the allowance for the fitting at each of its ends.
 pub data Piece { start_allowance: Int, cut: Int, end_allowance: Int, center_to_center: Int }
 
-// `aim` is the first cut that it would have if nothing were in the way.
+// `aim` is the first cut that it would have if nothing were in the way. `offcut` is the one that
+// it uses, whose piece needs no cut.
 pub type Route {
   pub readonly job: Job,
   pub readonly elbow: Elbow,
@@ -35,6 +37,7 @@ pub type Route {
   pub readonly last: Piece,
   pub readonly places: Places,
   pub readonly aim: Length,
+  pub readonly offcut: Offcut? = none,
 }
   // Each cut length and its allowances add up to the center-to-center distance.
   claim adds_up(@first) and adds_up(@middle) and adds_up(@last)
@@ -62,6 +65,11 @@ pub type Route {
   claim @places.shortest <= @aim <= @places.longest
   claim @places.is_nearest_clear(@first.cut, @aim)
   claim if @job.zones.is_empty() { @first.cut == @aim }
+  // A piece that's an offcut is exactly as long as that offcut, and so is never moved.
+  claim if @offcut is some(used) {
+    used.length == (if used.piece == :first { @first.cut } else { @last.cut })
+      and @first.cut == @aim
+  }
 
 spec fn adds_up(piece: Piece) -> Bool {
   piece.start_allowance + piece.cut + piece.end_allowance == piece.center_to_center
@@ -245,7 +253,7 @@ pub fn Route.longest_straight(self) -> Int {
 
 // Returns the route that aims as near to `wanted` as the sockets and the bare pipe allow.
 pub fn Route.with_first_cut(self, wanted: Int) -> Route {
-  claim result.job == @job and result.elbow == @elbow
+  claim result.job == @job and result.elbow == @elbow and result.offcut is none
   claim result.aim == wanted.clamp(@shortest_straight(), @longest_straight())
 
   aim = wanted.clamp(@shortest_straight(), @longest_straight())
@@ -253,8 +261,56 @@ pub fn Route.with_first_cut(self, wanted: Int) -> Route {
   shift = cut - @first.cut
   first = piece(@first.center_to_center + shift, 0, @elbow.allowance())
   last = piece(@last.center_to_center - shift, @elbow.allowance(), 0)
-  Route { ..self, first, last, aim }
+  Route { ..self, first, last, aim, offcut: none }
 }
+
+// The first cut that would make the offcut's piece just as long as it.
+fn Route.place_for(self, offcut: Offcut) -> Int {
+  match offcut.piece {
+    :first => offcut.length
+    :last => @first.cut + @last.cut - offcut.length
+  }
+}
+
+// Says that some clear place leaves that piece just as long as the offcut.
+pub spec fn Route.can_use(self, offcut: Offcut) -> Bool {
+  both = @job.room - @advance - 2 * (@elbow.center_to_mouth - @elbow.socket)
+  @places.is_clear(if offcut.piece == :first { offcut.length } else { both - offcut.length })
+}
+
+// The two straight pieces have the same limits, so these hold for either.
+pub fn Route.misfit(self, offcut: Offcut) -> Misfit? {
+  spec shortest = @elbow.socket + @job.end_socket + @job.bare_pipe
+  spec longest = shortest + @job.room - least_room(@job, @elbow)
+  claim (result is none) == @can_use(offcut)
+  claim if result is some(misfit) {
+    match misfit {
+      :too_short(least) => offcut.length < least == shortest
+      :too_long(most) => offcut.length > most == longest
+      :hits(zones) => shortest <= offcut.length <= longest
+        and zones.size > 0
+        and zones == @job.zones.filter(zone => @places.hits(zone, @place_for(offcut)))
+    }
+  }
+
+  if offcut.length < @shortest_straight() { return :too_short(@shortest_straight()) }
+  if offcut.length > @longest_straight() { return :too_long(@longest_straight()) }
+  zones = @places.hit_at(@place_for(offcut))
+  if zones.is_empty() { none } else { :hits(zones) }
+}
+
+// An offcut can't be nudged as a slide can, so it's used whole or not at all.
+pub fn Route.with_offcut(self, offcut: Offcut) -> Route? {
+  claim (result is not none) == @can_use(offcut)
+  claim if result is some(found) {
+    found.job == @job and found.elbow == @elbow and found.offcut == offcut
+  }
+
+  if @misfit(offcut) is not none { return none }
+  Route { ..@with_first_cut(@place_for(offcut)), offcut }
+}
+
+pub fn Route.is_offcut(self, straight: Straight) -> Bool { @offcut?.piece == straight }
 
 // The least room in which these elbows would still fit.
 pub fn Route.room_needed(self) -> Int {

@@ -66,6 +66,32 @@ test "the offset can't be slid over the bare pipe" {
   expect cuts(route.with_first_cut(438)) == [437, 689, 45]
 }
 
+test "an offcut is used whole, as long as both straight pieces show their bare pipe" {
+  route = offered(Job { ..job_of(300, 400, 1001), bare_pipe: 7 })
+  for (length, other) in [(45, 438), (300, 183), (438, 45)] {
+    exact = Length(length)
+    expect route.with_offcut(Offcut { piece: :first, length: exact }).map(cuts)
+      == [length, 689, other].list()
+    expect route.with_offcut(Offcut { piece: :last, length: exact }).map(cuts)
+      == [other, 689, length].list()
+  }
+}
+
+test "an offcut that's a millimeter too short or too long isn't used, and has its reason" {
+  route = offered(Job { ..job_of(300, 400, 1001), bare_pipe: 7 })
+  straight = each(Straight.all)
+  (short, long) = (Offcut { piece: straight, length: 44 }, Offcut { piece: straight, length: 439 })
+  expect route.with_offcut(short) is none and route.misfit(short) == :too_short(45)
+  expect route.with_offcut(long) is none and route.misfit(long) == :too_long(438)
+}
+
+test "only the offcut's piece is marked, and a slide takes the mark away" {
+  offcut = Offcut { piece: :last, length: 241 }
+  route = offered(job_of(300, 400, 1000)).with_offcut(offcut) else panic("the offcut wasn't used")
+  expect cuts(route) == [241, 689, 241] and route.is_offcut(:last) and not route.is_offcut(:first)
+  expect not route.with_first_cut(241).is_offcut(:last)
+}
+
 type Small = Int where 0 <= it <= 1000
 
 // This follows the cut list as a plumber would, and doesn't use the triangles.
