@@ -6,6 +6,7 @@ import ./angle { Angle, Degrees, angle_text }
 import ./elbow { Elbow }
 import ./length { Diameter, Length, Position }
 import ./obstacle { Faces, Obstacle, are_in_order, is_name }
+import ./offcut { Offcut, Straight }
 import ./offset { Offset }
 import ./route { Job }
 import ./zone { Zone }
@@ -70,6 +71,15 @@ pub fn JobForm.job(self, obstacles: [Obstacle]) -> Job? {
 
 pub fn JobForm.pipe_diameter(self) -> Diameter? { Diameter.of(try read_length(@diameter)) }
 
+pub data OffcutForm { length: Text = "", piece: Straight = :first }
+pub OffcutForm is Json
+
+pub fn OffcutForm.is_unreadable(self) -> Bool { is_bad_length(@length) }
+
+pub fn OffcutForm.offcut(self) -> Offcut? {
+  Offcut { piece: @piece, length: try read_length(@length) }
+}
+
 pub data ElbowForm { angle: Text = "", socket: Text = "", center_to_mouth: Text = "" }
 
 pub fn ElbowForm.of(elbow: Elbow) -> ElbowForm {
@@ -98,9 +108,7 @@ fn FaceForm.of(position: Position?, is_usually_left_or_down: Bool) -> FaceForm {
   FaceForm { distance: position.map(at => "{at.abs()}") else "", is_left_or_down }
 }
 
-pub fn FaceForm.is_unreadable(self) -> Bool {
-  not in_ascii(@distance).is_empty() and read_length(@distance) is none
-}
+pub fn FaceForm.is_unreadable(self) -> Bool { is_bad_length(@distance) }
 
 fn FaceForm.position(self) -> Position? {
   distance = try read_length(@distance)
@@ -162,6 +170,11 @@ pub fn read_socket(typed: Str) -> Length? {
 
 // Only digits are accepted, since "1.200" and "1,200" could each be either of two lengths.
 pub fn read_length(typed: Str) -> Length? { Length.of(try in_ascii(typed).parse_digits(10)) }
+
+// This is for a field that may be left blank.
+fn is_bad_length(typed: Str) -> Bool {
+  not in_ascii(typed).is_empty() and read_length(typed) is none
+}
 
 // Arabic and Persian keyboards each have digits of their own, though most of them look alike.
 const arabic_digits = ["٠", "١", "٢", "٣", "٤", "٥", "٦", "٧", "٨", "٩"]

@@ -2,6 +2,7 @@ import ./angle { Angle }
 import ./helpers { beam, duct, riser, step }
 import ./length { Length }
 import ./obstacle { Faces, Obstacle }
+import ./offcut { Offcut, Straight }
 import ./offset { Offset }
 import ./route { judge }
 import ./slow_model
@@ -56,6 +57,32 @@ test cuts_around {
   [duct], none       => (217, 338, 217)
 }
 
+// The straight cuts, and which of them is marked.
+fn with_offcut(
+  obstacles: List<Obstacle>,
+  first_cut: Int?,
+  length: Str,
+  piece: Straight,
+) -> (Int, Int, Straight?)? {
+  choice = Choice { first_cut, offcut: OffcutForm { length, piece } }
+  found = try planned_route(example_with(obstacles), example_stock, choice)
+  (found.first.cut, found.last.cut, found.offcut?.piece)
+}
+
+// The places are from 44 to 390, and the riser blocks those from 114 to 320.
+test with_offcut {
+  [], none, "300", :first      => (300, 134, some(:first))
+  [], 100, " ٣٠٠ ", :last      => (134, 300, some(:last))
+  [], 100, "", :last           => (100, 334, none)
+  [], 100, "12.5", :first      => (100, 334, none)
+  [], 100, "0", :first         => (100, 334, none)
+  [], none, "391", :last       => (217, 217, none)
+  [riser], none, "321", :first => (321, 113, some(:first))
+  [riser], none, "320", :first => (113, 321, none)
+  [riser], 390, "321", :last   => (113, 321, some(:last))
+  [riser], 390, "320", :last   => (390, 44, none)
+}
+
 type Across = Int where -60 <= it <= 60
 type Along = Int where 0 <= it <= 200
 type Few = Int where 0 <= it <= 20
@@ -87,6 +114,8 @@ test "an elbow is offered, placed or blocked just as the slow model says" (
   crates: [Crate; 3],
   clearance: Few,
   slid: Along?,
+  leftover: Along,
+  piece: Straight,
 ) {
   elbow = Elbow { angle: bend, socket: 3, center_to_mouth: 5 }
   offset = Offset {
@@ -136,6 +165,19 @@ test "an elbow is offered, placed or blocked just as the slow model says" (
     expect stretches.flat_map(it => List.filled_by(it.to - it.from + 1, i => it.from + i))
       == all.filter(cut => not clear.has(cut))
     for i in 1..stretches.size { expect stretches[i - 1].to + 1 < stretches[i].from }
+
+    // An offcut is used if a clear place makes its piece that long, and otherwise changes nothing.
+    typed = Choice { ..choice, offcut: OffcutForm { length: "{leftover}", piece } }
+    reused = planned_route(job, Stock([elbow]), typed)
+    place = clear.first_where(
+      cut => leftover == if piece == :first { cut } else { 196 - today.advance - cut }
+    )
+    if place is none {
+      expect reused == route
+    } else {
+      expect reused?.first.cut == place and reused?.offcut == Offcut { piece, length: leftover }
+    }
+
     return
   }
 

@@ -86,6 +86,7 @@ spec fn is_preferred(one: Elbow, other: Elbow) -> Bool {
 pub fn Stock.choose(self, job: Job, wanted: Elbow?) -> Route? {
   claim (result is none) == every elbow in @elbows { not works(job, elbow) }
   claim if result is some(found) { found.job == job and @elbows.has(found.elbow) }
+  claim result?.offcut is none
   claim if wanted is some(elbow) and @elbows.has(elbow) and works(job, elbow) {
     result?.elbow == elbow
   }
@@ -99,6 +100,7 @@ pub fn Stock.choose(self, job: Job, wanted: Elbow?) -> Route? {
     invariant if best is some(found) {
       found.job == job
         and found.aims_for_middle()
+        and found.offcut is none
         and works(job, found.elbow)
         and @elbows[..at].has(found.elbow)
     }
