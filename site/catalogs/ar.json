@@ -109,6 +109,14 @@
   "site/src/words.Say.straight_hits: The straight pipe hits {names}.": "الماسورة المستقيمة تصطدم بما يلي: {names}.",
   "site/src/words.Say.none_works: None of your elbows works here. A sharper one needs less room, and a gentler one leaves more pipe between the sockets.": "لا يصلح هنا أيّ من أكواعك. الزاوية الأكبر تحتاج مسافة أقل، والزاوية الأصغر تترك ماسورة أطول بين التجويفين.",
   "site/src/words.Say.all_blocked: None of your elbows works here, since obstacles block those that fit. Check the obstacles and the clearance, or try an elbow of another angle.": "لا يصلح هنا أيّ من أكواعك، فالعوائق تسدّ مسار كل كوع تكفيه المسافة. راجعي العوائق والخلوص، أو جرّبي كوعًا بزاوية أخرى.",
+  "site/src/words.Say.offcut: Offcut": "فضلة ماسورة",
+  "site/src/words.Say.offcut_piece: Which piece the offcut is for": "القطعة التي تُستعمل لها الفضلة",
+  "site/src/words.Say.as_first_piece: First piece": "القطعة الأولى",
+  "site/src/words.Say.as_last_piece: Last piece": "القطعة الأخيرة",
+  "site/src/words.Say.no_cut_needed: Offcut: no cut needed": "فضلة: لا حاجة إلى القص",
+  "site/src/words.Say.offcut_too_short: Offcut not used: this piece has to be at least {least} mm.": "لم تُستعمل الفضلة: يجب ألّا يقلّ طول هذه القطعة عن {least} مم.",
+  "site/src/words.Say.offcut_too_long: Offcut not used: this piece can be at most {most} mm.": "لم تُستعمل الفضلة: يجب ألّا يزيد طول هذه القطعة على {most} مم.",
+  "site/src/words.Say.offcut_hits: Offcut not used: the pipe would hit {names}.": "لم تُستعمل الفضلة: ستصطدم الماسورة بما يلي: {names}.",
   "site/src/words.Say.rotate: Rotate the first elbow": "أديري الكوع الأول",
   "site/src/words.Say.clockwise: clockwise": "مع عقارب الساعة",
   "site/src/words.Say.counterclockwise: counterclockwise": "عكس عقارب الساعة",

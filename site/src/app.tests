@@ -43,7 +43,7 @@ test "the measurements are still there after a reload" {
   tab.click("Down")
   tab.reload()
   expect tab.value("Sideways offset") == "310" and tab.value("Clearance") == "25"
-  expect tab.texts(css(".segmented [aria-pressed=true]")) == ["Right", "Down"]
+  expect tab.texts(css(".segmented [aria-pressed=true]")) == ["Right", "Down", "First piece"]
 }
 
 test "the page still takes measurements when the browser can't save them" {

@@ -16,6 +16,11 @@ pub fn chosen(tab: BrowserTab) -> List<Text> { tab.texts(css(".choice[aria-press
 
 pub fn cuts(tab: BrowserTab) -> List<Text> { tab.texts(css(".cut-list .length b")) }
 
+// The numbers of the pieces that are marked as her offcut.
+pub fn marked(tab: BrowserTab) -> List<Text> {
+  tab.texts(css(".cut-list li:has(.offcut-mark) .piece-number"))
+}
+
 // Reads back the corners of a polyline or a polygon.
 pub fn points_of(tab: BrowserTab, selector: Str) -> List<(F64, F64)> {
   points = tab.attribute(css(selector), "points") else panic("the shape has no points")

@@ -6,6 +6,7 @@ import ./angle { angle_text }
 import ./elbow { Elbow }
 import ./entry { Field }
 import ./obstacle { Obstacle, Obstacles }
+import ./offcut { Straight }
 import ./plan { planned_route }
 import ./recovery { recover_choice, recover_form, recover_obstacles, recover_stock }
 import ./route { judge }
@@ -68,7 +69,16 @@ pub fn set_left(is_left: Bool) { @saved_form.change(it => it.is_left = is_left) 
 pub fn set_down(is_down: Bool) { @saved_form.change(it => it.is_down = is_down) }
 
 pub fn choose(elbow: Elbow) { @saved_choice.change(it => it.elbow = elbow) }
-pub fn slide(first_cut: Int?) { @saved_choice.change(it => it.first_cut = first_cut) }
+pub fn enter_offcut(typed: Str) { @saved_choice.change(it => it.offcut.length = typed) }
+pub fn set_offcut_piece(piece: Straight) { @saved_choice.change(it => it.offcut.piece = piece) }
+
+// The offcut is emptied, since it would hold the offset where it is.
+pub fn slide(first_cut: Int?) {
+  @saved_choice.change(it => {
+    it.first_cut = first_cut
+    it.offcut.length = ""
+  })
+}
 
 // A new elbow is chosen if it works for the job. If one that's replaced was the chosen one, the
 // choice goes with it.

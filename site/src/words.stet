@@ -90,6 +90,15 @@ pub table Say                              | text: Literal? {
   none_works                               | `None of your elbows works here. A sharper one needs less room, and a gentler one leaves more pipe between the sockets.`
   all_blocked                              | `None of your elbows works here, since obstacles block those that fit. Check the obstacles and the clearance, or try an elbow of another angle.`
 
+  offcut                                   | `Offcut`
+  offcut_piece                             | `Which piece the offcut is for`
+  as_first_piece                           | `First piece`
+  as_last_piece                            | `Last piece`
+  no_cut_needed                            | `Offcut: no cut needed`
+  offcut_too_short(least: Int)             | `Offcut not used: this piece has to be at least {least} mm.`
+  offcut_too_long(most: Int)               | `Offcut not used: this piece can be at most {most} mm.`
+  offcut_hits(names: Text)                 | `Offcut not used: the pipe would hit {names}.`
+
   rotate                                   | `Rotate the first elbow`
   clockwise                                | `clockwise`
   counterclockwise                         | `counterclockwise`

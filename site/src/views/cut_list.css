@@ -1,7 +1,7 @@
 .sizes { flex-basis: 100%; text-align: end; }
 
 ol { display: grid; gap: 6px; margin: 0; padding: 0; list-style: none; }
-li { display: grid; grid-template-columns: auto minmax(0, 1fr) minmax(7rem, auto); align-items: center; gap: 10px; margin: 0; }
+li { display: grid; grid-template-columns: auto minmax(0, 1fr) minmax(7rem, auto); align-items: center; gap: 0 10px; margin: 0; }
 
 .piece-number {
   display: grid;
@@ -21,6 +21,12 @@ li { display: grid; grid-template-columns: auto minmax(0, 1fr) minmax(7rem, auto
 .bar { width: 100%; height: 9px; fill: var(--pipe); }
 .bar:dir(rtl) { transform: scaleX(-1); }
 .socket { fill: var(--fitting); }
+
+/* A slide takes the mark away, so its room is kept, or the slider would jump from under her finger. */
+.offcut-mark { grid-column: 2 / -1; justify-self: start; height: 1.25rem; font-weight: 600; }
+@media screen {
+  ol:not(:has(.offcut-mark)) { padding-bottom: 1.25rem; }
+}
 
 .total { text-align: end; }
 

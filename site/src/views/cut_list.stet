@@ -5,6 +5,7 @@ import ../stretch { Stretch }
 import ../summary { listed, names }
 import ../words { say }
 import ./obstacle_list { LostObstacles }
+import ./offcut_field { OffcutField }
 
 pub view CutList(route: Route) {
   (socket, end_socket) = (route.elbow.socket, route.job.end_socket)
@@ -22,19 +23,30 @@ pub view CutList(route: Route) {
       <p class="alert warning" role="status">{say(:fell_back(angle_text(wanted.angle)))}</p>
     }
     <ol>
-      <Cut number={1} name={say(:first_piece)} length={route.first.cut}>
+      <Cut
+        number={1}
+        name={say(:first_piece)}
+        length={route.first.cut}
+        is_offcut={route.is_offcut(:first)}
+      >
         <Bar length={route.first.cut} start={end_socket} end={socket} longest={longest}/>
       </Cut>
       <Cut number={2} name={say(:middle_piece)} length={route.middle.cut}>
         <Bar length={route.middle.cut} start={socket} end={socket} longest={longest}/>
       </Cut>
-      <Cut number={3} name={say(:last_piece)} length={route.last.cut}>
+      <Cut
+        number={3}
+        name={say(:last_piece)}
+        length={route.last.cut}
+        is_offcut={route.is_offcut(:last)}
+      >
         <Bar length={route.last.cut} start={socket} end={end_socket} longest={longest}/>
       </Cut>
     </ol>
     <p class="hint total">{say(:total(route.total_cut()))}</p>
     <Slider route={route}/>
-    // It's below the slider, which would otherwise jump from under her finger as this appears.
+    <OffcutField route={route}/>
+    // It's below the controls, which would otherwise jump from under her finger as this appears.
     <p class="moved" role="status">{moved_text(route)}</p>
   </section>
 }
@@ -46,11 +58,14 @@ fn moved_text(route: Route) -> Text {
   say(if shift < 0 { :moved_toward_a(-shift, hit) } else { :moved_toward_b(shift, hit) })
 }
 
-view Cut(number: Int, name: Str, length: Int, children: view()) {
+view Cut(number: Int, name: Str, length: Int, is_offcut: Bool = false, children: view()) {
   <li>
     <span class="piece-number">"{number}"</span>
     <span class="name">{name} children()</span>
     <span class="length"><b>"{length}"</b> " {say(:mm)}"</span>
+    if is_offcut {
+      <span class="badge primary offcut-mark">{say(:no_cut_needed)}</span>
+    }
   </li>
 }
 
@@ -66,6 +81,7 @@ view Bar(length: Int, start: Int, end: Int, longest: Int) {
 view Slider(route: Route) {
   live is_stuck = route.shortest_straight() == route.longest_straight()
   live blocked = route.places.blocked()
+  live is_centered = state.choice.first_cut is none and state.choice.offcut.length.is_empty()
 
   // This disables its own button, so the focus has to move. A slider that's stuck can't take it.
   fn center() {
@@ -75,7 +91,7 @@ view Slider(route: Route) {
 
   <div id="slide-controls" class="slider screen-only" tabindex="-1">
     <label for="slide">{say(:slide)}</label>
-    <button class="small ghost" disabled={state.choice.first_cut is none} on.click={center()}>
+    <button class="small ghost" disabled={@is_centered} on.click={center()}>
       {say(:center_it)}
     </button>
     <Blocked
