@@ -12,14 +12,19 @@ pub fn as_message(route: Route, diameter: Diameter?, is_obstacle_lost: Bool = fa
   var lines = heading(route)
   if is_obstacle_lost { lines.push(say(:obstacles_damaged)) }
   lines += [
-    say(:cut_is(1, say(:first_piece), route.first.cut)),
-    say(:cut_is(2, say(:middle_piece), route.middle.cut)),
-    say(:cut_is(3, say(:last_piece), route.last.cut)),
+    cut_line(1, say(:first_piece), route.first.cut, is_offcut: route.is_offcut(:first)),
+    cut_line(2, say(:middle_piece), route.middle.cut),
+    cut_line(3, say(:last_piece), route.last.cut, is_offcut: route.is_offcut(:last)),
     say(:rotation_is(offset.roll().to_fixed(1), way(offset))),
   ]
 
   if diameter is some(known) { lines.push(say(:mark_is(tape_mark(offset, known), known))) }
   (lines + obstacle_lines(route.job.zones)).join("\n")
+}
+
+fn cut_line(number: Int, name: Str, length: Int, is_offcut: Bool = false) -> Text {
+  line = say(:cut_is(number, name, length))
+  if is_offcut { "{line} ({say(:no_cut_needed)})" } else { line }
 }
 
 // Says what the route keeps clear of, and by how much. With no obstacles there's nothing to say.

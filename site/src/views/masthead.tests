@@ -1,5 +1,5 @@
 import test_tabs { css, open_tab }
-import ../helpers { add_obstacle, choose, cuts, fill_obstacle, measure, moved }
+import ../helpers { add_obstacle, choose, cuts, fill_obstacle, marked, measure, moved }
 
 with test_tabs
 
@@ -86,8 +86,32 @@ test "the copied list and the printout give each obstacle, and the clearance" {
   expect moved(tab) == "Moved 1611 mm toward A to clear Step."
 }
 
+test "the copied list and the printout mark her offcut, and no other piece" {
+  tab = open_tab("/")
+  tab.type("Room along the run", "6000")
+  (typed, piece, first, last, numbers) = each(
+    ("١٢٣٤", "First piece", "1234 mm (Offcut: no cut needed)", "4500 mm", "1"),
+    ("2867", "Last piece", "2867 mm", "2867 mm (Offcut: no cut needed)", "3"),
+    ("5691", "First piece", "2867 mm", "2867 mm", ""),
+  )
+  tab.type("Offcut", typed)
+  tab.click(piece)
+  tab.click("Copy the list")
+  expect (tab.copied() else "").lines()[2..5] == [
+    "1. A to the first elbow: {first}",
+    "2. Between the elbows: 338 mm",
+    "3. Second elbow to B: {last}",
+  ]
+
+  expect tab.is_visible(css(".offcut"))
+  tab.set_printing(true)
+  expect marked(tab).join("") == numbers and not tab.is_visible(css(".offcut"))
+  expect tab.is_visible("Offcut: no cut needed") == (numbers != "")
+}
+
 // A sheet of Letter, which is shorter than A4, is 980 pixels tall inside those margins.
 test "the cuts and the turn fit on the first sheet, with every line that can come before them" {
+  set_time_limit(120s)
   tab = open_tab("/")
   tab.type("Bare pipe", "10")
   tab.type("Room along the run", "7000")
@@ -97,6 +121,11 @@ test "the cuts and the turn fit on the first sheet, with every line that can com
     step = `{"name":"Step","along":{"low":400},"rightward":{},"upward":{"high":100}}`
     tab.store(:unsent, "pipe-corner.obstacles", `{"obstacles":[null,` + "{step}]}")
     expect tab.count(css(".cut-list .alert")) == 2 and moved(tab) != ""
+  }
+
+  if each(false, true) {
+    tab.type("Offcut", "100")
+    expect marked(tab) == ["1"]
   }
 
   if each(false, true) { tab.click("العربية") }
