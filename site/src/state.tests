@@ -1,6 +1,6 @@
 // What's saved comes back as she left it, or else the page says that it hasn't.
 import test_tabs { BrowserTab, TabStorageArea, css, open_blank_tab, open_tab }
-import ./helpers { Damage, add_obstacle, cuts, measure, obstacle_names }
+import ./helpers { Damage, add_obstacle, cuts, marked, measure, obstacle_names }
 
 with test_tabs
 
@@ -97,6 +97,24 @@ test "a job that was saved before there were obstacles has none, and no warning"
   tab = open_with(form_key, "\{{offset},{sizes}}")
   expect cuts(tab) == ["342", "691", "343"] and tab.value("Clearance") == "10"
   expect obstacle_names(tab).is_empty() and tab.count(css(".alert")) == 0
+}
+
+test "a slide that was saved before there were offcuts has none, and no warning" {
+  tab = open_with(choice_key, `{"first_cut":100}`)
+  expect cuts(tab) == ["100", "338", "334"] and tab.value("Offcut") == ""
+  expect marked(tab).is_empty() and tab.count(css(".alert, .problem")) == 0
+}
+
+test "two tabs share the offcut, and a slide in either empties it in both" {
+  (one, other) = (open_tab("/"), open_tab("/"))
+  one.type("Offcut", "300")
+  other.click("Last piece")
+  for tab in [one, other] {
+    expect cuts(tab) == ["134", "338", "300"] and marked(tab) == ["3"]
+  }
+
+  other.type("Slide the offset along the run", "100")
+  expect cuts(one) == ["100", "338", "334"] and one.value("Offcut") == "" and marked(one).is_empty()
 }
 
 const saved_step = `{"name":"Step","along":{"low":400},"rightward":{},"upward":{"high":100}}`

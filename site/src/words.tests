@@ -143,6 +143,30 @@ test "in Arabic, an obstacle's faces go where their labels say" {
   ]
 }
 
+test "in Arabic, an offcut is marked on the piece that she pressed, or says why it isn't used" {
+  tab = open_tab("/")
+  add_obstacle(tab, "Riser")
+  tab.click("العربية")
+  for (typed, why) in [
+    ("٤٣", "يجب ألّا يقلّ طول هذه القطعة عن 44 مم."),
+    ("٣٩١", "يجب ألّا يزيد طول هذه القطعة على 390 مم."),
+    ("٣٠٠", "ستصطدم الماسورة بما يلي: Riser."),
+  ] {
+    tab.type("فضلة ماسورة", typed)
+    expect tab.texts(css(".problem")) == ["لم تُستعمل الفضلة: {why}"]
+  }
+
+  tab.type("فضلة ماسورة", "٣٥٠")
+  expect tab.texts(css(".offcut-mark")) == ["فضلة: لا حاجة إلى القص"]
+  tab.click("القطعة الأخيرة")
+  tab.click("نسخ الأطوال")
+  expect (tab.copied() else "").replace(right_to_left, "").lines()[2..5] == [
+    "1. من A إلى الكوع الأول: 84 مم",
+    "2. بين الكوعين: 338 مم",
+    "3. من الكوع الثاني إلى B: 350 مم (فضلة: لا حاجة إلى القص)",
+  ]
+}
+
 const english: [u8] = embed "words.stet"
 const arabic: [u8] = embed "../catalogs/ar.json"
 
