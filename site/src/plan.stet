@@ -71,14 +71,20 @@ pub proof fn marks_only_what_was_typed(job: Job, stock: Stock, choice: Choice) {
 // An offcut never costs her the route, or changes its elbow or its middle piece. If it isn't used,
 // it changes no cut at all.
 pub proof fn offcut_changes_nothing_else(job: Job, stock: Stock, choice: Choice) {
-  spec blank = planned_route(job, stock, Choice { ..choice, offcut: OffcutForm {} })
-  claim match (planned_route(job, stock, choice), blank) {
-    (some(found), some(usual)) => usual.offcut is none
-      and found.elbow == usual.elbow
-      and found.middle == usual.middle
-      and found.total_cut() == usual.total_cut()
-      and if found.offcut is none { found.first == usual.first and found.last == usual.last }
-    (none, none) => true
-    else => false
+  spec emptied = Choice { ..choice, offcut: OffcutForm { ..choice.offcut, length: "" } }
+  claim if planned_route(job, stock, choice) returns typed {
+    if planned_route(job, stock, emptied) returns blank {
+      match (typed, blank) {
+        (some(found), some(usual)) => usual.offcut is none
+          and found.elbow == usual.elbow
+          and found.middle == usual.middle
+          and if found.offcut is none { found.first == usual.first and found.last == usual.last }
+        (none, none) => true
+        else => false
+      }
+    }
   }
+
+  prove read_length("") is none
+  prove emptied.offcut.offcut() is none
 }

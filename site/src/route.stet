@@ -189,8 +189,8 @@ pub spec fn Route.aims_for_middle(self) -> Bool { 0 <= @first.cut + @last.cut - 
 pub fn judge(job: Job, elbow: Elbow) -> Verdict {
   claim (result is :offered(_)) == works(job, elbow)
   claim match result {
-    :offered(route) => route.job == job and route.elbow == elbow and route.aims_for_middle()
-      and route.offcut is none
+    :offered(route) =>
+      route.job == job and route.elbow == elbow and route.aims_for_middle() and route.offcut is none
     :rejected(reasons) => reasons.size > 0
       and every reason in reasons { is_true(reason, job, elbow) }
   }
