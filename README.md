@@ -91,7 +91,8 @@ look for another elbow that would take it. It's used as soon as the job allows.
   nearest to 45°. Of two that are equally near, it uses the one that's listed first. The list goes by
   angle, then by socket, and then by center to mouth, each from the smallest.
 - **If what's saved is damaged,** the page says so. It keeps each elbow that it can still read, and
-  doesn't put the examples in place of the rest, or of your measurements.
+  doesn't put the examples in place of the rest, or of your measurements. A damaged choice of elbow,
+  slide or offcut is dropped without a word, since the cuts are right without it.
 - **Two names are the same** if they differ only in capitals, or in spaces at their ends.
 - **Undo for obstacles** is a button above their list, which takes back additions, edits and removals
   one at a time. It lasts until you reload, or another tab changes the obstacles. A Save that changes
@@ -129,7 +130,14 @@ route.stet, stock.stet, plan.stet and entry.stet.
   the stand-in that's described above.
 - With no obstacles, the offset is centered to within a millimeter until you slide it. Then the first
   cut is as near to where you slid it as the sockets and the bare pipe allow. With obstacles, it's at
-  the clear place that's nearest to that one, toward A on a tie. All of these rules still hold.
+  the clear place that's nearest to that one, toward A on a tie. Only an offcut that's used overrules
+  this. All of these rules still hold.
+- A piece that's marked as your offcut is the piece that you chose, and is exactly the length that was
+  read from the field. Reading it, and showing the mark, are only tested.
+- An offcut is used if, and only if, a clear place makes its piece that long. Otherwise the reason is
+  true, with the right limit, or with just the obstacles that the pipe would hit.
+- An offcut never costs you the route, or changes the elbow or the middle piece. With the field blank,
+  none is used, and one that isn't used changes no cut. The elbows' reasons are worked out without it.
 - The list of what a place hits is exact, and so are the next clear place in either direction and
   whether a straight pipe hits an obstacle. Showing them, and the arrow keys, are only tested.
 - The true offset, the travel and the advance are each the nearest millimeter to the exact answer,
@@ -152,10 +160,10 @@ figures that are handed to the views. All that's before and after is only tested
 - The tape mark as it's written. Tests run a tape around the pipe from the same words, for generated
   jobs and diameters, and it ends within a quarter of a millimeter of the point that faces B.
 - The stretches that the slider shows as blocked. For generated jobs, they're compared with a slow
-  model that tries every place, as are the cuts and the obstacles that are named.
-- Reading what's typed, saving, Undo, and how the choice follows a new elbow, an edit or a removal.
-  A saved stock is put in order as it's read. Tests also read damaged saves, and those of earlier
-  versions.
+  model that tries every place, as are the cuts, the obstacles that are named and the offcut's place.
+- Reading what's typed, saving, Undo, what empties the offcut's field, and how the choice follows a new
+  elbow, an edit or a removal. A saved stock is put in order as it's read. Tests also read damaged
+  saves, and those of earlier versions.
 - All that the page shows. Page tests read back the figures, the lists and the drawings, and compare
   them with answers that were worked out separately. In Arabic they read the cuts, the reasons, the
   rotation, the sums, the corner view's labels and the copied list, and every line has a translation.
@@ -174,11 +182,11 @@ the browser is killed.
 
 ## The code
 
-In site/src, the rules are in offset, elbow, obstacle, zone, places, route, stock and plan, and have
-no vars or views. zone works out what one obstacle blocks, with its lemmas in proofs/, and places
-finds what's left. entry reads the forms, state holds what's saved, and recovery makes what it can of
-a damaged save. words has the English, which site/catalogs translates. drawing/ turns a route into
-flat shapes and places their labels, and views/ has the markup.
+In site/src, the rules are in offset, elbow, obstacle, zone, places, offcut, route, stock and plan, and
+have no vars or views. zone works out what one obstacle blocks, with its lemmas in proofs/, and places
+finds what's left. entry reads the forms, state holds what's saved, and recovery makes what it can of a
+damaged save. words has the English, which site/catalogs translates. drawing/ turns a route into flat
+shapes and places their labels, and views/ has the markup.
 
 It uses Stet's look, icons, dialog, toasts, undo and data table. It leaves out extra/zoomable, because
 a drag on the corner view turns it, and each drawing is already fitted to its frame. It leaves out
