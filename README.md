@@ -108,47 +108,62 @@ look for another elbow that would take it. It's used as soon as the job allows.
 ## The rules
 
 These are proved for every input, in site/src/offset.stet, obstacle.stet, zone.stet, places.stet,
-route.stet, stock.stet, plan.stet and entry.stet.
+route.stet, stock.stet, plan.stet and entry.stet. The proofs start from a job's numbers, and end at
+the figures that the page is to show. Getting those numbers from the right fields or from a save, and
+showing the figures, are only tested.
 
+**The lengths**
+
+- The true offset is the straight distance between the two pipes' center lines. The *travel* is from
+  one elbow's center to the other's, and the *advance* is how far that goes along the run. Each is the
+  nearest millimeter to the exact answer, given the angle's sine and cosine, which are only tested.
+  The other rules are about these rounded lengths.
 - Each cut and its allowances add up to its center-to-center distance, in whole millimeters. The two
   straight distances and the advance add up to the room, and the total is all of the pipe.
-- An elbow is offered if, and only if, the pipes are out of line, the route fits the room, each
-  piece is long enough to fill the sockets at both its ends and still show the bare pipe, and at least
-  one place is clear.
-- No route hits an obstacle, wherever it's slid: no point of its center line is inside a grown box.
-  Every obstacle in the list counts. The fittings' width is only covered by your clearance.
 - No cut is zero or less, and no elbow runs into the other, into a coupling, or past A or B. Each
-  stays at least the bare pipe away from those. That's measured along the center line, since the
-  page doesn't know how wide a fitting is.
+  stays at least the bare pipe away from those.
+- The tape mark is within a quarter of a millimeter of the turn, on every pipe, give or take a
+  billionth for the arithmetic. Working out the turn, and which way it goes, is only tested.
+- The figure for how far a wrong tape mark moves the second elbow follows the owner's rule above.
+- Given a sine and a cosine, planning a route never overflows or crashes.
+
+**The elbows**
+
+- An elbow is offered if, and only if, the pipes are out of line, the route fits the room, each
+  piece is long enough to fill the sockets at both its ends and still show the bare pipe, and the
+  offset can be slid to somewhere that's clear of the obstacles.
 - A rejected elbow gets every reason that's true, once, with the right numbers, and no other. If the
-  pipes are in line, that's the only reason given. It's called blocked only if it fits, and then names
-  the obstacles described above, in order, and at least one.
-- No two obstacles have one name. Adding, editing or removing one leaves the others, in their order.
+  pipes are in line, that's the only reason given. It's called blocked only if it would fit but for
+  the obstacles, and then names at least one, by the owner's rule above.
+- There's a route exactly when one of your elbows works, and it's for your measurements. It has the
+  elbow that you chose if that's in stock and works, and otherwise the working one nearest to 45°.
 - The stock is in order, with each kind once. Adding or removing an elbow leaves the others alone.
-- Once the measurements can be read, there's a route exactly when one of your elbows works, and it's
-  for those measurements. It has the elbow that you chose if that's in stock and works, and otherwise
-  the stand-in that's described above.
-- With no obstacles, the offset is centered to within a millimeter until you slide it. Then the first
-  cut is as near to where you slid it as the sockets and the bare pipe allow. With obstacles, it's at
-  the clear place that's nearest to that one, toward A on a tie. Only an offcut that's used overrules
-  this. All of these rules still hold.
+
+**The slider and the obstacles**
+
+- Unless an offcut is used, the offset is centered to within a millimeter until you slide it. Then the
+  first cut is as near to where you slid it as the sockets and the bare pipe allow. If that would hit
+  an obstacle, it's at the nearest clear place, toward A on a tie.
+- No route hits an obstacle, wherever it's slid, and with or without an offcut: its center line keeps
+  the clearance and half the pipe's diameter away from each. Every obstacle in the list counts.
+- The page finds exactly which obstacles a first cut would hit, the next clear place in either
+  direction, and whether a straight pipe would hit one. The arrow keys' jump is only tested.
+- Adding, editing or removing an obstacle leaves the others, in their order. No two have the same
+  name. That "Step" and "step" count as the same is only tested.
+
+**The offcut**
+
 - A piece that's marked as your offcut is the piece that you chose, and is exactly the length that was
-  read from the field. Reading it, and showing the mark, are only tested.
-- An offcut is used if, and only if, a clear place makes its piece that long. Otherwise the reason is
-  true, with the right limit, or with just the obstacles that the pipe would hit.
+  read from the field.
+- An offcut is used if, and only if, the offset can be slid to a clear place that makes its piece that
+  long. Otherwise the reason is true, with the right limit, or with just the obstacles that it would hit.
 - An offcut never costs you the route, or changes the elbow or the middle piece. With the field blank,
   none is used, and one that isn't used changes no cut. The elbows' reasons are worked out without it.
-- The list of what a place hits is exact, and so are the next clear place in either direction and
-  whether a straight pipe hits an obstacle. Showing them, and the arrow keys, are only tested.
-- The true offset, the travel and the advance are each the nearest millimeter to the exact answer,
-  for the sine and cosine that they're given. The rules above are about these rounded lengths.
-- The tape mark is within a quarter of a millimeter of the turn that's been worked out, on every
-  pipe, give or take a billionth for the arithmetic. Working out the turn is only tested.
-- The figure for each millimeter that the mark is off is as it's described above.
-- Given a sine and a cosine, planning a route never overflows or panics.
 
-The proofs start from numbers that have been read, and stop at the route, the reasons and the
-figures that are handed to the views. All that's before and after is only tested.
+All of these rules measure along or from the pipe's center line, since the page doesn't know how wide
+a fitting is. Only your clearance allows for that.
+
+### What's only tested
 
 - The sines and cosines are checked to a trillionth for every angle that can be entered. That they're
   in range is also checked on every call.
