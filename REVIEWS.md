@@ -61,3 +61,64 @@ These are known gaps, or look deliberate, but each could cost her a piece of pip
   offcut in two tabs, a save that's cut short, full storage, and a killed browser.
 - Arabic at 390 px, and A4 PDFs in both languages, one in dark mode and one with two warnings. The
   cuts and the turn were on the first sheet.
+
+## 2027-01-09, of 3cabfd6
+
+A second look at the same code, in Chromium, where the review above didn't go. I found two more bugs.
+Each is near to one above, but is reached another way. Neither is in the proved rules.
+
+### Bugs, worst first
+
+**1. On a phone, a double tap on an obstacle's Save can erase the offcut and change the cuts.**
+
+- Input: a fresh page, 390 by 844 px, with touch. Type an offcut of 100, so that the cuts are 100, 338
+  and 334. Scroll 496 px down from the top, which leaves "Add an obstacle" 312 px down the screen. Add
+  Step (near 400, top 100 up), and tap Save twice, 0.15 s apart.
+- Right answer: what one tap gives, which is Step added, the same cuts and the first piece still
+  marked. She only pressed Save, and the ticket empties the field when she moves the slider.
+- What it did: the cuts became 156, 338 and 278, the field was blank and the mark was gone. That was
+  saved. The only message was "Moved 145 mm toward A to clear Step.", which blames the obstacle, though
+  her 100 clears it. If she fits her 100 and cuts the last piece as listed, the run is 56 mm short.
+- It takes a scroll that puts the slider behind Save, here 478 to 510 px, and taps 0.3 s apart do it
+  too. At the other positions that I tried, the second tap changed nothing. This was with emulated
+  touch, and not a real phone.
+
+**2. In a save from an early version, a damaged elbow is dropped with no warning.** It takes both
+damage and a stock that she hasn't changed since that version, so it should be very rare.
+
+- Input: on a fresh page, set `pipe-corner.stock` in localStorage, the early versions' key, to the text
+  below, in which the first elbow's 30 has become 3. Reload.
+
+      {"elbows":[{"angle":45.00,"socket":22,"center_to_mouth":3},{"angle":90.00,"socket":22,"center_to_mouth":39}]}
+
+- Right answer: "Some of your saved elbows couldn’t be read", as the same text gets under today's key.
+  README.md says that if what's saved is damaged, the page says so.
+- What it did: the 45° elbow was gone, and the cuts were 333, 216 and 333 for 90° elbows, in place of
+  217, 338 and 217, with no warning. With the text cut short, it only said "You have no elbows."
+
+### For the owner to decide
+
+- **After a damaged job, the sides go back to Left and Up, and look as if she had chosen them.** Choose
+  Right and Down, for 126.9° clockwise. Cut the saved job short, and reload. The page asks for the
+  measurements again and flags each number, but not the sides, and the warning goes at her first
+  keystroke. With the same numbers typed in, it says 53.1° counterclockwise, which is half a turn out.
+- **Undo for obstacles doesn't say what it took back, and can't itself be taken back.** It stays beside
+  "Add an obstacle" while she does other things. Add Step, change the room and change it back, and
+  press Undo. Step and its measurements are gone, and the cuts of 217, 338 and 217 go through it.
+- **An elbow that's lost from a damaged save is said not to work.** Choose the 90° elbow, damage it in
+  the saved stock, and reload. The cut list says that it "doesn’t work here", though it fits. The true
+  warning is with the elbows, further down on a phone.
+
+### What I tried, and found right
+
+- 720 random steps through the fields, the slider, the dialogs and the elbows, with angles from 1° to
+  90° and lengths from 0 to 100 m. Nothing panicked or drew a NaN, and the slider always matched the
+  first cut. After every eighth step, the words, the fields and the drawings were the same as after a
+  reload. I didn't check these cuts against a model, which the review above did.
+- Changing the job in Arabic and going Back to English, with and without the browser's page cache, and
+  waking a frozen tab. Nothing was stale, and Undo couldn't erase the other page's obstacle.
+- Plain HTTP under a host's name, storage that's refused, and damage that comes while the page is open.
+- Double clicks and double taps on Add, Save and Remove at six screen sizes, apart from bug 1.
+- Home, End, Page Up and Page Down across a blocked stretch, typing in the middle of a number, and
+  Arabic digits from a keyboard that composes them.
+- High-contrast mode, the print layout with a dialog open, and Arabic at 320 px with a 60 m room.
