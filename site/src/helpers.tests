@@ -1,5 +1,5 @@
 import math
-import test_tabs { BrowserTab, css }
+import test_tabs { BrowserTab, css, open_blank_tab }
 import ./obstacle { Faces, Obstacle }
 
 pub fn measure(tab: BrowserTab, sideways: Int, vertical: Int, room: Int) {
@@ -164,3 +164,12 @@ pub fn verdict_on(tab: BrowserTab, angle: Str) -> List<Text> {
 }
 
 pub fn moved(tab: BrowserTab) -> Text { tab.texts(css(".moved")).join("") }
+
+// The owner's phone.
+pub fn open_phone() -> BrowserTab {
+  tab = open_blank_tab()
+  tab.add_touch_screen()
+  tab.resize(390, 844)
+  tab.visit("/")
+  tab
+}

@@ -1,0 +1,74 @@
+// On a phone, the finger that scrolls the page also lands on its controls.
+import test_tabs { BrowserTab, css }
+import ./helpers { cuts, marked, open_phone }
+
+with test_tabs
+
+const slider = "Slide the offset along the run"
+
+// How far along the slider the middle of its thumb is, in the example's room. It's 16 pixels wide.
+fn thumb_at(tab: BrowserTab, cut: Int) -> F64 {
+  8.0 + (tab.bounding_box(slider).width - 16.0) * F64(cut - 44) / 346.0
+}
+
+// A point of the target moves with the page, so the finger's whole way is given in one step.
+fn swipe(tab: BrowserTab, target: Str, x: F64, rightward: F64, downward: F64) {
+  y = tab.bounding_box(target).height / 2.0
+  tab.finger_down(target, x, y)
+  tab.finger_move(target, x + rightward, y + downward)
+  tab.finger_up()
+}
+
+fn scroll_from_slider(tab: BrowserTab, x: F64, drift: F64 = 0.0) {
+  tab.hover(slider)
+  top = tab.bounding_box(slider).y
+  swipe(tab, slider, x, drift, -200.0)
+  expect tab.bounding_box(slider).y < top - 150.0
+}
+
+test "scrolling from the slider leaves her offcut" {
+  tab = open_phone()
+  tab.type("Offcut", "300")
+  quarter = tab.bounding_box(slider).width / 4.0
+  (x, drift) = each((quarter, 0.0), (thumb_at(tab, 300) - 7.0, 0.0), (quarter, 25.0))
+  scroll_from_slider(tab, x, drift: drift)
+  for _ in 0..2 {
+    expect cuts(tab) == ["300", "338", "134"] and tab.value(slider) == "300"
+    expect tab.value("Offcut") == "300" and marked(tab) == ["1"]
+    tab.reload()
+  }
+}
+
+test "scrolling from the slider leaves the offset centered, or where it was slid to" {
+  tab = open_phone()
+  quarter = tab.bounding_box(slider).width / 4.0
+  scroll_from_slider(tab, quarter)
+  expect cuts(tab) == ["217", "338", "217"]
+  tab.type("Room along the run", "900")
+  expect cuts(tab) == ["317", "338", "317"]
+
+  tab.type("Room along the run", "700")
+  tab.type(slider, "100")
+  scroll_from_slider(tab, quarter)
+  expect cuts(tab) == ["100", "338", "334"]
+}
+
+test "a finger that drags the thumb sideways moves the offset as it goes" {
+  tab = open_phone()
+  tab.type("Offcut", "300")
+  x = thumb_at(tab, 300)
+  tab.finger_down(slider, x, 8)
+  var last_cut = 300
+
+  // Once it's dragging, it may stray a long way from the track.
+  for (leftward, y) in [(40.0, 8.0), (80.0, 8.0), (100.0, -150.0)] {
+    tab.finger_move(slider, x - leftward, y)
+    [first, _, last] = cuts(tab).filter_map(cut => cut.to_int()) else panic("a cut is missing")
+    expect first < last_cut and first + last == 434
+    expect thumb_at(tab, first).is_near(x - leftward, 2.0)
+    last_cut = first
+  }
+
+  tab.finger_up()
+  expect cuts(tab)[0] == "{last_cut}" and tab.value("Offcut") == "" and marked(tab).is_empty()
+}
