@@ -1,6 +1,6 @@
 // On a phone, the finger that scrolls the page also lands on its controls.
 import test_tabs { BrowserTab, css }
-import ./helpers { cuts, marked, open_phone }
+import ./helpers { add_obstacle, cuts, marked, open_phone }
 
 with test_tabs
 
@@ -71,4 +71,55 @@ test "a finger that drags the thumb sideways moves the offset as it goes" {
 
   tab.finger_up()
   expect cuts(tab)[0] == "{last_cut}" and tab.value("Offcut") == "" and marked(tab).is_empty()
+}
+
+fn all_that_is_saved(tab: BrowserTab) -> List<Text?> {
+  tab.stored_keys(:unsent).sorted().map(key => tab.stored(:unsent, key))
+}
+
+// Brings a point of the page as near to the middle of the screen as it goes, and says whether a
+// swipe from there scrolls.
+fn scrolls_from(tab: BrowserTab, x: F64, y: F64, rightward: F64, downward: F64) -> Bool {
+  page = css("body")
+  tab.point_at(page, 1.0, 400.0 - tab.bounding_box(page).y)
+  tab.scroll_by(page, 0.0, y - 400.0 + tab.bounding_box(page).y)
+  top = tab.bounding_box(page).y
+  tab.finger_down(page, x, y)
+  tab.finger_move(page, x + rightward, y + downward)
+  tab.finger_up()
+  tab.bounding_box(page).y != top
+}
+
+// It finds the controls for itself, so it also meets any that's added later.
+test "no control changes the job under a finger that scrolls" {
+  set_time_limit(120s)
+  tab = open_phone()
+  tab.type("Offcut", "100")
+  add_obstacle(tab, "Step")
+  saved = all_that_is_saved(tab)
+  top = tab.bounding_box(css("body")).y
+  for box in tab.bounding_boxes(css("a, button, input, select, [tabindex='0']")) {
+    expect scrolls_from(tab, box.x + box.width / 4.0, box.y + box.height / 2.0 - top, 10.0, -40.0)
+    expect all_that_is_saved(tab) == saved
+  }
+
+  expect cuts(tab) == ["100", "338", "334"] and marked(tab) == ["1"]
+}
+
+// The browser scrolls for any of these, even the ones that go just as far sideways.
+test "no swipe that scrolls from the slider changes the job, wherever it starts or heads" {
+  set_time_limit(120s)
+  tab = open_phone()
+  tab.type("Offcut", "300")
+  saved = all_that_is_saved(tab)
+  track = tab.bounding_box(slider)
+  y = track.y + track.height / 2.0 - tab.bounding_box(css("body")).y
+  for x in [20.0, thumb_at(tab, 300), track.width - 20.0] {
+    for rightward in [-40.0, -30.0, 0.0, 30.0, 40.0] {
+      for downward in [-40.0, 40.0] {
+        expect scrolls_from(tab, track.x + x, y, rightward, downward)
+        expect all_that_is_saved(tab) == saved and tab.value(slider) == "300"
+      }
+    }
+  }
 }
