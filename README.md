@@ -69,6 +69,9 @@ look for another elbow that would take it. It's used as soon as the job allows.
   yourself, the offset goes back to where it was centered or slid to.
 - **The triangle across the run** is seen from A, and marks A, B and the turn.
 - **On a phone,** the cut list comes straight after the measurements and the obstacles.
+- **A touch that scrolls the page** leaves the job as it was, even if it starts on the slider. A finger
+  moves the offset only by dragging sideways, so **a tap on the track does nothing.** A click of the
+  mouse there still moves it.
 - **There's no limit on obstacles,** the pipe is drawn in front of them, and only the arrow keys jump a
   blocked stretch.
 - **There's one job,** which all tabs share, so measuring a second replaces the first. A slide

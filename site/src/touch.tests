@@ -1,5 +1,5 @@
 // On a phone, the finger that scrolls the page also lands on its controls.
-import test_tabs { BrowserTab, css }
+import test_tabs { BrowserTab, becomes_true, css }
 import ./helpers { add_obstacle, cuts, marked, open_phone }
 
 with test_tabs
@@ -11,19 +11,18 @@ fn thumb_at(tab: BrowserTab, cut: Int) -> F64 {
   8.0 + (tab.bounding_box(slider).width - 16.0) * F64(cut - 44) / 346.0
 }
 
-// A point of the target moves with the page, so the finger's whole way is given in one step.
-fn swipe(tab: BrowserTab, target: Str, x: F64, rightward: F64, downward: F64) {
-  y = tab.bounding_box(target).height / 2.0
+// Swipes from a point of the target, and says whether the page scrolls, which lags the finger.
+fn scrolls(tab: BrowserTab, target: Str, x: F64, y: F64, rightward: F64, downward: F64) -> Bool {
+  top = tab.bounding_box(target).y
   tab.finger_down(target, x, y)
   tab.finger_move(target, x + rightward, y + downward)
   tab.finger_up()
+  becomes_true(5s, () => (tab.bounding_box(target).y - top) / downward > 0.25)
 }
 
 fn scroll_from_slider(tab: BrowserTab, x: F64, drift: F64 = 0.0) {
-  tab.hover(slider)
-  top = tab.bounding_box(slider).y
-  swipe(tab, slider, x, drift, -200.0)
-  expect tab.bounding_box(slider).y < top - 150.0
+  tab.hover(slider)  // This brings it on to the screen.
+  expect scrolls(tab, slider, x, 12.0, drift, -200.0)
 }
 
 test "scrolling from the slider leaves her offcut" {
@@ -83,11 +82,7 @@ fn scrolls_from(tab: BrowserTab, x: F64, y: F64, rightward: F64, downward: F64) 
   page = css("body")
   tab.point_at(page, 1.0, 400.0 - tab.bounding_box(page).y)
   tab.scroll_by(page, 0.0, y - 400.0 + tab.bounding_box(page).y)
-  top = tab.bounding_box(page).y
-  tab.finger_down(page, x, y)
-  tab.finger_move(page, x + rightward, y + downward)
-  tab.finger_up()
-  tab.bounding_box(page).y != top
+  scrolls(tab, page, x, y, rightward, downward)
 }
 
 // It finds the controls for itself, so it also meets any that's added later.
@@ -99,7 +94,9 @@ test "no control changes the job under a finger that scrolls" {
   saved = all_that_is_saved(tab)
   top = tab.bounding_box(css("body")).y
   for box in tab.bounding_boxes(css("a, button, input, select, [tabindex='0']")) {
-    expect scrolls_from(tab, box.x + box.width / 4.0, box.y + box.height / 2.0 - top, 10.0, -40.0)
+    // Near either end, the page can only scroll one way.
+    y = box.y + box.height / 2.0 - top
+    expect scrolls_from(tab, box.x + box.width / 4.0, y, 10.0, if y < 800.0 { -40.0 } else { 40.0 })
     expect all_that_is_saved(tab) == saved
   }
 
@@ -122,4 +119,17 @@ test "no swipe that scrolls from the slider changes the job, wherever it starts 
       }
     }
   }
+}
+
+test "a tap on the slider moves nothing, and the mouse and the keys still do after it" {
+  tab = open_phone()
+  tab.type("Offcut", "300")
+  tab.tap(slider)
+  expect cuts(tab) == ["300", "338", "134"] and marked(tab) == ["1"] and tab.value(slider) == "300"
+  tab.press_in(slider, "right")
+  expect cuts(tab) == ["301", "338", "133"]
+
+  scroll_from_slider(tab, 20.0)
+  tab.click(slider)
+  expect cuts(tab) == ["217", "338", "217"]
 }

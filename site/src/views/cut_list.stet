@@ -1,3 +1,4 @@
+import browser
 import ../angle { angle_text }
 import ../route { Route }
 import ../state
@@ -78,7 +79,23 @@ view Bar(length: Int, start: Int, end: Int, longest: Int) {
   </svg>
 }
 
+// A finger on the slider, and where in the window it landed.
+data Finger { x: F64, y: F64, course: Course = :elsewhere }
+
+// A tap or a scroll never gets to `dragging`. A drag stays one, wherever it strays.
+type Course = elsewhere | sideways | dragging
+
+// In pixels. A finger that's held still wanders by less than this.
+const shortest_drag = 8.0
+
+fn Finger.move_to(edit self, x: F64, y: F64) {
+  if @course == :dragging { return }
+  is_sideways = (x - @x).abs() > max((y - @y).abs(), shortest_drag)
+  @course = if is_sideways { :sideways } else { :elsewhere }
+}
+
 view Slider(route: Route) {
+  var finger: Finger? = none
   live is_stuck = route.shortest_straight() == route.longest_straight()
   live blocked = route.places.blocked()
   live is_centered = state.choice.first_cut is none and state.choice.offcut.length.is_empty()
@@ -87,6 +104,27 @@ view Slider(route: Route) {
   fn center() {
     state.slide(none)
     Window.focus(if @is_stuck { "slide-controls" } else { "slide" })
+  }
+
+  // The browser moves the thumb as soon as a finger lands, and may go on as the page scrolls.
+  fn slide(first_cut: Int) {
+    if edit @finger is some(finger) {
+      if finger.course == :elsewhere { return }
+      finger.course = :dragging
+    }
+
+    state.slide(first_cut)
+  }
+
+  // Only touch events go on during a scroll. If they weren't passive, the slider could stop one.
+  fn watch_touches(slider: HTMLElement) {
+    slider.on_touchstart(event => note_touch(event), passive: true)
+    slider.on_touchend(event => note_touch(event), passive: true)
+    slider.on_touchcancel(event => note_touch(event), passive: true)
+  }
+
+  fn note_touch(event: TouchEvent) {
+    @finger = event.target_touches.first().map(at => Finger { x: at.client_x, y: at.client_y })
   }
 
   <div id="slide-controls" class="slider screen-only" tabindex="-1">
@@ -108,8 +146,13 @@ view Slider(route: Route) {
       max={route.longest_straight()}
       disabled={@is_stuck}
       value={route.first.cut}
-      on.input={state.slide(value)}
+      on.input={slide(value)}
       on.keydown={jump(event)}
+      on.mount={watch_touches(element)}
+      on.pointermove={
+        if edit @finger is some(finger) { finger.move_to(event.client_x, event.client_y) }
+      }
+      on.pointercancel={if edit @finger is some(finger) { finger.course = :elsewhere }}
     />
     <p id="blocked-cuts" class="hint">
       if not @blocked.is_empty() { {say(:blocked_cuts(listed(@blocked.map(stretch_text))))} }
