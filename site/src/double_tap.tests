@@ -1,0 +1,75 @@
+// The second of two taps that close a dialog lands on whatever was behind it.
+import test_tabs { BoundingBox, BrowserTab, css, wait }
+import ./helpers { cuts, marked, moved, obstacle_names, open_phone }
+
+with test_tabs
+
+const center_it = ".slider button"
+
+fn middle(box: BoundingBox) -> (F64, F64) { (box.x + box.width / 2.0, box.y + box.height / 2.0) }
+fn page_top(tab: BrowserTab) -> F64 { tab.bounding_box(css("body")).y }
+
+// Scrolls the control to where the button was, and gives a point of the page that's in both. It's
+// done between the taps, since closing a dialog can move the page, and takes the page no time.
+fn bring_behind(tab: BrowserTab, control: BoundingBox, button: BoundingBox) -> (F64, F64) {
+  (top, distance) = (page_top(tab), middle(control).1 - middle(button).1)
+  tab.point_at(css("body"), 1.0, 400.0 - top)
+  tab.scroll_by(css("body"), 0.0, distance)
+
+  // The scroll may lag, and `becomes_true` would let the page's time pass.
+  expect any _ in 0..200 { page_top(tab).is_near(top - distance, 1.0) }
+  right = min(control.x + control.width, button.x + button.width)
+  ((max(control.x, button.x) + right) / 2.0, middle(control).1 - top)
+}
+
+fn tap_at(tab: BrowserTab, point: (F64, F64), held: Duration = 0ms) {
+  tab.finger_down(css("body"), point.0, point.1)
+  wait(held)
+  tab.finger_up()
+}
+
+// She has an offcut of 100, and Step is ready to be saved.
+fn about_to_add_step() -> BrowserTab {
+  tab = open_phone()
+  tab.type("Offcut", "100")
+  tab.click("Add an obstacle")
+  for (field, typed) in [("Name", "Step"), ("Near face", "400"), ("Top face", "100")] {
+    tab.type(field, typed)
+  }
+
+  tab
+}
+
+fn has_her_offcut(tab: BrowserTab) -> Bool {
+  cuts(tab) == ["100", "338", "334"] and marked(tab) == ["1"] and moved(tab) == ""
+}
+
+test "two taps on an obstacle's Save or Cancel leave her offcut" {
+  set_time_limit(120s)
+  (label, behind, gap, held) = each(
+    ("Save", "#slide", 150ms, 0ms),
+    ("Save", "#slide", 300ms, 0ms),
+    ("Cancel", "#slide", 150ms, 0ms),
+    ("Save", center_it, 300ms, 300ms),
+  )
+
+  tab = about_to_add_step()
+  button = tab.bounding_box(label)
+  tab.tap(label)
+  point = bring_behind(tab, tab.bounding_box(css(behind)), button)
+  wait(gap)
+  tap_at(tab, point, held: held)
+  expect obstacle_names(tab).join(",") == if label == "Save" { "Step" } else { "" }
+  expect has_her_offcut(tab)
+}
+
+test "so do two clicks of the mouse" {
+  tab = about_to_add_step()
+  button = tab.bounding_box("Save")
+  tab.click("Save")
+  (x, y) = bring_behind(tab, tab.bounding_box(css("#slide")), button)
+  tab.point_at(css("body"), x, y)
+  tab.pointer_down()
+  tab.pointer_up()
+  expect has_her_offcut(tab)
+}
