@@ -1,6 +1,8 @@
 // The second of two taps that close a dialog lands on whatever was behind it.
 import test_tabs { BoundingBox, BrowserTab, css, wait }
-import ./helpers { cuts, marked, moved, obstacle_names, open_phone }
+import ./helpers {
+  add_obstacle, all_that_is_saved, controls, cuts, marked, moved, obstacle_names, open_phone,
+}
 
 with test_tabs
 
@@ -72,4 +74,60 @@ test "so do two clicks of the mouse" {
   tab.pointer_down()
   tab.pointer_up()
   expect has_her_offcut(tab)
+}
+
+fn all_that_shows(tab: BrowserTab) -> (Text, List<Text>) {
+  (tab.screen(), tab.texts(css(":focus")))
+}
+
+test "a second tap on a dialog's button does nothing, whichever control is behind it" {
+  set_time_limit(120s)
+  tab = open_phone()
+  tab.type("Offcut", "100")
+  add_obstacle(tab, "Step")
+  tab.click(each("Edit Step", "Edit the 30° elbow"))
+  label = each("Save", "Cancel", "Remove")
+  button = tab.bounding_box(label)
+  tab.tap(label)
+  wait(300ms)
+  (saved, shown) = (all_that_is_saved(tab), all_that_shows(tab))
+
+  // These are the ones that some scroll puts behind the button.
+  page = tab.bounding_box(css("body"))
+  (highest, lowest) = (page.y + middle(button).1, page.y + page.height - 844.0 + middle(button).1)
+  behind = tab.bounding_boxes(css(controls)).filter(control => {
+    highest < middle(control).1 < lowest and BoundingBox { ..control, y: button.y }.overlaps(button)
+  })
+
+  expect behind.size >= 5
+
+  for control in behind {
+    moved_by = page_top(tab) - page.y
+    tap_at(tab, bring_behind(tab, BoundingBox { ..control, y: control.y + moved_by }, button))
+    expect all_that_is_saved(tab) == saved and all_that_shows(tab) == shown
+  }
+}
+
+test "a tap somewhere else, or in the same place half a second later, counts" {
+  tab = about_to_add_step()
+  button = tab.bounding_box("Save")
+  tab.tap("Save")
+  point = bring_behind(tab, tab.bounding_box(css(center_it)), button)
+  if each(false, true) {
+    wait(600ms)
+    tap_at(tab, point)
+  } else {
+    tab.tap("Last piece")
+  }
+
+  expect cuts(tab) == ["156", "338", "278"]
+}
+
+test "the keys still work straight after two taps" {
+  tab = about_to_add_step()
+  button = tab.bounding_box("Save")
+  tab.tap("Save")
+  tap_at(tab, bring_behind(tab, tab.bounding_box(css("#slide")), button))
+  tab.press_in("Center it", "enter")
+  expect cuts(tab) == ["156", "338", "278"]
 }

@@ -173,3 +173,10 @@ pub fn open_phone() -> BrowserTab {
   tab.visit("/")
   tab
 }
+
+pub fn all_that_is_saved(tab: BrowserTab) -> List<Text?> {
+  tab.stored_keys(:unsent).sorted().map(key => tab.stored(:unsent, key))
+}
+
+// Selects all that can be pressed, including whatever is added later.
+pub const controls = "a, button, input, select, [tabindex='0']"

@@ -1,6 +1,6 @@
 // On a phone, the finger that scrolls the page also lands on its controls.
 import test_tabs { BrowserTab, becomes_true, css }
-import ./helpers { add_obstacle, cuts, marked, open_phone }
+import ./helpers { add_obstacle, all_that_is_saved, controls, cuts, marked, open_phone }
 
 with test_tabs
 
@@ -72,10 +72,6 @@ test "a finger that drags the thumb sideways moves the offset as it goes" {
   expect cuts(tab)[0] == "{last_cut}" and tab.value("Offcut") == "" and marked(tab).is_empty()
 }
 
-fn all_that_is_saved(tab: BrowserTab) -> List<Text?> {
-  tab.stored_keys(:unsent).sorted().map(key => tab.stored(:unsent, key))
-}
-
 // Brings a point of the page as near to the middle of the screen as it goes, and says whether a
 // swipe from there scrolls.
 fn scrolls_from(tab: BrowserTab, x: F64, y: F64, rightward: F64, downward: F64) -> Bool {
@@ -93,7 +89,7 @@ test "no control changes the job under a finger that scrolls" {
   add_obstacle(tab, "Step")
   saved = all_that_is_saved(tab)
   top = tab.bounding_box(css("body")).y
-  for box in tab.bounding_boxes(css("a, button, input, select, [tabindex='0']")) {
+  for box in tab.bounding_boxes(css(controls)) {
     // Near either end, the page can only scroll one way.
     y = box.y + box.height / 2.0 - top
     expect scrolls_from(tab, box.x + box.width / 4.0, y, 10.0, if y < 800.0 { -40.0 } else { 40.0 })
