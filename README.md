@@ -72,6 +72,8 @@ look for another elbow that would take it. It's used as soon as the job allows.
 - **A touch that scrolls the page** leaves the job as it was, even if it starts on the slider. A finger
   moves the offset only by dragging sideways, so **a tap on the track does nothing.** A click of the
   mouse there still moves it.
+- **Two taps on a button that closes a dialog** do just what one does. For half a second, a tap or a
+  click where that button was is ignored.
 - **There's no limit on obstacles,** the pipe is drawn in front of them, and only the arrow keys jump a
   blocked stretch.
 - **There's one job,** which all tabs share, so measuring a second replaces the first. A slide

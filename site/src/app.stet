@@ -5,6 +5,7 @@ import ./route { Route }
 import ./state
 import ./summary { names }
 import ./views/cut_list { CutList }
+import ./views/double_tap { DoubleTapGuard }
 import ./views/elbow_list { ElbowList }
 import ./views/masthead { Masthead }
 import ./views/measurements { Measurements }
@@ -18,7 +19,7 @@ import ./words { say }
 const config = site.Config { base: "./" }
 
 view Page() {
-  <div class="page">
+  <DoubleTapGuard class="page">
     <Masthead/>
     <main class="workbench">
       <div class="inputs screen-only"><Measurements/><ObstacleList/><ElbowList/></div>
@@ -27,7 +28,7 @@ view Page() {
       </div>
     </main>
     <toasts.ToastList/>
-  </div>
+  </DoubleTapGuard>
 }
 
 view Results(route: Route) {

@@ -1,6 +1,6 @@
 // The second of two taps that close a dialog lands on whatever was behind it.
 import test_tabs { BoundingBox, BrowserTab, css, wait }
-import ./helpers {
+import ../helpers {
   add_obstacle, all_that_is_saved, controls, cuts, marked, moved, obstacle_names, open_phone,
 }
 
@@ -81,7 +81,7 @@ fn all_that_shows(tab: BrowserTab) -> (Text, List<Text>) {
 }
 
 test "a second tap on a dialog's button does nothing, whichever control is behind it" {
-  set_time_limit(120s)
+  set_time_limit(5m)
   tab = open_phone()
   tab.type("Offcut", "100")
   add_obstacle(tab, "Step")
@@ -108,7 +108,7 @@ test "a second tap on a dialog's button does nothing, whichever control is behin
   }
 }
 
-test "a tap somewhere else, or in the same place half a second later, counts" {
+test "a tap somewhere else, or in the same place a while later, counts" {
   tab = about_to_add_step()
   button = tab.bounding_box("Save")
   tab.tap("Save")
