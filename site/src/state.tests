@@ -26,6 +26,52 @@ test "an example never passes for something that she saved" {
   expect tab.count(css(".cut-list")) == 0
 }
 
+const unread_job = "Your saved measurements couldn’t be read. Enter them again."
+const first_job = `{"sideways":"200","vertical":"150","is_left":false,"is_down":true,"room":"900","end_socket":"22","diameter":"32"}`
+
+// Early versions saved in `:local`.
+fn open_early(key: Str, saved: Str) -> BrowserTab {
+  tab = open_blank_tab()
+  tab.store(:local, key, saved)
+  tab.visit("/")
+  tab
+}
+
+fn expect_job_to_be_asked_for(tab: BrowserTab) {
+  expect tab.texts(css(".alert")) == [unread_job] and cuts(tab).is_empty()
+  for label in tab.texts(css(".measurements label")) { expect tab.value(label) == "" }
+}
+
+test "a job with a damaged name, or with nothing in it, has to be entered again" {
+  set_time_limit(120s)
+  tab = open_tab("/")
+  tab.type("Room along the run", "900")
+  tab.type("Bare pipe", "40")
+  saved = tab.stored(:unsent, form_key) else panic("the job wasn't saved")
+  for damaged in [
+    saved.replace("room", "rooM"),
+    saved.replace("is_left", "is_lefT"),
+    saved.replace("is_down", "is_dowN"),
+    saved.replace("bare_pipe", "bare_pipE"),
+    `{}`,
+  ] {
+    tab.store(:unsent, form_key, damaged)
+    tab.reload()
+    expect_job_to_be_asked_for(tab)
+  }
+}
+
+test "the first version's job opens as it did, unless it's cut short" {
+  tab = open_early(form_key, first_job)
+  expect cuts(tab) == ["317", "338", "317"] and tab.texts(css(".turn")) == ["126.9° clockwise"]
+  expect tab.value("Bare pipe") == "0" and tab.value("Clearance") == "10"
+  expect tab.count(css(".alert, .problem")) == 0
+
+  tab.store(:local, form_key, first_job[..60])
+  tab.reload()
+  expect_job_to_be_asked_for(tab)
+}
+
 test "after damage, the bare pipe has to be entered again like the other measurements" {
   tab = open_with(form_key, `{"bare_pipe":"10","room":7`)
   measure(tab, 200, 150, 700)
