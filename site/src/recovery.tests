@@ -1,3 +1,4 @@
+import ./entry { Field }
 import ./helpers { Damage, riser, step }
 
 type Entry = whole(Elbow) | damaged(Damage)
@@ -41,4 +42,82 @@ test "obstacles that were saved whole are read back whole" (obstacles: [Obstacle
   kept = Obstacles(obstacles)
   expect json.try_decode<Obstacles>(json.encode(kept)) == kept
   expect recover_obstacles(json.encode(kept)) == kept
+}
+
+// Each version of the page has saved the first so many of `members_of`.
+table Version    | size: Int {
+  first          | 7
+  with_bare_pipe | 8
+  with_clearance | 9
+}
+
+fn members_of(form: JobForm) -> List<Text> {
+  [
+    json.fill(`{"sideways":?}`, form.sideways),
+    json.fill(`{"vertical":?}`, form.vertical),
+    json.fill(`{"is_left":?}`, form.is_left),
+    json.fill(`{"is_down":?}`, form.is_down),
+    json.fill(`{"room":?}`, form.room),
+    json.fill(`{"end_socket":?}`, form.end_socket),
+    json.fill(`{"diameter":?}`, form.diameter),
+    json.fill(`{"bare_pipe":?}`, form.bare_pipe),
+    json.fill(`{"clearance":?}`, form.clearance),
+  ].map(object => "{object[1..object.size - 1]}")
+}
+
+fn object_of(members: [Text]) -> Text { `{` + members.join(",") + `}` }
+
+fn is_blank(form: JobForm) -> Bool { Field.all.all(field => form.text(field) == "") }
+
+test "any version's job is read as it was saved" (form: JobForm, version: Version) {
+  expect recover_form(json.encode(form)) == form
+  expect recover_form(object_of(members_of(form)[..version.size])) == JobForm {
+    ..form,
+    bare_pipe: if version == :first { "0" } else { form.bare_pipe },
+    clearance: if version == :with_clearance { form.clearance } else { "10" },
+  }
+}
+
+test "nothing is read from a job whose names no version has saved" (
+  form: JobForm,
+  version: Version,
+) {
+  members = members_of(form)[..version.size].list()
+  expect is_blank(recover_form(object_of(members + [`"rooms":"900"`])))
+  for at, member in members {
+    var damaged = copy members
+    damaged[at] = member.replace(`":`, `s":`)
+    expect is_blank(recover_form(object_of(damaged)))
+
+    // Without its last name, a later version's job is just an earlier one's.
+    _ = damaged.remove(at)
+    expect is_blank(recover_form(object_of(damaged))) or (at == damaged.size and version != :first)
+  }
+}
+
+// She has nothing in common with the example, and no one byte can turn her figures into its.
+const her_job = JobForm {
+  sideways: "345",
+  vertical: "678",
+  is_left: false,
+  is_down: true,
+  room: "1989",
+  end_socket: "17",
+  bare_pipe: "45",
+  diameter: "110",
+  clearance: "56",
+}
+
+test "no byte that's lost or changed brings in a number or a side from the example" {
+  (saved, example) = (json.encode(her_job), JobForm {})
+  for at in 0..saved.size {
+    (before, after) = (saved[..at], saved[at + 1..])
+    for damaged in ["", "X", " ", ",", "}", `"`, `\`].map(byte => "{before}{byte}{after}") {
+      form = recover_form(damaged)
+      expect Field.all.all(field => form.text(field) != example.text(field))
+      expect is_blank(form) or (form.is_left == false and form.is_down == true)
+    }
+
+    expect is_blank(recover_form(before))
+  }
 }

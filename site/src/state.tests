@@ -72,6 +72,15 @@ test "the first version's job opens as it did, unless it's cut short" {
   expect_job_to_be_asked_for(tab)
 }
 
+test "a damaged save that comes while the example is showing takes it away" {
+  tab = open_tab("/")
+  tab.store(:unsent, stock_key, `{"elbows":[{"ang`)
+  expect tab.count(css(".choice")) == 0 and tab.is_visible(css(".elbows .alert"))
+  tab.store(:unsent, stock_key, none)
+  tab.store(:unsent, form_key, `{"sideways":"2`)
+  expect_job_to_be_asked_for(tab)
+}
+
 test "after damage, the bare pipe has to be entered again like the other measurements" {
   tab = open_with(form_key, `{"bare_pipe":"10","room":7`)
   measure(tab, 200, 150, 700)
