@@ -67,6 +67,10 @@ look for another elbow that would take it. It's used as soon as the job allows.
 - **The offcut stays** as the measurements or the elbow change. It's saved with the job, and older
   saves have none. Moving the slider or pressing Center it empties the field. If you empty it
   yourself, the offset goes back to where it was centered or slid to.
+- **A saved job is damaged** if it lacks something that every version has saved, or holds a name that
+  none has. The page then says so and blanks the fields, whichever version saved it. A sound older
+  save opens with no warning, with a bare pipe of 0 and a clearance of 10 where it had none. Damage
+  that leaves a possible job, such as 900 turned into 800, can't be noticed.
 - **The triangle across the run** is seen from A, and marks A, B and the turn.
 - **On a phone,** the cut list comes straight after the measurements and the obstacles.
 - **A touch that scrolls the page** leaves the job as it was, even if it starts on the slider. A finger
@@ -98,6 +102,7 @@ look for another elbow that would take it. It's used as soon as the job allows.
 - **If what's saved is damaged,** the page says so. It keeps each elbow that it can still read, and
   doesn't put the examples in place of the rest, or of your measurements. A damaged choice of elbow,
   slide or offcut is dropped without a word, since the cuts are right without it.
+- **A job with a clearance but no bare pipe** is damaged too, since no version has saved one.
 - **Two names are the same** if they differ only in capitals, or in spaces at their ends.
 - **Undo for obstacles** is a button above their list, which takes back additions, edits and removals
   one at a time. It lasts until you reload, or another tab changes the obstacles. A Save that changes

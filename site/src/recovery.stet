@@ -25,9 +25,28 @@ pub fn recover_obstacles(saved: Text?) -> Obstacles {
   Obstacles(entries.obstacles.filter_map(entry => json.try_decode<Obstacle>(entry.text())))
 }
 
+const first_names: List<Text> = [
+  "sideways", "vertical", "is_left", "is_down", "room", "end_socket", "diameter",
+]
+
+// The names that each version of the page has saved in a job.
+const names_by_version: List<List<Text>> = [
+  first_names,
+  first_names + ["bare_pipe"],
+  first_names + ["bare_pipe", "clearance"],
+]
+
+// Decoding alone would skip a damaged name, and take the example's value for the one that's
+// missing.
+pub fn read_form(text: Str) -> JobForm? {
+  members = try json.try_decode<Map<Text, json.RawJson>>(text)
+  if not names_by_version.any(names => names.sorted() == members.keys().sorted()) { return none }
+  json.try_decode<JobForm>(text)
+}
+
 pub fn recover_form(saved: Text?) -> JobForm {
   text = saved else return JobForm {}
-  json.try_decode<JobForm>(text) else JobForm {
+  read_form(text) else JobForm {
     sideways: "",
     vertical: "",
     room: "",

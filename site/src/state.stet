@@ -8,7 +8,7 @@ import ./entry { Field }
 import ./obstacle { Obstacle, Obstacles }
 import ./offcut { Straight }
 import ./plan { planned_route }
-import ./recovery { recover_choice, recover_form, recover_obstacles, recover_stock }
+import ./recovery { read_form, recover_choice, recover_form, recover_obstacles, recover_stock }
 import ./route { judge }
 import ./words { say }
 
@@ -17,33 +17,36 @@ const stock_key = "pipe-corner.stock"
 const choice_key = "pipe-corner.choice"
 const obstacles_key = "pipe-corner.obstacles"
 
-// These stand in while nothing that can be read is saved.
-var recovered_form = recover_form(saved_text(form_key))
-var recovered_stock = recover_stock(saved_text(stock_key))
-var recovered_choice = recover_choice(saved_text(choice_key))
-var recovered_obstacles = recover_obstacles(saved_text(obstacles_key))
+// What can be made of these stands in while a slot has read nothing.
+var form_text = saved_text(form_key)
+var stock_text = saved_text(stock_key)
+var choice_text = saved_text(choice_key)
+var obstacles_text = saved_text(obstacles_key)
 
 var obstacle_history = undo.History<Obstacles>.new()
 
 // This is the one area that outlasts a browser that's killed.
-live saved_form = storage.slot(form_key, @recovered_form, area: :unsent)
-live saved_stock = storage.slot(stock_key, @recovered_stock, area: :unsent)
-live saved_choice = storage.slot(choice_key, @recovered_choice, area: :unsent)
+live saved_form =
+  storage.slot(form_key, recover_form(@form_text), from_text: read_form, area: :unsent)
+
+live saved_stock = storage.slot(stock_key, recover_stock(@stock_text), area: :unsent)
+live saved_choice = storage.slot(choice_key, recover_choice(@choice_text), area: :unsent)
 
 // These are apart from the form, so that damage to them isn't saved over as she types. Once
 // another tab has changed them, Undo would erase its work.
 live saved_obstacles = storage.slot(
   obstacles_key,
-  @recovered_obstacles,
+  recover_obstacles(@obstacles_text),
   area: :unsent,
   on.outside_change: @obstacle_history.clear(),
 )
 
-// The slot doesn't tell of one damaged text that's replaced by another.
-live obstacle_watch = storage.watch(
-  obstacles_key,
-  on.outside_change: @recovered_obstacles = recover_obstacles(saved_text(obstacles_key)),
-)
+// A slot doesn't tell of a damaged text that's saved while the page is open.
+live form_watch = storage.watch(form_key, on.outside_change: @form_text = saved_text(form_key))
+live stock_watch = storage.watch(stock_key, on.outside_change: @stock_text = saved_text(stock_key))
+
+live obstacle_watch =
+  storage.watch(obstacles_key, on.outside_change: @obstacles_text = saved_text(obstacles_key))
 
 // Earlier versions of the page saved in `:local`.
 fn saved_text(key: Str) -> Text? { Storage.get(:unsent, key) else Storage.get(:local, key) }
@@ -59,7 +62,10 @@ pub live route = planned_route(@job, @saved_stock.value, @choice)
 pub live is_any_blocked =
   @job is some(measured) and @elbows.any(elbow => judge(measured, elbow).is_blocked())
 
+// A slot knows nothing of an earlier version's text, which counts until the slot has a value.
 pub live is_form_damaged = @saved_form.is_unreadable
+  or (@saved_form.found is none and @form_text is some(text) and read_form(text) is none)
+
 pub live is_stock_damaged = @saved_stock.is_unreadable
 pub live is_obstacle_lost = @saved_obstacles.is_unreadable
 pub live can_undo_obstacles = @obstacle_history.can_undo()

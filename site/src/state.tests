@@ -19,7 +19,7 @@ test "she's told of any kind of damage to an elbow" {
 }
 
 test "an example never passes for something that she saved" {
-  saved = each("", "null", "[]", `{"elbows":[{"angle":45,"soc`, `{"elbows":7,"room":7}`)
+  saved = each("", "null", "[]", `{}`, `{"elbows":[{"angle":45,"soc`, `{"elbows":7,"room":7}`)
   (key, panel) = each((stock_key, ".elbows"), (form_key, ".measurements"))
   tab = open_with(key, saved)
   expect tab.count(css(".alert")) == 1 and tab.is_visible(css("{panel} .alert"))
@@ -131,7 +131,9 @@ test "what an earlier version saved is carried on with" {
   tab = open_blank_tab()
   elbow = `{"angle":30.00,"socket":18,"center_to_mouth":28}`
   usual = `{"angle":45.00,"socket":22,"center_to_mouth":30}`
-  tab.store(:local, "pipe-corner.job", `{"sideways":"300","vertical":"400","room":"1201"}`)
+  offset = `"sideways":"300","vertical":"400","is_left":true,"is_down":false`
+  sizes = `"room":"1201","end_socket":"22","diameter":"32"`
+  tab.store(:local, "pipe-corner.job", "\{{offset},{sizes}}")
   tab.store(:local, "pipe-corner.stock", `{"elbows":[` + "{elbow},{usual}]}")
   tab.store(:local, "pipe-corner.choice", `{"first_cut":100,"elbow":` + "{elbow}}")
   tab.visit("/")
