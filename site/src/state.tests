@@ -81,6 +81,38 @@ test "a damaged save that comes while the example is showing takes it away" {
   expect_job_to_be_asked_for(tab)
 }
 
+fn sides(tab: BrowserTab) -> List<Text> { tab.texts(css(".measurements [aria-pressed=true]")) }
+fn problems(tab: BrowserTab) -> List<Text> { tab.texts(css(".problem")) }
+
+fn enter_lengths(tab: BrowserTab, sideways: Int, vertical: Int) {
+  measure(tab, sideways, vertical, 900)
+  tab.type("Coupling socket", "22")
+  tab.type("Bare pipe", "0")
+  tab.type("Clearance", "10")
+  tab.type("Pipe’s outside diameter", "32")
+}
+
+test "after a damaged job, there's no route until she has chosen both sides again" {
+  tab = open_tab("/")
+  expect sides(tab) == ["Left", "Up"] and problems(tab).is_empty()
+  tab.click("Right")
+  tab.click("Down")
+  tab.store(:unsent, form_key, (tab.stored(:unsent, form_key) else panic("it wasn't saved"))[..60])
+  tab.reload()
+  enter_lengths(tab, 200, 150)
+  for _ in 0..2 {
+    expect cuts(tab).is_empty() and sides(tab).is_empty()
+    expect problems(tab) == ["Choose one.", "Choose one."]
+    tab.reload()
+  }
+
+  tab.click("Right")
+  expect cuts(tab).is_empty() and sides(tab) == ["Right"] and problems(tab) == ["Choose one."]
+  tab.click("Down")
+  expect cuts(tab) == ["317", "338", "317"] and tab.texts(css(".turn")) == ["126.9° clockwise"]
+  expect problems(tab).is_empty()
+}
+
 test "after damage, the bare pipe has to be entered again like the other measurements" {
   tab = open_with(form_key, `{"bare_pipe":"10","room":7`)
   measure(tab, 200, 150, 700)
