@@ -1,5 +1,7 @@
 import ./entry { Field }
 import ./helpers { Damage, riser, step }
+import ./length { Length }
+import ./offset { Offset }
 
 type Entry = whole(Elbow) | damaged(Damage)
 
@@ -93,6 +95,22 @@ test "nothing is read from a job whose names no version has saved" (
     _ = damaged.remove(at)
     expect is_blank(recover_form(object_of(damaged))) or (at == damaged.size and version != :first)
   }
+}
+
+// However much she types, a job needs her sides too, even for an offset of 0.
+test "a damaged job gives no job until she has given all of it again" (
+  lengths: [Length; 7],
+  is_left: Bool,
+  is_down: Bool,
+) {
+  var form = recover_form(`{"sideways":"2`)
+  for at, field in Field.all { form.text(field) = "{lengths[at]}" }
+  for partial in [form, JobForm { ..form, is_left }, JobForm { ..form, is_down }] {
+    expect partial.job([]) is none and recover_form(json.encode(partial)) == partial
+  }
+
+  expect JobForm { ..form, is_left, is_down }.job([])?.offset
+    == Offset { sideways: lengths[0], vertical: lengths[1], is_left, is_down }
 }
 
 // She has nothing in common with the example, and no one byte can turn her figures into its.
