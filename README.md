@@ -71,6 +71,9 @@ look for another elbow that would take it. It's used as soon as the job allows.
   none has. The page then says so and blanks the fields, whichever version saved it. A sound older
   save opens with no warning, with a bare pipe of 0 and a clearance of 10 where it had none. Damage
   that leaves a possible job, such as 900 turned into 800, can't be noticed.
+- **After a damaged job, no side is chosen,** and each pair says "Choose one." There's no route until
+  you've chosen both, even for an offset of 0, and that lasts through typing and reloads. A fresh page
+  starts with Left and Up.
 - **The triangle across the run** is seen from A, and marks A, B and the turn.
 - **On a phone,** the cut list comes straight after the measurements and the obstacles.
 - **A touch that scrolls the page** leaves the job as it was, even if it starts on the slider. A finger

@@ -40,6 +40,7 @@
   "site/src/words.Say.right: Right": "يمين",
   "site/src/words.Say.up: Up": "أعلى",
   "site/src/words.Say.down: Down": "أسفل",
+  "site/src/words.Say.choose_one: Choose one.": "اختاري أحدهما.",
   "site/src/words.Say.room_along_run: Room along the run": "المسافة المتاحة طوليًا",
   "site/src/words.Say.room_hint: From A to B, measured to the bottom of any sockets": "من A إلى B، حتى قاع التجويف إن وُجد",
   "site/src/words.Say.coupling_socket: Coupling socket": "تجويف الوصلة",

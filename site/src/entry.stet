@@ -13,11 +13,12 @@ import ./zone { Zone }
 
 pub type Field = sideways | vertical | room | end_socket | bare_pipe | diameter | clearance
 
+// It starts as the example. A side is none while she has yet to choose it again, after damage.
 pub data JobForm {
   sideways: Text = "200",
   vertical: Text = "150",
-  is_left: Bool = true,
-  is_down: Bool = false,
+  is_left: Bool? = true,
+  is_down: Bool? = false,
   room: Text = "700",
   end_socket: Text = "22",
   bare_pipe: Text = "0",
@@ -39,10 +40,13 @@ pub fn JobForm.text(self, field: Field) -> edit Text {
   }
 }
 
-// Returns none unless every field can be read. With no obstacles, no cut depends on the diameter or
-// the clearance, so those needn't be.
+// Returns none unless both sides are chosen, and every field can be read. With no obstacles, no cut
+// depends on the diameter or the clearance, so those needn't be.
 pub fn JobForm.job(self, obstacles: [Obstacle]) -> Job? {
   claim if result is some(job) { job.zones.map(zone => zone.obstacle) == obstacles }
+  claim if result is some(job) {
+    @is_left == job.offset.is_left and @is_down == job.offset.is_down
+  }
 
   var zones = List<Zone>()
   for obstacle in obstacles {
@@ -56,8 +60,8 @@ pub fn JobForm.job(self, obstacles: [Obstacle]) -> Job? {
   offset = Offset {
     sideways: try read_length(@sideways),
     vertical: try read_length(@vertical),
-    is_left: @is_left,
-    is_down: @is_down,
+    is_left: try @is_left,
+    is_down: try @is_down,
   }
 
   Job {

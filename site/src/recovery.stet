@@ -49,6 +49,8 @@ pub fn recover_form(saved: Text?) -> JobForm {
   read_form(text) else JobForm {
     sideways: "",
     vertical: "",
+    is_left: none,
+    is_down: none,
     room: "",
     end_socket: "",
     bare_pipe: "",

@@ -69,7 +69,9 @@ fn members_of(form: JobForm) -> List<Text> {
 
 fn object_of(members: [Text]) -> Text { `{` + members.join(",") + `}` }
 
-fn is_blank(form: JobForm) -> Bool { Field.all.all(field => form.text(field) == "") }
+fn is_blank(form: JobForm) -> Bool {
+  Field.all.all(field => form.text(field) == "") and form.is_left is none and form.is_down is none
+}
 
 test "any version's job is read as it was saved" (form: JobForm, version: Version) {
   expect recover_form(json.encode(form)) == form

@@ -39,6 +39,7 @@ fn open_early(key: Str, saved: Str) -> BrowserTab {
 
 fn expect_job_to_be_asked_for(tab: BrowserTab) {
   expect tab.texts(css(".alert")) == [unread_job] and cuts(tab).is_empty()
+  expect sides(tab).is_empty()
   for label in tab.texts(css(".measurements label")) { expect tab.value(label) == "" }
 }
 
@@ -113,10 +114,23 @@ test "after a damaged job, there's no route until she has chosen both sides agai
   expect problems(tab).is_empty()
 }
 
+test "a side has to be chosen even for an offset of 0, and is asked for in Arabic too" {
+  tab = open_with(form_key, `{}`)
+  enter_lengths(tab, 0, 150)
+  tab.click("Down")
+  expect cuts(tab).is_empty() and problems(tab) == ["Choose one."]
+  tab.click("العربية")
+  expect cuts(tab).is_empty() and problems(tab) == ["اختاري أحدهما."]
+  tab.click("يسار")
+  expect cuts(tab) == ["367", "196", "367"]
+}
+
 test "after damage, the bare pipe has to be entered again like the other measurements" {
   tab = open_with(form_key, `{"bare_pipe":"10","room":7`)
   measure(tab, 200, 150, 700)
   tab.type("Coupling socket", "22")
+  tab.click("Left")
+  tab.click("Up")
   expect tab.value("Bare pipe") == "" and cuts(tab).is_empty() and tab.value("Clearance") == ""
   tab.type("Bare pipe", "10")
   expect cuts(tab) == ["217", "338", "217"]

@@ -17,6 +17,7 @@ pub table Say                              | text: Literal? {
   right                                    | `Right`
   up                                       | `Up`
   down                                     | `Down`
+  choose_one                               | `Choose one.`
   room_along_run                           | `Room along the run`
   room_hint                                | `From A to B, measured to the bottom of any sockets`
   coupling_socket                          | `Coupling socket`

@@ -1,3 +1,4 @@
+import page
 import ../entry { Field, JobForm, read_length }
 import ../length { max_length }
 import ../state
@@ -13,7 +14,7 @@ pub view Measurements() {
     }
     <div class="fields">
       <LengthField field={:sideways} label={say(:sideways_offset)}/>
-      <Either
+      <Sides
         label={say(:which_side)}
         first={say(:left)}
         second={say(:right)}
@@ -21,7 +22,7 @@ pub view Measurements() {
         on.choose={state.set_left(value)}
       />
       <LengthField field={:vertical} label={say(:vertical_offset)}/>
-      <Either
+      <Sides
         label={say(:which_level)}
         first={say(:down)}
         second={say(:up)}
@@ -56,10 +57,28 @@ fn problem(form: JobForm, field: Field) -> Text? {
   if read_length(form.text(field)) is none { say(:bad_length(max_length)) } else { none }
 }
 
+view Sides(label: Str, first: Str, second: Str, is_first: Bool?, on.choose: Bool) {
+  var id = page.uuid()
+
+  <div class="sides">
+    <Either
+      label={label}
+      first={first}
+      second={second}
+      is_first={is_first}
+      aria-describedby="note-{@id}"
+      on.choose={on.choose(value)}
+    />
+    <small id="note-{@id}" class.problem={is_first is none} aria-live="polite">
+      if is_first is none { {say(:choose_one)} }
+    </small>
+  </div>
+}
+
 // Left stays on the left, whichever way the page's language is read.
-pub view Either(label: Str, first: Str, second: Str, is_first: Bool, on.choose: Bool) {
-  <div class="segmented" role="group" aria-label={label} dir="ltr">
-    <button type="button" aria-pressed={is_first} on.click={on.choose(true)}>{first}</button>
-    <button type="button" aria-pressed={not is_first} on.click={on.choose(false)}>{second}</button>
+pub view Either(label: Str, first: Str, second: Str, is_first: Bool?, on.choose: Bool, ...div) {
+  <div class="segmented" role="group" aria-label={label} dir="ltr" ...>
+    <button type="button" aria-pressed={is_first == true} on.click={on.choose(true)}>{first}</button>
+    <button type="button" aria-pressed={is_first == false} on.click={on.choose(false)}>{second}</button>
   </div>
 }
