@@ -160,6 +160,22 @@ test "the elbows that were recovered are saved with her next change, which ends 
   expect tab.count(css(".alert")) == 0
 }
 
+const unread_elbows = "Some of your saved elbows couldn’t be read. Add any that are missing."
+const first_stock = `{"elbows":[{"angle":45.00,"socket":22,"center_to_mouth":30},{"angle":90.00,"socket":22,"center_to_mouth":39}]}`
+
+test "she's told of a damaged elbow in the first version's save" {
+  tab = open_early(stock_key, first_stock)
+  expect cuts(tab) == ["217", "338", "217"] and tab.count(css(".alert")) == 0
+
+  tab.store(:local, stock_key, first_stock.replace("30", "3"))
+  tab.reload()
+  expect cuts(tab) == ["333", "216", "333"] and tab.texts(css(".alert")) == [unread_elbows]
+
+  tab.store(:local, stock_key, first_stock[..70])
+  tab.reload()
+  expect tab.count(css(".choice")) == 0 and tab.texts(css(".alert")) == [unread_elbows]
+}
+
 // A test can't kill its browser. Of the areas that last, only `:unsent` survives that.
 test "all that she enters is saved where a killed browser won't lose it" {
   tab = open_tab("/")
