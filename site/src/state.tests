@@ -176,6 +176,46 @@ test "she's told of a damaged elbow in the first version's save" {
   expect tab.count(css(".choice")) == 0 and tab.texts(css(".alert")) == [unread_elbows]
 }
 
+test "a save gives the same page, warnings and all, whichever version's area it's in" {
+  set_time_limit(120s)
+  (early, late) = (open_tab("/", browser: "early"), open_tab("/", browser: "late"))
+  (key, sound) = each((stock_key, first_stock), (form_key, first_job))
+  saves: List<Text> = [sound, sound[..70], sound.replace("socket", "sockeT"), "", `{}`]
+  with_bad_elbow = Damage.all.map(damage => sound.replace("]", ",{damage.entry}]"))
+  for saved in saves + with_bad_elbow.filter(text => text != sound) {
+    early.store(:local, key, saved)
+    late.store(:unsent, key, saved)
+    for tab in [early, late] { tab.reload() }
+    expect early.screen() == late.screen()
+    expect early.count(css(".alert")) == if saved == sound { 0 } else { 1 }
+  }
+}
+
+test "the warning of a lost elbow lasts until she next changes her elbows, in either area" {
+  set_time_limit(120s)
+  damaged = first_stock.replace("30", "3")
+  tab = if each(false, true) {
+    open_early(stock_key, damaged)
+  } else {
+    open_with(stock_key, damaged)
+  }
+
+  tab.type("Room along the run", "900")
+  helpers.choose(tab, "90")
+  tab.click("Edit the 90° elbow")
+  tab.click("Cancel")
+  tab.reload()
+  expect tab.texts(css(".alert")) == [unread_elbows]
+
+  tab.click("Edit the 90° elbow")
+  tab.type("Socket depth", "20")
+  tab.click(each("Save", "Remove"))
+  for _ in 0..2 {
+    expect tab.count(css(".alert")) == 0
+    tab.reload()
+  }
+}
+
 // A test can't kill its browser. Of the areas that last, only `:unsent` survives that.
 test "all that she enters is saved where a killed browser won't lose it" {
   tab = open_tab("/")
