@@ -74,6 +74,8 @@ look for another elbow that would take it. It's used as soon as the job allows.
 - **After a damaged job, no side is chosen,** and each pair says "Choose one." There's no route until
   you've chosen both, even for an offset of 0, and that lasts through typing and reloads. A fresh page
   starts with Left and Up.
+- **A damaged elbow** gets the same warning whichever version saved it, until you next change your
+  elbows.
 - **The triangle across the run** is seen from A, and marks A, B and the turn.
 - **On a phone,** the cut list comes straight after the measurements and the obstacles.
 - **A touch that scrolls the page** leaves the job as it was, even if it starts on the slider. A finger

@@ -7,6 +7,8 @@ import ./obstacle { Obstacle, Obstacles }
 import ./plan { Choice }
 import ./stock { Stock, example_stock }
 
+pub fn read_stock(text: Str) -> Stock? { json.try_decode<Stock>(text) }
+
 data Entries { elbows: List<json.RawJson> }
 Entries is Json
 

@@ -8,7 +8,9 @@ import ./entry { Field }
 import ./obstacle { Obstacle, Obstacles }
 import ./offcut { Straight }
 import ./plan { planned_route }
-import ./recovery { read_form, recover_choice, recover_form, recover_obstacles, recover_stock }
+import ./recovery {
+  read_form, read_stock, recover_choice, recover_form, recover_obstacles, recover_stock,
+}
 import ./route { judge }
 import ./words { say }
 
@@ -29,7 +31,9 @@ var obstacle_history = undo.History<Obstacles>.new()
 live saved_form =
   storage.slot(form_key, recover_form(@form_text), from_text: read_form, area: :unsent)
 
-live saved_stock = storage.slot(stock_key, recover_stock(@stock_text), area: :unsent)
+live saved_stock =
+  storage.slot(stock_key, recover_stock(@stock_text), from_text: read_stock, area: :unsent)
+
 live saved_choice = storage.slot(choice_key, recover_choice(@choice_text), area: :unsent)
 
 // These are apart from the form, so that damage to them isn't saved over as she types. Once
@@ -67,6 +71,8 @@ pub live is_form_damaged = @saved_form.is_unreadable
   or (@saved_form.found is none and @form_text is some(text) and read_form(text) is none)
 
 pub live is_stock_damaged = @saved_stock.is_unreadable
+  or (@saved_stock.found is none and @stock_text is some(text) and read_stock(text) is none)
+
 pub live is_obstacle_lost = @saved_obstacles.is_unreadable
 pub live can_undo_obstacles = @obstacle_history.can_undo()
 
