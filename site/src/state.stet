@@ -95,6 +95,10 @@ pub fn slide(first_cut: Int?) {
 // A new elbow is chosen if it works for the job. If one that's replaced was the chosen one, the
 // choice goes with it.
 pub fn save_elbow(elbow: Elbow, replaced: Elbow?) {
+  // Saving an early version's stock as it is would end the warning of an elbow that it has lost.
+  @saved_stock.read_again()
+  if replaced == elbow and @elbows.has(elbow) { return }
+
   @saved_stock.change(stock => {
     if replaced is some(former) { stock.remove(former) }
     stock.add(elbow)

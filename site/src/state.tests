@@ -202,8 +202,11 @@ test "the warning of a lost elbow lasts until she next changes her elbows, in ei
 
   tab.type("Room along the run", "900")
   helpers.choose(tab, "90")
-  tab.click("Edit the 90° elbow")
-  tab.click("Cancel")
+  for way_out in ["Cancel", "Save"] {
+    tab.click("Edit the 90° elbow")
+    tab.click(way_out)
+  }
+
   tab.reload()
   expect tab.texts(css(".alert")) == [unread_elbows]
 
