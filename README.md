@@ -21,14 +21,6 @@ straight piece, and copy or print the list.
 
 It's written in Stet, whose pages are experimental, and has only been tried in Chromium.
 
-## A question for the owner
-
-**What should happen to an offcut that won't do?** The ticket makes the piece exactly as long as the
-offcut, but that could leave a socket unfilled, leave too little bare pipe, or put the pipe through
-an obstacle. Those rules come first. So such an offcut isn't used: it stays in its field, which says
-why, nothing is marked, and the cuts are as if the field were blank. The page doesn't trim it, or
-look for another elbow that would take it. It's used as soon as the job allows.
-
 ## What the owner has decided
 
 - **Bare pipe** is the space that your welding or pressing tool needs between fittings. Each of the
@@ -67,6 +59,10 @@ look for another elbow that would take it. It's used as soon as the job allows.
 - **The offcut stays** as the measurements or the elbow change. It's saved with the job, and older
   saves have none. Moving the slider or pressing Center it empties the field. If you empty it
   yourself, the offset goes back to where it was centered or slid to.
+- **An offcut that won't do isn't used,** if it would leave a socket unfilled, leave too little bare
+  pipe, or put the pipe through an obstacle. It stays in its field, which says why, nothing is marked,
+  and the cuts are as if the field were blank. The page doesn't trim it, or look for another elbow that
+  would take it. It's used as soon as the job allows.
 - **A saved job is damaged** if it lacks something that every version has saved, or holds a name that
   none has. The page then says so and blanks the fields, whichever version saved it. A sound older
   save opens with no warning, with a bare pipe of 0 and a clearance of 10 where it had none. Damage
@@ -107,7 +103,8 @@ look for another elbow that would take it. It's used as soon as the job allows.
 - **If what's saved is damaged,** the page says so. It keeps each elbow that it can still read, and
   doesn't put the examples in place of the rest, or of your measurements. A damaged choice of elbow,
   slide or offcut is dropped without a word, since the cuts are right without it.
-- **A job with a clearance but no bare pipe** is damaged too, since no version has saved one.
+- **A job with a clearance but no bare pipe** is damaged too, since no version has saved one. A side
+  that's saved as `null` is one that you have yet to choose, so it's asked for, with no warning.
 - **Two names are the same** if they differ only in capitals, or in spaces at their ends.
 - **Undo for obstacles** is a button above their list, which takes back additions, edits and removals
   one at a time. It lasts until you reload, or another tab changes the obstacles. A Save that changes
@@ -119,6 +116,19 @@ look for another elbow that would take it. It's used as soon as the job allows.
 - **The choice of first or last piece stays** when the offcut's field is emptied. Spaces alone count
   as blank. Why an offcut isn't used is only said on the screen, since the cuts are right without it.
 - The Arabic hasn't been read by a native speaker, and the trade's local words may differ.
+
+## Known limits
+
+The owner has chosen to leave these, which the reviews in REVIEWS.md found.
+
+- A damaged choice of elbow, slide or offcut changes the cuts without a word. The new list is right,
+  but may not match a piece that you've already cut.
+- The warning of a lost obstacle ends with any change to the obstacles, even one that you undo.
+- Saving an obstacle that another tab has edited meanwhile loses that tab's edit.
+- The clearance stays at 10 for any pipe, and is all that covers the fittings' width.
+- Undo for obstacles doesn't say what it took back, and has no redo.
+- If the elbow that you chose is lost from a damaged save, the cut list says that it doesn't work. The
+  true warning is with the elbows.
 
 ## The rules
 
@@ -137,6 +147,8 @@ showing the figures, are only tested.
   straight distances and the advance add up to the room, and the total is all of the pipe.
 - No cut is zero or less, and no elbow runs into the other, into a coupling, or past A or B. Each
   stays at least the bare pipe away from those.
+- There's no job until the form has both its sides, and the job has those sides. That a damaged save
+  leaves them unchosen is only tested.
 - The tape mark is within a quarter of a millimeter of the turn, on every pipe, give or take a
   billionth for the arithmetic. Working out the turn, and which way it goes, is only tested.
 - The figure for how far a wrong tape mark moves the second elbow follows the owner's rule above.
@@ -193,7 +205,11 @@ a fitting is. Only your clearance allows for that.
   model that tries every place, as are the cuts, the obstacles that are named and the offcut's place.
 - Reading what's typed, saving, Undo, what empties the offcut's field, and how the choice follows a new
   elbow, an edit or a removal. A saved stock is put in order as it's read. Tests also read damaged
-  saves, and those of earlier versions.
+  saves, and those of earlier versions. Generated jobs are read back as each version saved them, and
+  with each name changed or lost. One job is read with each of its bytes changed in turn.
+- Touch, as Chromium emulates it, and never on a real phone. Tests scroll from every control, and from
+  the slider at several slants, and find that nothing saved has changed. They tap Save, Cancel and
+  Remove twice in both dialogs, with each control behind that a scroll can put there.
 - All that the page shows. Page tests read back the figures, the lists and the drawings, and compare
   them with answers that were worked out separately. In Arabic they read the cuts, the reasons, the
   rotation, the sums, the corner view's labels and the copied list, and every line has a translation.

@@ -1,5 +1,8 @@
 # Reviews
 
+The bugs below have been fixed, and so have the sides after a damaged job. README.md gives the other
+points as known limits.
+
 ## 2027-01-09, of f9c81c3
 
 I drove the built page in Chromium, and found two bugs. Neither is in the proved rules.
