@@ -1,5 +1,6 @@
 import test_tabs { BrowserTab, css, open_tab }
-import ./helpers { add_obstacle, chosen, cuts, fill_obstacle, measure }
+import ./helpers { add_obstacle, chosen, cuts, measure, step }
+import ./obstacle { Obstacle }
 
 with test_tabs
 
@@ -100,7 +101,7 @@ test "the page fits a small phone and a laptop, even with the longest numbers" {
 
 test "on a phone, the cut list comes straight after the measurements and the obstacles" {
   tab = open_tab("/")
-  add_obstacle(tab, "Step")
+  add_obstacle(tab, step)
   if each(false, true) { tab.click("العربية") }
   tab.resize(390, 800)
   [measurements, obstacles, cut_list] = [".measurements", ".obstacles", ".cut-list"].map(
@@ -115,8 +116,7 @@ test "on a phone, an obstacle is entered without scrolling sideways, whatever it
   set_time_limit(120s)
   tab = open_tab("/")
   tab.resize(each(340, 390), 700)
-  tab.click("Add an obstacle")
-  fill_obstacle(tab, "W".repeat(90), [("Near face", "400"), ("Top face", "100 Up")])
+  add_obstacle(tab, Obstacle { ..step, name: "W".repeat(90) })
   if each(false, true) { tab.click("العربية") }
   expect cuts(tab) == ["156", "338", "278"]
   expect not tab.overflows_horizontally(css("html, .panel"))

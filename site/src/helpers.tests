@@ -1,5 +1,7 @@
+import json
 import math
 import test_tabs { BrowserTab, css, open_blank_tab }
+import ./length { Position }
 import ./obstacle { Faces, Obstacle }
 
 pub fn measure(tab: BrowserTab, sideways: Int, vertical: Int, room: Int) {
@@ -10,6 +12,19 @@ pub fn measure(tab: BrowserTab, sideways: Int, vertical: Int, room: Int) {
 
 pub fn choose(tab: BrowserTab, angle: Str) {
   tab.click(css(".choice strong", text: "{angle}° elbow"))
+}
+
+// Types in the open dialog, and presses Save.
+pub fn fill_elbow(tab: BrowserTab, angle: Str, socket: Str, center_to_mouth: Str) {
+  tab.type("Angle", angle)
+  tab.type("Socket depth", socket)
+  tab.type("Center to mouth", center_to_mouth)
+  tab.click("Save")
+}
+
+pub fn add_elbow(tab: BrowserTab, angle: Str, socket: Str, center_to_mouth: Str) {
+  tab.click("Add an elbow")
+  fill_elbow(tab, angle, socket, center_to_mouth)
 }
 
 pub fn chosen(tab: BrowserTab) -> List<Text> { tab.texts(css(".choice[aria-pressed=true] strong")) }
@@ -100,6 +115,8 @@ pub const step = Obstacle {
   upward: Faces { high: 100 },
 }
 
+pub fn step_at(near: Position) -> Obstacle { Obstacle { ..step, along: Faces { low: near } } }
+
 pub const beam = Obstacle {
   name: "Beam",
   along: Faces { low: 50, high: 250 },
@@ -121,34 +138,50 @@ pub const duct = Obstacle {
   upward: Faces { low: -100, high: 20 },
 }
 
-// Fills in the open dialog. Each face is a field's label, and what goes in it, as in "120 Left".
-pub fn fill_obstacle(tab: BrowserTab, name: Str, faces: [(Str, Str)]) {
-  tab.type("Name", name)
+// Step, as the page saves it. The layout is spelled out, so that a change to it is noticed.
+pub const saved_step = json.fill(
+  `{"name":?,"along":{"low":?},"rightward":{},"upward":{"high":?}}`,
+  step.name,
+  step.along.low,
+  step.upward.high,
+)
+
+// Each face is a field's label, and what goes in it, as in "120 Left".
+fn type_faces(tab: BrowserTab, faces: [(Str, Str)]) {
   for (label, entry) in faces {
     (distance, side) = entry.cut(' ')
-    tab.type(label, distance)
     if side is some(way) { tab.click(css("[aria-label^='{label}:'] button", text: way)) }
+    tab.type(label, distance)
   }
+}
 
+// Types in the open dialog, and presses Save.
+pub fn fill_obstacle(tab: BrowserTab, name: Str, faces: [(Str, Str)]) {
+  tab.type("Name", name)
+  type_faces(tab, faces)
   tab.click("Save")
 }
 
-pub fn add_obstacle(tab: BrowserTab, name: Str) {
+// Opens the dialog and types the obstacle, but doesn't press Save.
+pub fn draft_obstacle(tab: BrowserTab, obstacle: Obstacle) {
   tab.click("Add an obstacle")
-  match name {
-    "Step" => fill_obstacle(tab, name, [("Near face", "400"), ("Top face", "100 Up")])
-    "Beam" =>
-      fill_obstacle(tab, name, [("Near face", "50"), ("Far face", "250"), ("Bottom face", "50 Up")])
-    "Riser" => fill_obstacle(tab, name, [
-      ("Near face", "330"), ("Far face", "370"), ("Left face", "120 Left"),
-      ("Right face", "80 Left"),
-    ])
-    "Duct" => fill_obstacle(tab, name, [
-      ("Left face", "200 Left"), ("Right face", "150 Left"), ("Bottom face", "100 Down"),
-      ("Top face", "20 Up"),
-    ])
-    else => panic("that isn't one of the owner's obstacles")
+  tab.type("Name", obstacle.name)
+  for (label, face, negative, positive) in [
+    ("Near face", obstacle.along.low, "", ""),
+    ("Far face", obstacle.along.high, "", ""),
+    ("Left face", obstacle.rightward.low, " Left", " Right"),
+    ("Right face", obstacle.rightward.high, " Left", " Right"),
+    ("Bottom face", obstacle.upward.low, " Down", " Up"),
+    ("Top face", obstacle.upward.high, " Down", " Up"),
+  ] {
+    at = face else continue
+    type_faces(tab, [(label, "{at.abs()}{if at < 0 { negative } else { positive }}")])
   }
+}
+
+pub fn add_obstacle(tab: BrowserTab, obstacle: Obstacle) {
+  draft_obstacle(tab, obstacle)
+  tab.click("Save")
 }
 
 pub fn remove_obstacle(tab: BrowserTab, name: Str) {

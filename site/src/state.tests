@@ -1,6 +1,8 @@
 // What's saved comes back as she left it, or else the page says that it hasn't.
 import test_tabs { BrowserTab, TabStorageArea, css, open_blank_tab, open_tab }
-import ./helpers { Damage, add_obstacle, cuts, marked, measure, obstacle_names }
+import ./helpers {
+  Damage, add_elbow, add_obstacle, cuts, duct, marked, measure, obstacle_names, saved_step,
+}
 
 with test_tabs
 
@@ -149,12 +151,7 @@ test "a job that was saved before there was bare pipe has none, and no warning" 
 
 test "the elbows that were recovered are saved with her next change, which ends the warning" {
   tab = open_with(stock_key, `{"elbows":[{"angle":45,"socket":25,"center_to_mouth":40},null]}`)
-  tab.click("Add an elbow")
-  for (field, typed) in [("Angle", "60"), ("Socket depth", "20"), ("Center to mouth", "33")] {
-    tab.type(field, typed)
-  }
-
-  tab.click("Save")
+  add_elbow(tab, "60", "20", "33")
   tab.reload()
   expect tab.texts(css(".choice strong")) == ["45° elbow", "60° elbow"]
   expect tab.count(css(".alert")) == 0
@@ -279,7 +276,6 @@ test "two tabs share the offcut, and a slide in either empties it in both" {
   expect cuts(one) == ["100", "338", "334"] and one.value("Offcut") == "" and marked(one).is_empty()
 }
 
-const saved_step = `{"name":"Step","along":{"low":400},"rightward":{},"upward":{"high":100}}`
 const broken_beam = `{"name":"Beam","along":{"low":250,"high":50},"rightward":{},"upward":{}}`
 const lost = "Some of your saved obstacles couldn’t be read, so the pipe may hit them. Add any that are missing before you cut."
 
@@ -302,7 +298,7 @@ test "she's warned of an obstacle that can't be read, until she next changes the
   expect tab.is_visible(lost)
   tab.set_printing(false)
 
-  add_obstacle(tab, "Duct")
+  add_obstacle(tab, duct)
   expect not tab.is_visible(lost)
   tab.reload()
   expect obstacle_names(tab) == ["Step", "Duct"] and not tab.is_visible(lost)

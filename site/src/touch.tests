@@ -1,6 +1,6 @@
 // On a phone, the finger that scrolls the page also lands on its controls.
 import test_tabs { BrowserTab, becomes_true, css }
-import ./helpers { add_obstacle, all_that_is_saved, controls, cuts, marked, open_phone }
+import ./helpers { add_obstacle, all_that_is_saved, controls, cuts, marked, open_phone, step }
 
 with test_tabs
 
@@ -86,7 +86,7 @@ test "no control changes the job under a finger that scrolls" {
   set_time_limit(120s)
   tab = open_phone()
   tab.type("Offcut", "100")
-  add_obstacle(tab, "Step")
+  add_obstacle(tab, step)
   saved = all_that_is_saved(tab)
   top = tab.bounding_box(css("body")).y
   for box in tab.bounding_boxes(css(controls)) {

@@ -1,7 +1,7 @@
 // Reads the page in Arabic. Within a line, the numbers all differ, so that two can't change places.
 import messages
 import test_tabs { BrowserTab, css, open_tab }
-import ./helpers { add_obstacle, choose, measure, moved }
+import ./helpers { add_obstacle, choose, duct, measure, moved, riser, step }
 
 with test_tabs
 
@@ -109,7 +109,7 @@ test "in Arabic, an elbow's three measurements go where their labels say" {
 
 test "in Arabic, the page says what's blocked, what was moved and where each obstacle is" {
   tab = open_tab("/")
-  for name in ["Step", "Riser", "Duct"] { add_obstacle(tab, name) }
+  for obstacle in [step, riser, duct] { add_obstacle(tab, obstacle) }
   tab.click("العربية")
   expect tab.texts(css(".verdict"))[2] == "المسار مسدود بسبب: Step، Riser."
   expect moved(tab) == "أُزيح الكوعان 104 مم نحو A لتفادي Step، Riser."
@@ -145,7 +145,7 @@ test "in Arabic, an obstacle's faces go where their labels say" {
 
 test "in Arabic, an offcut is marked on the piece that she pressed, or says why it isn't used" {
   tab = open_tab("/")
-  add_obstacle(tab, "Riser")
+  add_obstacle(tab, riser)
   tab.click("العربية")
   for (typed, why) in [
     ("٤٣", "يجب ألّا يقلّ طول هذه القطعة عن 44 مم."),

@@ -1,5 +1,5 @@
 import test_tabs { css, open_tab }
-import ../helpers { add_obstacle, choose, cuts, measure, moved }
+import ../helpers { add_obstacle, beam, choose, cuts, measure, moved, riser, step }
 
 with test_tabs
 
@@ -106,7 +106,7 @@ test "there's nothing to cut when there's no route" {
 test "the slider shows its blocked stretch, and an arrow key jumps over it" {
   tab = open_tab("/")
   expect tab.count(css(".blocked rect")) == 0 and not tab.screen().contains("blocked")
-  add_obstacle(tab, "Riser")
+  add_obstacle(tab, riser)
   expect tab.is_visible("First cuts that are blocked: 114 to 320 mm")
   expect cuts(tab) == ["113", "338", "321"]
     and moved(tab) == "Moved 104 mm toward A to clear Riser."
@@ -122,7 +122,7 @@ test "the slider shows its blocked stretch, and an arrow key jumps over it" {
 
 test "the blocked stretch is drawn between the clear places, in either language" {
   tab = open_tab("/")
-  add_obstacle(tab, "Riser")
+  add_obstacle(tab, riser)
   if each(false, true) { tab.click("العربية") }
   (track, drawn) = (tab.bounding_box(css("#slide")), tab.bounding_box(css(".blocked rect")))
 
@@ -135,7 +135,7 @@ test "the blocked stretch is drawn between the clear places, in either language"
 
 test "the slider can't be left in a blocked stretch, even one that runs to its end" {
   tab = open_tab("/")
-  for name in ["Step", "Beam"] { add_obstacle(tab, name) }
+  for obstacle in [step, beam] { add_obstacle(tab, obstacle) }
   expect tab.is_visible("First cuts that are blocked: 44 to 258, 358 to 622 mm")
   for slid in ["500", "600"] {
     tab.type(slider, slid)

@@ -1,7 +1,8 @@
 // The second of two taps that close a dialog lands on whatever was behind it.
 import test_tabs { BoundingBox, BrowserTab, css, wait }
 import ../helpers {
-  add_obstacle, all_that_is_saved, controls, cuts, marked, moved, obstacle_names, open_phone,
+  add_obstacle, all_that_is_saved, controls, cuts, draft_obstacle, marked, moved, obstacle_names,
+  open_phone, step,
 }
 
 with test_tabs
@@ -34,11 +35,7 @@ fn tap_at(tab: BrowserTab, point: (F64, F64), held: Duration = 0ms) {
 fn about_to_add_step() -> BrowserTab {
   tab = open_phone()
   tab.type("Offcut", "100")
-  tab.click("Add an obstacle")
-  for (field, typed) in [("Name", "Step"), ("Near face", "400"), ("Top face", "100")] {
-    tab.type(field, typed)
-  }
-
+  draft_obstacle(tab, step)
   tab
 }
 
@@ -84,7 +81,7 @@ test "a second tap on a dialog's button does nothing, whichever control is behin
   set_time_limit(5m)
   tab = open_phone()
   tab.type("Offcut", "100")
-  add_obstacle(tab, "Step")
+  add_obstacle(tab, step)
   tab.click(each("Edit Step", "Edit the 30° elbow"))
   label = each("Save", "Cancel", "Remove")
   button = tab.bounding_box(label)

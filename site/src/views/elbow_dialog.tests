@@ -1,20 +1,12 @@
 import test_tabs { BrowserTab, css, in_row, open_tab, role }
-import ../helpers { Reading, choose, chosen, cuts, expect_to_arrive }
+import ../helpers { Reading, add_elbow, choose, chosen, cuts, expect_to_arrive, fill_elbow }
 
 with test_tabs
-
-fn fill(tab: BrowserTab, angle: Str, socket: Str, center_to_mouth: Str) {
-  tab.type("Angle", angle)
-  tab.type("Socket depth", socket)
-  tab.type("Center to mouth", center_to_mouth)
-  tab.click("Save")
-}
 
 // An elbow that's added while the job is unfinished isn't chosen.
 fn add_without_choosing(tab: BrowserTab, angle: Str, socket: Str, center_to_mouth: Str) {
   tab.type("Room along the run", "")
-  tab.click("Add an elbow")
-  fill(tab, angle, socket, center_to_mouth)
+  add_elbow(tab, angle, socket, center_to_mouth)
   tab.type("Room along the run", "700")
 }
 
@@ -29,8 +21,7 @@ fn remove(tab: BrowserTab, angle: Str) {
 
 test "a new elbow joins the list, and can be planned with" {
   tab = open_tab("/")
-  tab.click("Add an elbow")
-  fill(tab, "60", "20", "33")
+  add_elbow(tab, "60", "20", "33")
   tab.reload()
   expect angles(tab) == "11.25 22.5 30 45 60 90"
 
@@ -42,11 +33,9 @@ test "a new elbow joins the list, and can be planned with" {
 test "a new elbow becomes her choice if it works, and otherwise her choice stays" {
   tab = open_tab("/")
   if each(false, true) { choose(tab, "30") }
-  tab.click("Add an elbow")
-  fill(tab, "45", "25", "40")
+  add_elbow(tab, "45", "25", "40")
   expect cuts(tab) == ["210", "324", "210"]
-  tab.click("Add an elbow")
-  fill(tab, "15", "22", "26")
+  add_elbow(tab, "15", "22", "26")
   expect cuts(tab) == ["210", "324", "210"] and tab.count(css(".alert")) == 0
 
   // Now there's room for both.
@@ -62,7 +51,7 @@ test "a new elbow that would leave too little bare pipe isn't chosen" {
   tab.click("Add an elbow")
 
   // The travel is 289, so the mouths would be 149 apart.
-  fill(tab, "60", "20", "70")
+  fill_elbow(tab, "60", "20", "70")
   expect chosen(tab) == ["90° elbow"] and tab.count(css(".alert")) == 0
 }
 
@@ -72,15 +61,14 @@ test "an elbow stays chosen when it's measured again" {
   tab.click("Edit the 30° elbow")
   expect ["Angle", "Socket depth", "Center to mouth"].map(field => tab.value(field))
     == ["30", "22", "28"]
-  fill(tab, "30", "18", "28")
+  fill_elbow(tab, "30", "18", "28")
   expect angles(tab) == "11.25 22.5 30 45 90" and chosen(tab) == ["30° elbow"]
   expect cuts(tab) == ["123", "480", "124"]
 }
 
 test "the Arabic keyboard's comma and Persian digits are understood" {
   tab = open_tab("/")
-  tab.click("Add an elbow")
-  fill(tab, "٦٧،٥", "۲۲", "34")
+  add_elbow(tab, "٦٧،٥", "۲۲", "34")
   expect tab.texts(css(".chosen :is(strong, small)"))
     == ["67.5° elbow", "Socket 22 · center to mouth 34"]
   tab.type("Sideways offset", "۲۰۰")
@@ -93,15 +81,15 @@ test "an impossible elbow isn't saved, and the form says why" {
   tab = open_tab("/")
   tab.click("Add an elbow")
   expect tab.count(css(".problem")) == 0
-  fill(tab, "135", "0", "")
+  fill_elbow(tab, "135", "0", "")
   expect tab.texts(css(".problem")) == [
     "Enter an angle from 1 to 90, with up to two decimals.",
     "Enter whole millimeters, from 1 to 100000.",
     "Enter whole millimeters, from 1 to 100000.",
   ]
-  fill(tab, "45", "30", "22")
+  fill_elbow(tab, "45", "30", "22")
   expect tab.texts(css(".problem")) == ["This can’t be less than the socket’s depth."]
-  fill(tab, "45", "22", "30")
+  fill_elbow(tab, "45", "22", "30")
   expect tab.is_visible("You already have this elbow.")
   tab.click("Cancel")
   expect angles(tab) == "11.25 22.5 30 45 90"
@@ -146,7 +134,7 @@ test "editing or removing another elbow leaves the choice alone" {
 
   choose(tab, "30")
   tab.click("Edit the 90° elbow")
-  fill(tab, "60", "20", "33")
+  fill_elbow(tab, "60", "20", "33")
   expect chosen(tab) == ["30° elbow"]
   remove(tab, "60")
   expect angles(tab) == "11.25 22.5 30 45" and chosen(tab) == ["30° elbow"]
@@ -174,10 +162,9 @@ test "with no elbows, the page asks for one" {
 test "two tabs that edit the stock at once keep each other's changes" {
   (one, other) = (open_tab("/"), open_tab("/"))
   one.click("Edit the 30° elbow")
-  other.click("Add an elbow")
-  fill(other, "60", "20", "33")
+  add_elbow(other, "60", "20", "33")
   remove(other, "90")
-  fill(one, "15", "22", "28")
+  fill_elbow(one, "15", "22", "28")
   expect angles(one) == "11.25 15 22.5 45 60" and angles(other) == angles(one)
   expect chosen(one) == ["60° elbow"] and chosen(other) == chosen(one)
 }
@@ -209,8 +196,7 @@ test "a tap beside the dialog doesn't throw away what she has typed" {
 
 test "when she adds her own 45° elbow, the cut list says which of the two it's for" {
   tab = open_tab("/")
-  tab.click("Add an elbow")
-  fill(tab, "45", "25", "40")
+  add_elbow(tab, "45", "25", "40")
   expect cuts(tab) == ["210", "324", "210"]
   expect tab.has_text(css(".cut-list"), "Socket 25 · center to mouth 40")
   tab.click(css(".choice small", text: "Socket 22 · center to mouth 30"))
@@ -240,7 +226,7 @@ test "an elbow that another tab has measured again doesn't get its old sizes bac
   (one, other) = (open_tab("/"), open_tab("/"))
   one.click("Edit the 45° elbow")
   other.click("Edit the 45° elbow")
-  fill(other, "45", "25", "40")
+  fill_elbow(other, "45", "25", "40")
   one.click("Remove")
   if one.is_visible("Undo") { one.click("Undo") }
   expect cuts(one) == ["210", "324", "210"] and angles(one) == "11.25 22.5 30 45 90"

@@ -1,5 +1,5 @@
 import test_tabs { css, open_tab }
-import ../helpers { add_obstacle, choose, cuts, fill_obstacle, marked, measure, moved }
+import ../helpers { add_obstacle, choose, cuts, duct, marked, measure, moved, saved_step, step_at }
 
 with test_tabs
 
@@ -67,9 +67,8 @@ test "the copied list and the printout give the bare pipe, if she has asked for 
 test "the copied list and the printout give each obstacle, and the clearance" {
   tab = open_tab("/")
   tab.type("Room along the run", "6000")
-  tab.click("Add an obstacle")
-  fill_obstacle(tab, "Step", [("Near face", "1500"), ("Top face", "100 Up")])
-  add_obstacle(tab, "Duct")
+  add_obstacle(tab, step_at(1500))
+  add_obstacle(tab, duct)
   tab.reload()
   expect cuts(tab) == ["1256", "338", "4478"]
   lines: List<Text> = [
@@ -118,8 +117,7 @@ test "the cuts and the turn fit on the first sheet, with every line that can com
   if each(false, true) {
     // Her choice is blocked, the offset is moved and an obstacle is lost.
     choose(tab, "30")
-    step = `{"name":"Step","along":{"low":400},"rightward":{},"upward":{"high":100}}`
-    tab.store(:unsent, "pipe-corner.obstacles", `{"obstacles":[null,` + "{step}]}")
+    tab.store(:unsent, "pipe-corner.obstacles", `{"obstacles":[null,` + "{saved_step}]}")
     expect tab.count(css(".cut-list .alert")) == 2 and moved(tab) != ""
   }
 

@@ -1,5 +1,7 @@
 import test_tabs { BrowserTab, css, open_tab }
-import ../helpers { add_obstacle, cuts, fill_obstacle, obstacle_names, remove_obstacle }
+import ../helpers {
+  add_obstacle, beam, cuts, duct, fill_obstacle, obstacle_names, remove_obstacle, riser, step,
+}
 
 with test_tabs
 
@@ -7,7 +9,7 @@ fn problems(tab: BrowserTab) -> List<Text> { tab.texts(css("dialog :is(.problem,
 
 test "obstacles are listed with their faces, in the order they were added, and are saved" {
   tab = open_tab("/")
-  for name in ["Step", "Riser", "Duct", "Beam"] { add_obstacle(tab, name) }
+  for obstacle in [step, riser, duct, beam] { add_obstacle(tab, obstacle) }
   tab.reload()
   expect tab.texts(css(".obstacles :is(strong, small)")) == [
     "Step",
@@ -24,7 +26,7 @@ test "obstacles are listed with their faces, in the order they were added, and a
 
 test "an impossible obstacle isn't saved, and the form says why" {
   tab = open_tab("/")
-  add_obstacle(tab, "Step")
+  add_obstacle(tab, step)
   tab.click("Add an obstacle")
   expect problems(tab).is_empty()
   fill_obstacle(tab, " ", [("Near face", "-5")])
@@ -50,7 +52,7 @@ test "an impossible obstacle isn't saved, and the form says why" {
 
 test "an edit starts from the obstacle's faces, and keeps its place in the list" {
   tab = open_tab("/")
-  for name in ["Riser", "Duct"] { add_obstacle(tab, name) }
+  for obstacle in [riser, duct] { add_obstacle(tab, obstacle) }
   tab.click("Edit Riser")
   expect ["Name", "Near face", "Right face", "Top face"].map(field => tab.value(field))
     == ["Riser", "330", "80", ""]
@@ -63,7 +65,7 @@ test "an edit starts from the obstacle's faces, and keeps its place in the list"
 test "Undo takes back a removal, an edit and an addition in turn" {
   tab = open_tab("/")
   expect not tab.is_visible("Undo")
-  for name in ["Step", "Duct"] { add_obstacle(tab, name) }
+  for obstacle in [step, duct] { add_obstacle(tab, obstacle) }
   tab.click("Edit Step")
   fill_obstacle(tab, "Step", [("Near face", "380")])
   remove_obstacle(tab, "Step")
@@ -86,7 +88,7 @@ test "Undo takes back a removal, an edit and an addition in turn" {
 
 test "no way out of the dialog leaves nothing with the focus" {
   tab = open_tab("/")
-  add_obstacle(tab, "Step")
+  add_obstacle(tab, step)
   tab.press_in("Edit Step", "enter")
   tab.type("Name", "Ledge")
   tab.press_in(each("Save", "Cancel", "Remove"), "enter")
@@ -95,9 +97,9 @@ test "no way out of the dialog leaves nothing with the focus" {
 
 test "two tabs keep each other's obstacles, and neither can undo the other's" {
   (one, other) = (open_tab("/"), open_tab("/"))
-  add_obstacle(one, "Step")
+  add_obstacle(one, step)
   one.click("Add an obstacle")
-  add_obstacle(other, "Beam")
+  add_obstacle(other, beam)
   fill_obstacle(one, "Beam", [("Near face", "900")])
   expect problems(one) == ["You already have an obstacle with this name."]
   fill_obstacle(one, "Wall", [])
@@ -108,9 +110,9 @@ test "two tabs keep each other's obstacles, and neither can undo the other's" {
 
 test "the page still keeps clear of obstacles when the browser can't save them" {
   tab = open_tab("/")
-  add_obstacle(tab, "Duct")
+  add_obstacle(tab, duct)
   tab.set_storage_full(true)
-  for name in ["Step", "Beam"] { add_obstacle(tab, name) }
+  for obstacle in [step, beam] { add_obstacle(tab, obstacle) }
   expect obstacle_names(tab) == ["Duct", "Step", "Beam"] and cuts(tab) == ["333", "216", "333"]
   tab.click("Undo")
   expect obstacle_names(tab) == ["Duct", "Step"]

@@ -1,21 +1,22 @@
 // The owner's cases for obstacles, as they're seen on the page.
 import test_tabs { BrowserTab, css, open_tab }
 import ../helpers {
-  add_obstacle, choose, chosen, cuts, measure, moved, remove_obstacle, verdict_on,
+  add_elbow, add_obstacle, beam, choose, chosen, cuts, duct, measure, moved, remove_obstacle, riser,
+  step, verdict_on,
 }
 
 with test_tabs
 
 const diameter = "Pipe’s outside diameter"
 
-fn open_with(names: [Str]) -> BrowserTab {
+fn open_with_obstacles(obstacles: [Obstacle]) -> BrowserTab {
   tab = open_tab("/")
-  for name in names { add_obstacle(tab, name) }
+  for obstacle in obstacles { add_obstacle(tab, obstacle) }
   tab
 }
 
 test "the offset is moved until it just touches the grown box" {
-  tab = open_with(["Step"])
+  tab = open_with_obstacles([step])
   expect cuts(tab) == ["156", "338", "278"] and moved(tab) == "Moved 61 mm toward A to clear Step."
   expect verdict_on(tab, "45") == ["Fits: needs 354 of the 700 mm."]
   expect verdict_on(tab, "30") == ["Blocked by Step."]
@@ -27,7 +28,7 @@ test "the offset is moved until it just touches the grown box" {
 }
 
 test "with an obstacle, there's no route until the diameter and the clearance can be read" {
-  tab = open_with(["Step"])
+  tab = open_with_obstacles([step])
   (field, bad, good) = each((diameter, "", "32"), (diameter, "0", "32"), ("Clearance", "", "10"))
   tab.type(field, bad)
   expect cuts(tab).is_empty() and tab.is_visible("Finish the measurements to see the route.")
@@ -39,7 +40,7 @@ test "with an obstacle, there's no route until the diameter and the clearance ca
 test "her choice gives way while two obstacles block it between them" {
   tab = open_tab("/")
   choose(tab, "45")
-  for name in ["Step", "Beam"] { add_obstacle(tab, name) }
+  for obstacle in [step, beam] { add_obstacle(tab, obstacle) }
   expect verdict_on(tab, "45") == ["Blocked by Step, Beam."]
   expect verdict_on(tab, "30") == ["Blocked by Step."]
   expect chosen(tab) == ["90° elbow"] and cuts(tab) == ["333", "216", "333"]
@@ -53,7 +54,7 @@ test "her choice gives way while two obstacles block it between them" {
 }
 
 test "an elbow is offered down to its last clear places" {
-  tab = open_with(["Riser"])
+  tab = open_with_obstacles([riser])
   tab.type("Bare pipe", "69")
   expect chosen(tab) == ["45° elbow"] and cuts(tab) == ["113", "338", "321"]
   tab.type("Bare pipe", "70")
@@ -64,7 +65,7 @@ test "an elbow is offered down to its last clear places" {
 }
 
 test "a pipe that overlaps an obstacle from the top and from the side may still pass it" {
-  tab = open_with(["Duct"])
+  tab = open_with_obstacles([duct])
   expect cuts(tab) == ["217", "338", "217"]
   tab.type("Clearance", "36")
   expect cuts(tab) == ["217", "338", "217"]
@@ -78,7 +79,7 @@ test "a pipe that overlaps an obstacle from the top and from the side may still 
 }
 
 test "for pipes in line, the notice names what the straight pipe hits" {
-  tab = open_with(["Step", "Beam"])
+  tab = open_with_obstacles([step, beam])
   measure(tab, 0, 0, 700)
   expect tab.texts(css(".notice .alert")) == ["The straight pipe hits Step."]
   expect not tab.has_text(css(".notice"), "Beam")
@@ -92,14 +93,9 @@ test "for pipes in line, the notice names what the straight pipe hits" {
 }
 
 test "a new elbow that's blocked isn't chosen" {
-  tab = open_with(["Step"])
+  tab = open_with_obstacles([step])
   choose(tab, "90")
-  tab.click("Add an elbow")
-  for (field, typed) in [("Angle", "29"), ("Socket depth", "22"), ("Center to mouth", "28")] {
-    tab.type(field, typed)
-  }
-
-  tab.click("Save")
+  add_elbow(tab, "29", "22", "28")
   expect verdict_on(tab, "29") == ["Blocked by Step."]
   expect chosen(tab) == ["90° elbow"] and tab.count(css(".alert")) == 0
 }

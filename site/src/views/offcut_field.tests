@@ -1,5 +1,5 @@
 import test_tabs { BrowserTab, css, open_tab }
-import ../helpers { add_obstacle, choose, chosen, cuts, marked, moved }
+import ../helpers { add_obstacle, choose, chosen, cuts, duct, marked, moved, riser }
 
 with test_tabs
 
@@ -114,7 +114,7 @@ test "an offcut that would leave a socket unfilled says so, and waits until the 
 test "an offcut that would put the pipe through an obstacle names it, and isn't used" {
   tab = open_tab("/")
   tab.type("Offcut", "320")
-  for name in ["Duct", "Riser"] { add_obstacle(tab, name) }
+  for obstacle in [duct, riser] { add_obstacle(tab, obstacle) }
   expect problems(tab) == ["Offcut not used: the pipe would hit Riser."] and marked(tab).is_empty()
   expect cuts(tab) == ["113", "338", "321"]
   expect moved(tab) == "Moved 104 mm toward A to clear Riser."

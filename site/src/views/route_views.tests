@@ -1,5 +1,5 @@
 import test_tabs { BoundingBox, BrowserTab, css, open_blank_tab, open_tab }
-import ../helpers { add_obstacle, choose, fill_obstacle, measure, points_of }
+import ../helpers { add_obstacle, choose, fill_obstacle, measure, points_of, riser, step_at }
 
 with test_tabs
 
@@ -108,8 +108,7 @@ fn side_of(tab: BrowserTab, sheet: Str, side: Int) -> List<(F64, F64)> {
 test "a step begins between the elbows and lies below the pipe, in a room that's drawn shortened" {
   tab = open_tab("/")
   tab.type("Room along the run", "6000")
-  tab.click("Add an obstacle")
-  fill_obstacle(tab, "Step", [("Near face", "1500"), ("Top face", "100 Up")])
+  add_obstacle(tab, step_at(1500))
   expect tab.count(css(".scale-note")) == 3 and tab.count(css(".far-note")) == 0
   expect tab.texts(css(".tag[data-ink=obstacle]")) == ["Step", "Step", "Step"]
 
@@ -130,7 +129,7 @@ test "a step begins between the elbows and lies below the pipe, in a room that's
 
 test "an obstacle stays on its own side in the top view, and is painted behind the pipe" {
   tab = open_tab("/")
-  add_obstacle(tab, "Riser")
+  add_obstacle(tab, riser)
   for (button, share) in [("Left", 120.0 / 200.0), ("Right", -120.0 / 200.0)] {
     tab.click(button)
     (first, second) = elbow_centers(tab, ".top")

@@ -1,5 +1,5 @@
 import test_tabs { BrowserTab, css, open_tab }
-import ../helpers { choose, measure }
+import ../helpers { add_elbow, choose, measure }
 
 test "the table shows each cut and its allowances adding up" with test_tabs {
   tab = open_tab("/")
@@ -43,12 +43,7 @@ test "at any width from 360 px, every column shows lengths of four digits whole"
   set_time_limit(120s)
   tab = open_tab("/")
   measure(tab, 6000, 7997, 9999)
-  tab.click("Add an elbow")
-  for (field, typed) in [("Angle", "89"), ("Socket depth", "20"), ("Center to mouth", "1020")] {
-    tab.type(field, typed)
-  }
-
-  tab.click("Save")
+  add_elbow(tab, "89", "20", "1020")
   expect tab.texts(css(".sums td"))[6..10] == ["1000", "+ 7999", "+ 1000", "= 9999"]
   if each(false, true) { tab.click("العربية") }
 
