@@ -1,5 +1,5 @@
 import test_tabs { BrowserTab, css, open_tab }
-import ./helpers { add_obstacle, chosen, cuts, measure, step }
+import ./helpers { add_obstacle, chosen, cuts, measure, problems, slider, step }
 import ./obstacle { Obstacle }
 
 with test_tabs
@@ -10,7 +10,7 @@ test "a measurement that can't be read is pointed out until it's mended" {
     tab.type("Room along the run", typed)
     expect tab.value("Room along the run") == typed
     expect tab.attribute("Room along the run", "aria-invalid") == "true"
-    expect tab.texts(css(".problem")) == ["Enter whole millimeters, from 0 to 100000."]
+    expect problems(tab) == ["Enter whole millimeters, from 0 to 100000."]
     expect tab.is_visible("Finish the measurements to see the route.")
   }
 
@@ -31,7 +31,7 @@ test "with no obstacles, the cuts need neither the diameter nor the clearance" {
   tab = open_tab("/")
   tab.type("Pipe’s outside diameter", each("", "0"))
   tab.type("Clearance", "")
-  expect tab.texts(css(".problem"))
+  expect problems(tab)
     == ["Enter whole millimeters, from 0 to 100000.", "Enter whole millimeters, from 1 to 100000."]
   expect cuts(tab) == ["217", "338", "217"]
 }
@@ -137,7 +137,7 @@ fn has_focus(tab: BrowserTab) -> Bool { tab.count(css(":focus:not(:disabled)")) 
 test "no button that's pressed by keyboard leaves nothing with the focus" {
   set_time_limit(120s)
   tab = open_tab("/")
-  tab.type("Slide the offset along the run", "100")
+  tab.type(slider, "100")
   tab.press_in("Turn the drawing by dragging, or with the arrow keys", "left")
   tab.type("Room along the run", each("700", "354"))
 

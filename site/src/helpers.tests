@@ -3,6 +3,9 @@ import math
 import test_tabs { BrowserTab, css, open_blank_tab }
 import ./length { Position }
 import ./obstacle { Faces, Obstacle }
+import ./offset { Offset }
+
+pub const slider = "Slide the offset along the run"
 
 pub fn measure(tab: BrowserTab, sideways: Int, vertical: Int, room: Int) {
   tab.type("Sideways offset", "{sideways}")
@@ -34,6 +37,11 @@ pub fn cuts(tab: BrowserTab) -> List<Text> { tab.texts(css(".cut-list .length b"
 // The numbers of the pieces that are marked as her offcut.
 pub fn marked(tab: BrowserTab) -> List<Text> {
   tab.texts(css(".cut-list li:has(.offcut-mark) .piece-number"))
+}
+
+// What's wrong with what she has entered, as it's said under a field or in a dialog.
+pub fn problems(tab: BrowserTab, inside: Str = "body") -> List<Text> {
+  tab.texts(css("{inside} :is(.problem, dialog .alert)"))
 }
 
 // Reads back the corners of a polyline or a polygon.
@@ -95,6 +103,16 @@ fn clockwise_degrees(turn: Str) -> F64 {
 
 fn numbers_in(text: Str) -> List<F64> {
   text.replace("°", "").replace(")", "").split(' ').list().filter_map(word => word.to_float())
+}
+
+// B is to the left, or below, where a distance is negative.
+pub fn offset_to(rightward: Position, upward: Position) -> Offset {
+  Offset {
+    sideways: rightward.abs(),
+    vertical: upward.abs(),
+    is_left: rightward < 0,
+    is_down: upward < 0,
+  }
 }
 
 // The ways in which a saved elbow can be wrong.

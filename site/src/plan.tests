@@ -1,5 +1,5 @@
 import ./angle { Angle }
-import ./helpers { beam, duct, riser, step }
+import ./helpers { beam, duct, offset_to, riser, step }
 import ./length { Length }
 import ./obstacle { Faces, Obstacle }
 import ./offcut { Offcut, Straight }
@@ -90,9 +90,9 @@ type Steep = Angle where it >= 20.00
 
 // A box that's often in the way, since it starts near a point that's `share` twentieths of the way
 // across the offset. Its faces are numbered from 0 to 5, and those in `blank` are left out.
-data Crate { near: Along, share: Few, shifts: [Few; 2], sizes: [Few; 3], blank: [Few; 2] }
+data BoxInTheWay { near: Along, share: Few, shifts: [Few; 2], sizes: [Few; 3], blank: [Few; 2] }
 
-fn Crate.obstacle(self, name: Str, offset: Offset) -> Obstacle {
+fn BoxInTheWay.obstacle(self, name: Str, offset: Offset) -> Obstacle {
   left = offset.rightward() * @share / 20 + 5 - @shifts[0]
   bottom = offset.upward() * @share / 20 + 5 - @shifts[1]
   faces = List.filled_by(3, axis => {
@@ -111,24 +111,18 @@ test "an elbow is offered, placed or blocked just as the slow model says" (
   rightward: Across,
   upward: Across,
   bend: Steep,
-  crates: [Crate; 3],
+  boxes: [BoxInTheWay; 3],
   clearance: Few,
   slid: Along?,
   leftover: Along,
   piece: Straight,
 ) {
   elbow = Elbow { angle: bend, socket: 3, center_to_mouth: 5 }
-  offset = Offset {
-    sideways: rightward.abs(),
-    vertical: upward.abs(),
-    is_left: rightward < 0,
-    is_down: upward < 0,
-  }
-
+  offset = offset_to(rightward, upward)
   var zones = List<Zone>()
-  for i, crate in crates {
+  for i, box in boxes {
     zones.push(Zone {
-      obstacle: crate.obstacle("{i}", offset),
+      obstacle: box.obstacle("{i}", offset),
       clearance: clearance / 4,
       diameter: 5,
     })

@@ -1,12 +1,13 @@
 // What's saved comes back as she left it, or else the page says that it hasn't.
 import test_tabs { BrowserTab, TabStorageArea, css, open_blank_tab, open_tab }
 import ./helpers {
-  Damage, add_elbow, add_obstacle, cuts, duct, marked, measure, obstacle_names, saved_step,
+  Damage, add_elbow, add_obstacle, cuts, duct, marked, measure, obstacle_names, problems,
+  saved_step, slider,
 }
 
 with test_tabs
 
-fn open_with(key: Str, saved: Str) -> BrowserTab {
+fn open_with_save(key: Str, saved: Str) -> BrowserTab {
   tab = open_tab("/")
   tab.store(:unsent, key, saved)
   tab.reload()
@@ -15,7 +16,7 @@ fn open_with(key: Str, saved: Str) -> BrowserTab {
 
 test "she's told of any kind of damage to an elbow" {
   whole = `{"angle":45,"socket":25,"center_to_mouth":40}`
-  tab = open_with(stock_key, `{"elbows":[` + "{each(Damage.all).entry},{whole}]}")
+  tab = open_with_save(stock_key, `{"elbows":[` + "{each(Damage.all).entry},{whole}]}")
   expect tab.texts(css(".choice small")) == ["Socket 25 · center to mouth 40"]
   expect tab.is_visible(css(".elbows .alert"))
 }
@@ -23,7 +24,7 @@ test "she's told of any kind of damage to an elbow" {
 test "an example never passes for something that she saved" {
   saved = each("", "null", "[]", `{}`, `{"elbows":[{"angle":45,"soc`, `{"elbows":7,"room":7}`)
   (key, panel) = each((stock_key, ".elbows"), (form_key, ".measurements"))
-  tab = open_with(key, saved)
+  tab = open_with_save(key, saved)
   expect tab.count(css(".alert")) == 1 and tab.is_visible(css("{panel} .alert"))
   expect tab.count(css(".cut-list")) == 0
 }
@@ -32,7 +33,7 @@ const unread_job = "Your saved measurements couldn’t be read. Enter them again
 const first_job = `{"sideways":"200","vertical":"150","is_left":false,"is_down":true,"room":"900","end_socket":"22","diameter":"32"}`
 
 // Early versions saved in `:local`.
-fn open_early(key: Str, saved: Str) -> BrowserTab {
+fn open_with_early_save(key: Str, saved: Str) -> BrowserTab {
   tab = open_blank_tab()
   tab.store(:local, key, saved)
   tab.visit("/")
@@ -65,7 +66,7 @@ test "a job with a damaged name, or with nothing in it, has to be entered again"
 }
 
 test "the first version's job opens as it did, unless it's cut short" {
-  tab = open_early(form_key, first_job)
+  tab = open_with_early_save(form_key, first_job)
   expect cuts(tab) == ["317", "338", "317"] and tab.texts(css(".turn")) == ["126.9° clockwise"]
   expect tab.value("Bare pipe") == "0" and tab.value("Clearance") == "10"
   expect tab.count(css(".alert, .problem")) == 0
@@ -85,7 +86,6 @@ test "a damaged save that comes while the example is showing takes it away" {
 }
 
 fn sides(tab: BrowserTab) -> List<Text> { tab.texts(css(".measurements [aria-pressed=true]")) }
-fn problems(tab: BrowserTab) -> List<Text> { tab.texts(css(".problem")) }
 
 fn enter_lengths(tab: BrowserTab, sideways: Int, vertical: Int) {
   measure(tab, sideways, vertical, 900)
@@ -117,7 +117,7 @@ test "after a damaged job, there's no route until she has chosen both sides agai
 }
 
 test "a side has to be chosen even for an offset of 0, and is asked for in Arabic too" {
-  tab = open_with(form_key, `{}`)
+  tab = open_with_save(form_key, `{}`)
   enter_lengths(tab, 0, 150)
   tab.click("Down")
   expect cuts(tab).is_empty() and problems(tab) == ["Choose one."]
@@ -128,7 +128,7 @@ test "a side has to be chosen even for an offset of 0, and is asked for in Arabi
 }
 
 test "after damage, the bare pipe has to be entered again like the other measurements" {
-  tab = open_with(form_key, `{"bare_pipe":"10","room":7`)
+  tab = open_with_save(form_key, `{"bare_pipe":"10","room":7`)
   measure(tab, 200, 150, 700)
   tab.type("Coupling socket", "22")
   tab.click("Left")
@@ -150,7 +150,7 @@ test "a job that was saved before there was bare pipe has none, and no warning" 
 }
 
 test "the elbows that were recovered are saved with her next change, which ends the warning" {
-  tab = open_with(stock_key, `{"elbows":[{"angle":45,"socket":25,"center_to_mouth":40},null]}`)
+  tab = open_with_save(stock_key, `{"elbows":[{"angle":45,"socket":25,"center_to_mouth":40},null]}`)
   add_elbow(tab, "60", "20", "33")
   tab.reload()
   expect tab.texts(css(".choice strong")) == ["45° elbow", "60° elbow"]
@@ -161,7 +161,7 @@ const unread_elbows = "Some of your saved elbows couldn’t be read. Add any tha
 const first_stock = `{"elbows":[{"angle":45.00,"socket":22,"center_to_mouth":30},{"angle":90.00,"socket":22,"center_to_mouth":39}]}`
 
 test "she's told of a damaged elbow in the first version's save" {
-  tab = open_early(stock_key, first_stock)
+  tab = open_with_early_save(stock_key, first_stock)
   expect cuts(tab) == ["217", "338", "217"] and tab.count(css(".alert")) == 0
 
   tab.store(:local, stock_key, first_stock.replace("30", "3"))
@@ -192,9 +192,9 @@ test "the warning of a lost elbow lasts until she next changes her elbows, in ei
   set_time_limit(120s)
   damaged = first_stock.replace("30", "3")
   tab = if each(false, true) {
-    open_early(stock_key, damaged)
+    open_with_early_save(stock_key, damaged)
   } else {
-    open_with(stock_key, damaged)
+    open_with_save(stock_key, damaged)
   }
 
   tab.type("Room along the run", "900")
@@ -253,13 +253,13 @@ test "what an earlier version saved is carried on with" {
 test "a job that was saved before there were obstacles has none, and no warning" {
   offset = `"sideways":"300","vertical":"400","is_left":true,"is_down":false`
   sizes = `"room":"1201","end_socket":"22","bare_pipe":"5","diameter":""`
-  tab = open_with(form_key, "\{{offset},{sizes}}")
+  tab = open_with_save(form_key, "\{{offset},{sizes}}")
   expect cuts(tab) == ["342", "691", "343"] and tab.value("Clearance") == "10"
   expect obstacle_names(tab).is_empty() and tab.count(css(".alert")) == 0
 }
 
 test "a slide that was saved before there were offcuts has none, and no warning" {
-  tab = open_with(choice_key, `{"first_cut":100}`)
+  tab = open_with_save(choice_key, `{"first_cut":100}`)
   expect cuts(tab) == ["100", "338", "334"] and tab.value("Offcut") == ""
   expect marked(tab).is_empty() and tab.count(css(".alert, .problem")) == 0
 }
@@ -272,7 +272,7 @@ test "two tabs share the offcut, and a slide in either empties it in both" {
     expect cuts(tab) == ["134", "338", "300"] and marked(tab) == ["3"]
   }
 
-  other.type("Slide the offset along the run", "100")
+  other.type(slider, "100")
   expect cuts(one) == ["100", "338", "334"] and one.value("Offcut") == "" and marked(one).is_empty()
 }
 
@@ -280,7 +280,7 @@ const broken_beam = `{"name":"Beam","along":{"low":250,"high":50},"rightward":{}
 const lost = "Some of your saved obstacles couldn’t be read, so the pipe may hit them. Add any that are missing before you cut."
 
 test "she's warned of an obstacle that can't be read, until she next changes the obstacles" {
-  tab = open_with(obstacles_key, `{"obstacles":[` + "{saved_step},{broken_beam}]}")
+  tab = open_with_save(obstacles_key, `{"obstacles":[` + "{saved_step},{broken_beam}]}")
   expect cuts(tab) == ["156", "338", "278"] and tab.texts(css(".cut-list .alert")) == [lost]
 
   // None of these changes the obstacles.

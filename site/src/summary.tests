@@ -1,7 +1,7 @@
 import messages
 import ./angle { Angle }
 import ./elbow { Elbow }
-import ./helpers { Reading, expect_mark_to_face, expect_to_arrive }
+import ./helpers { Reading, expect_mark_to_face, expect_to_arrive, offset_to }
 import ./plan { Choice, planned_route }
 import ./route { Job }
 import ./stock { Stock }
@@ -22,13 +22,7 @@ fn follow_message(route: Route, along: Int, rightward: Int, upward: Int) {
 }
 
 fn route_to(room: Int, rightward: Int, upward: Int, elbow: Elbow, first_cut: Int?) -> Route? {
-  offset = Offset {
-    sideways: rightward.abs(),
-    vertical: upward.abs(),
-    is_left: rightward < 0,
-    is_down: upward < 0,
-  }
-
+  offset = offset_to(rightward, upward)
   planned_route(Job { offset, room, end_socket: 20 }, Stock([elbow]), Choice { first_cut })
 }
 

@@ -1,10 +1,10 @@
 // On a phone, the finger that scrolls the page also lands on its controls.
 import test_tabs { BrowserTab, becomes_true, css }
-import ./helpers { add_obstacle, all_that_is_saved, controls, cuts, marked, open_phone, step }
+import ./helpers {
+  add_obstacle, all_that_is_saved, controls, cuts, marked, open_phone, slider, step,
+}
 
 with test_tabs
-
-const slider = "Slide the offset along the run"
 
 // How far along the slider the middle of its thumb is, in the example's room. It's 16 pixels wide.
 fn thumb_at(tab: BrowserTab, cut: Int) -> F64 {

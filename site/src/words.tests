@@ -1,7 +1,7 @@
 // Reads the page in Arabic. Within a line, the numbers all differ, so that two can't change places.
 import messages
 import test_tabs { BrowserTab, css, open_tab }
-import ./helpers { add_obstacle, choose, duct, measure, moved, riser, step }
+import ./helpers { add_obstacle, choose, duct, measure, moved, problems, riser, step }
 
 with test_tabs
 
@@ -153,7 +153,7 @@ test "in Arabic, an offcut is marked on the piece that she pressed, or says why 
     ("٣٠٠", "ستصطدم الماسورة بما يلي: Riser."),
   ] {
     tab.type("فضلة ماسورة", typed)
-    expect tab.texts(css(".problem")) == ["لم تُستعمل الفضلة: {why}"]
+    expect problems(tab) == ["لم تُستعمل الفضلة: {why}"]
   }
 
   tab.type("فضلة ماسورة", "٣٥٠")

@@ -2,6 +2,7 @@ import messages
 import vectors { Vec2, vec2 }
 import ../angle { Angle }
 import ../elbow { Elbow }
+import ../helpers { offset_to }
 import ../length { Length }
 import ../obstacle { Faces, Obstacle }
 import ../offset { Offset }
@@ -100,13 +101,7 @@ type Width = Int where 280 <= it <= 760
 
 // The room has `spare` more than the route needs, and the first piece gets up to `slid` of that.
 fn tight_model(rightward: Int, upward: Int, angle: Angle, spare: Int, slid: Int) -> Model? {
-  offset = Offset {
-    sideways: rightward.abs(),
-    vertical: upward.abs(),
-    is_left: rightward < 0,
-    is_down: upward < 0,
-  }
-
+  offset = offset_to(rightward, upward)
   roomy = (try model_of(offset, angle)).route
   job = Job { ..roomy.job, room: try Length.of(roomy.room_needed() + spare) }
   :offered(found) = judge(job, roomy.elbow) else panic("the elbow was rejected")
@@ -221,7 +216,7 @@ test "a face is drawn where it is against the fittings, even if the straight pie
 }
 
 // A box that's beside the job, or anywhere out to the limit.
-data Crate {
+data BoxAnywhere {
   near: Spare,
   left: Across,
   bottom: Across,
@@ -231,7 +226,7 @@ data Crate {
   letters: u8,
 }
 
-fn Crate.obstacle(self, number: Int) -> Obstacle {
+fn BoxAnywhere.obstacle(self, number: Int) -> Obstacle {
   scale = if @is_far { 16 } else { 1 }
   faces = List.filled_by(3, axis => {
     low = [@near, @left, @bottom][axis] * scale
@@ -267,20 +262,14 @@ test "any obstacle is drawn in the frame and named, and the pipe is neither cove
   upward: Across,
   room: Length,
   slid: Length,
-  crates: [Crate; 6],
+  boxes: [BoxAnywhere; 6],
   width: Width,
 ) {
   set_time_limit(120s)
-  offset = Offset {
-    sideways: rightward.abs(),
-    vertical: upward.abs(),
-    is_left: rightward < 0,
-    is_down: upward < 0,
-  }
-
+  offset = offset_to(rightward, upward)
   var obstacles = List<Obstacle>()
-  for i, crate in crates {
-    obstacle = crate.obstacle(i)
+  for i, box in boxes {
+    obstacle = box.obstacle(i)
     if model_around(obstacles + [obstacle], offset, room, slid) is not none {
       obstacles.push(obstacle)
     }

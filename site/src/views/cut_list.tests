@@ -1,9 +1,7 @@
 import test_tabs { css, open_tab }
-import ../helpers { add_obstacle, beam, choose, cuts, measure, moved, riser, step }
+import ../helpers { add_obstacle, beam, choose, cuts, measure, moved, riser, slider, step }
 
 with test_tabs
-
-const slider = "Slide the offset along the run"
 
 test "the cut list follows the measurements and the elbow" {
   tab = open_tab("/")

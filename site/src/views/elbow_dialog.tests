@@ -1,5 +1,7 @@
 import test_tabs { BrowserTab, css, in_row, open_tab, role }
-import ../helpers { Reading, add_elbow, choose, chosen, cuts, expect_to_arrive, fill_elbow }
+import ../helpers {
+  Reading, add_elbow, choose, chosen, cuts, expect_to_arrive, fill_elbow, problems,
+}
 
 with test_tabs
 
@@ -82,13 +84,13 @@ test "an impossible elbow isn't saved, and the form says why" {
   tab.click("Add an elbow")
   expect tab.count(css(".problem")) == 0
   fill_elbow(tab, "135", "0", "")
-  expect tab.texts(css(".problem")) == [
+  expect problems(tab) == [
     "Enter an angle from 1 to 90, with up to two decimals.",
     "Enter whole millimeters, from 1 to 100000.",
     "Enter whole millimeters, from 1 to 100000.",
   ]
   fill_elbow(tab, "45", "30", "22")
-  expect tab.texts(css(".problem")) == ["This can’t be less than the socket’s depth."]
+  expect problems(tab) == ["This can’t be less than the socket’s depth."]
   fill_elbow(tab, "45", "22", "30")
   expect tab.is_visible("You already have this elbow.")
   tab.click("Cancel")

@@ -1,11 +1,10 @@
-import test_tabs { BrowserTab, css, open_tab }
+import test_tabs { css, open_tab }
 import ../helpers {
-  add_obstacle, beam, cuts, duct, fill_obstacle, obstacle_names, remove_obstacle, riser, step,
+  add_obstacle, beam, cuts, duct, fill_obstacle, obstacle_names, problems, remove_obstacle, riser,
+  step,
 }
 
 with test_tabs
-
-fn problems(tab: BrowserTab) -> List<Text> { tab.texts(css("dialog :is(.problem, .alert)")) }
 
 test "obstacles are listed with their faces, in the order they were added, and are saved" {
   tab = open_tab("/")
@@ -28,20 +27,22 @@ test "an impossible obstacle isn't saved, and the form says why" {
   tab = open_tab("/")
   add_obstacle(tab, step)
   tab.click("Add an obstacle")
-  expect problems(tab).is_empty()
+  expect problems(tab, inside: "dialog").is_empty()
   fill_obstacle(tab, " ", [("Near face", "-5")])
-  expect problems(tab) == ["Give it a name.", "Enter whole millimeters, from 0 to 100000."]
+  expect problems(tab, inside: "dialog")
+    == ["Give it a name.", "Enter whole millimeters, from 0 to 100000."]
   fill_obstacle(tab, "Step", [("Near face", "300")])
-  expect problems(tab) == ["You already have an obstacle with this name."]
+  expect problems(tab, inside: "dialog") == ["You already have an obstacle with this name."]
     and tab.is_focused("Name")
   fill_obstacle(tab, "Post", [("Far face", "200")])
-  expect problems(tab) == ["The far face can’t be nearer than the near face."]
+  expect problems(tab, inside: "dialog") == ["The far face can’t be nearer than the near face."]
   fill_obstacle(tab, "Post", [("Near face", ""), ("Far face", "")])
-  expect problems(tab) == ["Give at least one face."]
+  expect problems(tab, inside: "dialog") == ["Give at least one face."]
   fill_obstacle(tab, "Post", [("Left face", "80 Left"), ("Right face", "120 Left")])
-  expect problems(tab) == ["The right face can’t be to the left of the left face."]
+  expect problems(tab, inside: "dialog")
+    == ["The right face can’t be to the left of the left face."]
   fill_obstacle(tab, "Post", [("Left face", ""), ("Bottom face", "1 Up"), ("Top face", "5 Down")])
-  expect problems(tab) == ["The top face can’t be below the bottom face."]
+  expect problems(tab, inside: "dialog") == ["The top face can’t be below the bottom face."]
   tab.click("Cancel")
   expect obstacle_names(tab) == ["Step"]
 
@@ -101,7 +102,7 @@ test "two tabs keep each other's obstacles, and neither can undo the other's" {
   one.click("Add an obstacle")
   add_obstacle(other, beam)
   fill_obstacle(one, "Beam", [("Near face", "900")])
-  expect problems(one) == ["You already have an obstacle with this name."]
+  expect problems(one, inside: "dialog") == ["You already have an obstacle with this name."]
   fill_obstacle(one, "Wall", [])
   expect obstacle_names(other) == ["Step", "Beam", "Wall"] and not other.is_visible("Undo")
   one.click("Undo")

@@ -2,7 +2,7 @@
 import test_tabs { BrowserTab, css, open_tab }
 import ../helpers {
   add_elbow, add_obstacle, beam, choose, chosen, cuts, duct, measure, moved, remove_obstacle, riser,
-  step, verdict_on,
+  slider, step, verdict_on,
 }
 
 with test_tabs
@@ -23,7 +23,7 @@ test "the offset is moved until it just touches the grown box" {
   expect verdict_on(tab, "22.5") == ["Too long: needs 702 mm of room, 2 more than you have."]
   tab.type(diameter, "25")
   expect cuts(tab) == ["164", "338", "270"]
-  tab.type("Slide the offset along the run", "100")
+  tab.type(slider, "100")
   expect cuts(tab) == ["100", "338", "334"] and not tab.screen().contains("Moved")
 }
 

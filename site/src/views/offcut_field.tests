@@ -1,21 +1,21 @@
 import test_tabs { BrowserTab, css, open_tab }
-import ../helpers { add_obstacle, choose, chosen, cuts, duct, marked, moved, riser }
+import ../helpers {
+  add_obstacle, choose, chosen, cuts, duct, marked, moved, problems, riser, slider,
+}
 
 with test_tabs
 
-const slider = "Slide the offset along the run"
-
 fn piece(tab: BrowserTab) -> List<Text> { tab.texts(css(".offcut [aria-pressed=true]")) }
-fn problems(tab: BrowserTab) -> List<Text> { tab.texts(css(".offcut .problem")) }
 
 test "an offcut is the first piece or the last, and the other takes up the difference" {
   tab = open_tab("/")
   expect tab.value("Offcut") == "" and piece(tab) == ["First piece"]
-  expect marked(tab).is_empty() and problems(tab).is_empty()
+  expect marked(tab).is_empty() and problems(tab, inside: ".offcut").is_empty()
 
   tab.type("Offcut", "300")
   expect cuts(tab) == ["300", "338", "134"] and marked(tab) == ["1"] and tab.value(slider) == "300"
-  expect tab.texts(css(".offcut-mark")) == ["Offcut: no cut needed"] and problems(tab).is_empty()
+  expect tab.texts(css(".offcut-mark")) == ["Offcut: no cut needed"]
+    and problems(tab, inside: ".offcut").is_empty()
   expect tab.texts(css(".total")) == ["772 mm of pipe in all, before saw cuts"]
   expect tab.texts(css(".turn")) == ["53.1° counterclockwise"]
 
@@ -56,7 +56,9 @@ test "when she empties the field, the offset goes back to where it was" {
   tab.type("Offcut", "300")
   expect cuts(tab) == ["300", "338", "134"]
   tab.type("Offcut", each("", "  "))
-  expect cuts(tab) == ["100", "338", "334"] and marked(tab).is_empty() and problems(tab).is_empty()
+  expect cuts(tab) == ["100", "338", "334"]
+    and marked(tab).is_empty()
+    and problems(tab, inside: ".offcut").is_empty()
 }
 
 test "moving the slider empties the field, and goes on from the offcut's place" {
@@ -77,7 +79,7 @@ test "Center it empties the field, whatever is in it" {
   tab.type("Offcut", each("300", "abc", "5"))
   tab.click("Center it")
   expect cuts(tab) == ["217", "338", "217"] and tab.value("Offcut") == ""
-  expect marked(tab).is_empty() and problems(tab).is_empty()
+  expect marked(tab).is_empty() and problems(tab, inside: ".offcut").is_empty()
 }
 
 test "an offcut that can't be read is pointed out, and the cuts are as if it were blank" {
@@ -85,7 +87,7 @@ test "an offcut that can't be read is pointed out, and the cuts are as if it wer
   tab.type("Offcut", "300")
   for typed in ["12.5", "abc", "100001"] {
     tab.type("Offcut", typed)
-    expect problems(tab) == ["Enter whole millimeters, from 0 to 100000."]
+    expect problems(tab, inside: ".offcut") == ["Enter whole millimeters, from 0 to 100000."]
     expect cuts(tab) == ["217", "338", "217"] and marked(tab).is_empty()
   }
 }
@@ -99,15 +101,19 @@ test "an offcut that would leave a socket unfilled says so, and waits until the 
     ("391", "Offcut not used: this piece can be at most 390 mm."),
   ] {
     tab.type("Offcut", typed)
-    expect problems(tab) == [why] and cuts(tab) == ["100", "338", "334"] and marked(tab).is_empty()
+    expect problems(tab, inside: ".offcut") == [why]
+      and cuts(tab) == ["100", "338", "334"]
+      and marked(tab).is_empty()
   }
 
   // The 90° elbow would take it, but the middle piece isn't to change.
   expect chosen(tab) == ["45° elbow"]
   tab.type("Room along the run", "701")
-  expect cuts(tab) == ["391", "338", "44"] and marked(tab) == ["1"] and problems(tab).is_empty()
+  expect cuts(tab) == ["391", "338", "44"]
+    and marked(tab) == ["1"]
+    and problems(tab, inside: ".offcut").is_empty()
   tab.type("Bare pipe", "10")
-  expect problems(tab) == ["Offcut not used: this piece can be at most 381 mm."]
+  expect problems(tab, inside: ".offcut") == ["Offcut not used: this piece can be at most 381 mm."]
   expect cuts(tab) == ["100", "338", "335"] and marked(tab).is_empty()
 }
 
@@ -115,13 +121,14 @@ test "an offcut that would put the pipe through an obstacle names it, and isn't 
   tab = open_tab("/")
   tab.type("Offcut", "320")
   for obstacle in [duct, riser] { add_obstacle(tab, obstacle) }
-  expect problems(tab) == ["Offcut not used: the pipe would hit Riser."] and marked(tab).is_empty()
+  expect problems(tab, inside: ".offcut") == ["Offcut not used: the pipe would hit Riser."]
+    and marked(tab).is_empty()
   expect cuts(tab) == ["113", "338", "321"]
   expect moved(tab) == "Moved 104 mm toward A to clear Riser."
 
   tab.type("Offcut", "321")
   expect cuts(tab) == ["321", "338", "113"] and marked(tab) == ["1"]
-  expect moved(tab) == "" and problems(tab).is_empty()
+  expect moved(tab) == "" and problems(tab, inside: ".offcut").is_empty()
 }
 
 test "on a phone, the field, the choice and the mark all show, in either language" {

@@ -1,5 +1,7 @@
 import test_tabs { BoundingBox, BrowserTab, css, open_blank_tab, open_tab }
-import ../helpers { add_obstacle, choose, fill_obstacle, measure, points_of, riser, step_at }
+import ../helpers {
+  add_obstacle, choose, fill_obstacle, measure, points_of, riser, slider, step_at,
+}
 
 with test_tabs
 
@@ -28,7 +30,7 @@ test "the top and side views are to scale, and go the right way" {
   tab = open_tab("/")
   measure(tab, 300, 400, 1000)
   tab.click("Right")
-  tab.type("Slide the offset along the run", "92")
+  tab.type(slider, "92")
 
   // On the screen, y is downward.
   expect steps(tab, ".top") == [(100, 0), (500, 300), (400, 0)]
