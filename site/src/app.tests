@@ -1,5 +1,5 @@
 import test_tabs { BrowserTab, css, open_tab }
-import ./helpers { add_obstacle, chosen, cuts, measure, problems, slider, step }
+import ./helpers { add_obstacle, cuts, measure, problems, slider, step }
 import ./obstacle { Obstacle }
 
 with test_tabs
@@ -34,59 +34,6 @@ test "with no obstacles, the cuts need neither the diameter nor the clearance" {
   expect problems(tab)
     == ["Enter whole millimeters, from 0 to 100000.", "Enter whole millimeters, from 1 to 100000."]
   expect cuts(tab) == ["217", "338", "217"]
-}
-
-test "the measurements are still there after a reload" {
-  tab = open_tab("/")
-  tab.type("Clearance", "25")
-  tab.type("Sideways offset", "310")
-  tab.click("Right")
-  tab.click("Down")
-  tab.reload()
-  expect tab.value("Sideways offset") == "310" and tab.value("Clearance") == "25"
-  expect tab.texts(css(".segmented [aria-pressed=true]")) == ["Right", "Down", "First piece"]
-}
-
-test "the page still takes measurements when the browser can't save them" {
-  tab = open_tab("/")
-  tab.set_storage_full(true)
-  tab.type("Sideways offset", "310")
-  tab.type("Vertical offset", "20")
-  expect tab.value("Sideways offset") == "310" and tab.value("Vertical offset") == "20"
-}
-
-test "a saved elbow that's impossible is never planned with" {
-  tab = open_tab("/")
-  stock = `{"elbows":[{"angle":"45.00","socket":22,"center_to_mouth":MOUTH}]}`
-  tab.store(:unsent, "pipe-corner.stock", stock.replace("MOUTH", "40"))
-  tab.reload()
-  expect cuts(tab) == ["207", "318", "207"]
-  tab.store(:unsent, "pipe-corner.stock", stock.replace("MOUTH", "10"))
-  tab.reload()
-  expect tab.count(css(".choice")) == 0 and cuts(tab).is_empty()
-}
-
-test "one impossible elbow in a saved stock doesn't cost her the others" {
-  tab = open_tab("/")
-  good = `{"angle":45.00,"socket":25,"center_to_mouth":40}`
-  impossible = `{"angle":60.00,"socket":25,"center_to_mouth":10}`
-  tab.store(:unsent, "pipe-corner.stock", "\{\"elbows\":[{good},{impossible}]}")
-  tab.reload()
-  expect tab.texts(css(".choice small")) == ["Socket 25 · center to mouth 40"]
-  expect cuts(tab) == ["210", "324", "210"]
-  expect tab.texts(css(".alert"))
-    == ["Some of your saved elbows couldn’t be read. Add any that are missing."]
-}
-
-test "a stock that was saved out of order, or with an elbow twice, is put right and not lost" {
-  tab = open_tab("/")
-  elbows = [60, 30, 60].map(
-    angle => `{"angle":ANGLE,"socket":20,"center_to_mouth":33}`.replace("ANGLE", "{angle}")
-  )
-  tab.store(:unsent, "pipe-corner.stock", `{"elbows":[ALL]}`.replace("ALL", elbows.join(",")))
-  tab.reload()
-  expect tab.texts(css(".choice strong")) == ["30° elbow", "60° elbow"]
-  expect chosen(tab) == ["30° elbow"]
 }
 
 test "the page fits a small phone and a laptop, even with the longest numbers" {

@@ -1,7 +1,7 @@
 // What's saved comes back as she left it, or else the page says that it hasn't.
 import test_tabs { BrowserTab, TabStorageArea, css, open_blank_tab, open_tab }
 import ./helpers {
-  Damage, add_elbow, add_obstacle, cuts, duct, marked, measure, obstacle_names, problems,
+  Damage, add_elbow, add_obstacle, chosen, cuts, duct, marked, measure, obstacle_names, problems,
   saved_step, slider,
 }
 
@@ -14,11 +14,72 @@ fn open_with_save(key: Str, saved: Str) -> BrowserTab {
   tab
 }
 
+// Early versions saved in `:local`.
+fn open_with_early_save(key: Str, saved: Str) -> BrowserTab {
+  tab = open_blank_tab()
+  tab.store(:local, key, saved)
+  tab.visit("/")
+  tab
+}
+
+test "the measurements are still there after a reload" {
+  tab = open_tab("/")
+  tab.type("Clearance", "25")
+  tab.type("Sideways offset", "310")
+  tab.click("Right")
+  tab.click("Down")
+  tab.reload()
+  expect tab.value("Sideways offset") == "310" and tab.value("Clearance") == "25"
+  expect tab.texts(css(".segmented [aria-pressed=true]")) == ["Right", "Down", "First piece"]
+}
+
+test "the page still takes measurements when the browser can't save them" {
+  tab = open_tab("/")
+  tab.set_storage_full(true)
+  tab.type("Sideways offset", "310")
+  tab.type("Vertical offset", "20")
+  expect tab.value("Sideways offset") == "310" and tab.value("Vertical offset") == "20"
+}
+
 test "she's told of any kind of damage to an elbow" {
   whole = `{"angle":45,"socket":25,"center_to_mouth":40}`
   tab = open_with_save(stock_key, `{"elbows":[` + "{each(Damage.all).entry},{whole}]}")
   expect tab.texts(css(".choice small")) == ["Socket 25 · center to mouth 40"]
   expect tab.is_visible(css(".elbows .alert"))
+}
+
+test "a saved elbow that's impossible is never planned with" {
+  tab = open_tab("/")
+  stock = `{"elbows":[{"angle":"45.00","socket":22,"center_to_mouth":MOUTH}]}`
+  tab.store(:unsent, stock_key, stock.replace("MOUTH", "40"))
+  tab.reload()
+  expect cuts(tab) == ["207", "318", "207"]
+  tab.store(:unsent, stock_key, stock.replace("MOUTH", "10"))
+  tab.reload()
+  expect tab.count(css(".choice")) == 0 and cuts(tab).is_empty()
+}
+
+test "one impossible elbow in a saved stock doesn't cost her the others" {
+  tab = open_tab("/")
+  good = `{"angle":45.00,"socket":25,"center_to_mouth":40}`
+  impossible = `{"angle":60.00,"socket":25,"center_to_mouth":10}`
+  tab.store(:unsent, stock_key, "\{\"elbows\":[{good},{impossible}]}")
+  tab.reload()
+  expect tab.texts(css(".choice small")) == ["Socket 25 · center to mouth 40"]
+  expect cuts(tab) == ["210", "324", "210"]
+  expect tab.texts(css(".alert"))
+    == ["Some of your saved elbows couldn’t be read. Add any that are missing."]
+}
+
+test "a stock that was saved out of order, or with an elbow twice, is put right and not lost" {
+  tab = open_tab("/")
+  entries = [60, 30, 60].map(
+    angle => `{"angle":ANGLE,"socket":20,"center_to_mouth":33}`.replace("ANGLE", "{angle}")
+  )
+  tab.store(:unsent, stock_key, `{"elbows":[ALL]}`.replace("ALL", entries.join(",")))
+  tab.reload()
+  expect tab.texts(css(".choice strong")) == ["30° elbow", "60° elbow"]
+  expect chosen(tab) == ["30° elbow"]
 }
 
 test "an example never passes for something that she saved" {
@@ -31,14 +92,6 @@ test "an example never passes for something that she saved" {
 
 const unread_job = "Your saved measurements couldn’t be read. Enter them again."
 const first_job = `{"sideways":"200","vertical":"150","is_left":false,"is_down":true,"room":"900","end_socket":"22","diameter":"32"}`
-
-// Early versions saved in `:local`.
-fn open_with_early_save(key: Str, saved: Str) -> BrowserTab {
-  tab = open_blank_tab()
-  tab.store(:local, key, saved)
-  tab.visit("/")
-  tab
-}
 
 fn expect_job_to_be_asked_for(tab: BrowserTab) {
   expect tab.texts(css(".alert")) == [unread_job] and cuts(tab).is_empty()
