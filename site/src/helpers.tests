@@ -202,6 +202,13 @@ pub fn add_obstacle(tab: BrowserTab, obstacle: Obstacle) {
   tab.click("Save")
 }
 
+pub fn click_beside_dialog(tab: BrowserTab) {
+  tab.point_at(css("dialog"), 10, 10)
+  tab.point_at(css("dialog"), -30, 10)
+  tab.pointer_down()
+  tab.pointer_up()
+}
+
 pub fn remove_obstacle(tab: BrowserTab, name: Str) {
   tab.click("Edit {name}")
   tab.click("Remove")

@@ -180,6 +180,19 @@ test "a side has to be chosen even for an offset of 0, and is asked for in Arabi
   expect cuts(tab) == ["367", "196", "367"]
 }
 
+test "a side that's saved as null is asked for, with no warning" {
+  tab = open_with_save(
+    form_key,
+    `{"sideways":"200","vertical":"150","is_left":null,"is_down":true,"room":"900","end_socket":"22","bare_pipe":"0","diameter":"32","clearance":"10"}`,
+  )
+
+  expect tab.count(css(".alert")) == 0 and cuts(tab).is_empty() and sides(tab) == ["Down"]
+  expect problems(tab) == ["Choose one."]
+  expect problems(tab, inside: "[aria-label='Which side B is on'] +") == ["Choose one."]
+  tab.click("Right")
+  expect cuts(tab) == ["317", "338", "317"] and tab.texts(css(".turn")) == ["126.9° clockwise"]
+}
+
 test "after damage, the bare pipe has to be entered again like the other measurements" {
   tab = open_with_save(form_key, `{"bare_pipe":"10","room":7`)
   measure(tab, 200, 150, 700)
@@ -224,6 +237,22 @@ test "she's told of a damaged elbow in the first version's save" {
   tab.store(:local, stock_key, first_stock[..70])
   tab.reload()
   expect tab.count(css(".choice")) == 0 and tab.texts(css(".alert")) == [unread_elbows]
+}
+
+test "today's stock counts in place of an early version's, whichever of them is damaged" {
+  damaged = first_stock.replace("30", "3")
+  sound = `{"elbows":[{"angle":30.00,"socket":22,"center_to_mouth":28}]}`
+  tab = open_with_early_save(stock_key, damaged)
+  tab.store(:unsent, stock_key, sound)
+  tab.reload()
+  expect tab.texts(css(".choice strong")) == ["30° elbow"] and cuts(tab) == ["127", "488", "128"]
+  expect tab.count(css(".alert")) == 0
+
+  tab.store(:local, stock_key, sound)
+  tab.store(:unsent, stock_key, damaged)
+  tab.reload()
+  expect tab.texts(css(".choice strong")) == ["90° elbow"] and cuts(tab) == ["333", "216", "333"]
+  expect tab.texts(css(".alert")) == [unread_elbows]
 }
 
 test "a save gives the same page, warnings and all, whichever version's area it's in" {
@@ -315,6 +344,19 @@ test "a slide that was saved before there were offcuts has none, and no warning"
   tab = open_with_save(choice_key, `{"first_cut":100}`)
   expect cuts(tab) == ["100", "338", "334"] and tab.value("Offcut") == ""
   expect marked(tab).is_empty() and tab.count(css(".alert, .problem")) == 0
+}
+
+test "a damaged choice is dropped without a word, with its offcut" {
+  tab = open_tab("/")
+  helpers.choose(tab, "90")
+  tab.type("Offcut", "300")
+  expect cuts(tab) == ["300", "216", "366"]
+  saved = tab.stored(:unsent, choice_key) else panic("the choice wasn't saved")
+  tab.store(:unsent, choice_key, saved[..saved.size / 2])
+  tab.reload()
+  expect cuts(tab) == ["217", "338", "217"] and chosen(tab) == ["45° elbow"]
+  expect tab.value("Offcut") == "" and marked(tab).is_empty()
+  expect tab.count(css(".alert, .problem")) == 0
 }
 
 test "two tabs share the offcut, and a slide in either empties it in both" {

@@ -72,6 +72,15 @@ test "a finger that drags the thumb sideways moves the offset as it goes" {
   expect cuts(tab)[0] == "{last_cut}" and tab.value("Offcut") == "" and marked(tab).is_empty()
 }
 
+test "a sideways drag moves the offset even if it starts far from the thumb" {
+  tab = open_phone()
+  tab.type("Offcut", "300")
+  tab.finger_down(slider, tab.bounding_box(slider).width / 4.0, 8)
+  tab.finger_move(slider, 0, 8)
+  tab.finger_up()
+  expect cuts(tab) == ["44", "338", "390"] and tab.value("Offcut") == "" and marked(tab).is_empty()
+}
+
 // Brings a point of the page as near to the middle of the screen as it goes, and says whether a
 // swipe from there scrolls.
 fn scrolls_from(tab: BrowserTab, x: F64, y: F64, rightward: F64, downward: F64) -> Bool {

@@ -1,5 +1,5 @@
 import test_tabs { css, open_tab }
-import ../helpers { add_obstacle, beam, choose, cuts, measure, moved, riser, slider, step }
+import ../helpers { add_obstacle, beam, choose, cuts, measure, moved, riser, slider, step, step_at }
 
 with test_tabs
 
@@ -145,4 +145,18 @@ test "the slider can't be left in a blocked stretch, even one that runs to its e
   tab.press_in(slider, "home")
   expect cuts(tab) == ["259", "216", "407"] and tab.value(slider) == "259"
   expect moved(tab) == "Moved 215 mm toward B to clear Beam."
+}
+
+test "an obstacle may block just the slider's last place, or just miss it" {
+  tab = open_tab("/")
+  add_obstacle(tab, step_at(633))
+  expect tab.is_visible("First cuts that are blocked: 390 mm")
+  tab.press_in(slider, "end")
+  expect cuts(tab) == ["389", "338", "45"] and moved(tab) == "Moved 1 mm toward A to clear Step."
+
+  other = open_tab("/", browser: "other")
+  add_obstacle(other, step_at(634))
+  expect not other.screen().contains("First cuts that are blocked")
+  other.press_in(slider, "end")
+  expect cuts(other) == ["390", "338", "44"] and moved(other) == ""
 }

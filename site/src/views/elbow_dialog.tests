@@ -1,6 +1,7 @@
 import test_tabs { BrowserTab, css, in_row, open_tab, role }
 import ../helpers {
-  Reading, add_elbow, choose, chosen, cuts, expect_to_arrive, fill_elbow, problems,
+  Reading, add_elbow, choose, chosen, click_beside_dialog, cuts, expect_to_arrive, fill_elbow,
+  problems,
 }
 
 with test_tabs
@@ -188,10 +189,7 @@ test "a tap beside the dialog doesn't throw away what she has typed" {
   tab.click(each("Add an elbow", "Edit the 30° elbow"))
   tab.type("Angle", "60")
   tab.type("Socket depth", "20")
-  tab.point_at(css("dialog"), 10, 10)
-  tab.point_at(css("dialog"), -30, 10)
-  tab.pointer_down()
-  tab.pointer_up()
+  click_beside_dialog(tab)
   expect tab.is_visible(role(:dialog))
   expect tab.value("Angle") == "60" and tab.value("Socket depth") == "20"
 }

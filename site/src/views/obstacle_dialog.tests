@@ -1,7 +1,7 @@
 import test_tabs { css, open_tab }
 import ../helpers {
-  add_obstacle, beam, cuts, duct, fill_obstacle, obstacle_names, problems, remove_obstacle, riser,
-  step,
+  add_obstacle, beam, click_beside_dialog, cuts, draft_obstacle, duct, fill_obstacle,
+  obstacle_names, problems, remove_obstacle, riser, step,
 }
 
 with test_tabs
@@ -61,6 +61,32 @@ test "an edit starts from the obstacle's faces, and keeps its place in the list"
   fill_obstacle(tab, "Post", [("Left face", "60 Right"), ("Right face", "90 Right")])
   expect obstacle_names(tab) == ["Post", "Duct"] and cuts(tab) == ["217", "338", "217"]
   expect tab.is_visible("near 330, far 370, left face 60 right, right face 90 right")
+}
+
+test "a face on A's center line has no side, and its edit shows the usual one" {
+  tab = open_tab("/")
+  tab.click("Add an obstacle")
+  faces = [("Near face", "400"), ("Left face", "0 Right"), ("Top face", "0 Down")]
+  fill_obstacle(tab, "Shelf", faces)
+  expect tab.texts(css(".obstacles small")) == ["near 400, left face 0, top 0"]
+  expect cuts(tab) == ["217", "338", "217"]
+  expect tab.is_visible("First cuts that are blocked: 334 to 390 mm")
+  tab.click("Edit Shelf")
+  expect tab.texts(css("dialog [aria-pressed=true]")) == ["Left", "Right", "Down", "Up"]
+}
+
+test "a click beside the dialog keeps what she has typed, and Escape throws it away" {
+  tab = open_tab("/")
+  draft_obstacle(tab, step)
+  click_beside_dialog(tab)
+  expect tab.count(css("dialog")) == 1
+  expect ["Name", "Near face", "Top face"].map(field => tab.value(field)) == ["Step", "400", "100"]
+
+  tab.press("escape")
+  expect tab.count(css("dialog")) == 0 and obstacle_names(tab).is_empty()
+  expect cuts(tab) == ["217", "338", "217"]
+  tab.click("Add an obstacle")
+  expect tab.texts(css("dialog label")).map(field => tab.value(field)) == List.filled(7, "")
 }
 
 test "Undo takes back a removal, an edit and an addition in turn" {
