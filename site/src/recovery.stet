@@ -7,24 +7,26 @@ import ./obstacle { Obstacle, Obstacles }
 import ./plan { Choice }
 import ./stock { Stock, example_stock }
 
-pub fn read_stock(text: Str) -> Stock? { json.try_decode<Stock>(text) }
-
-data Entries { elbows: List<json.RawJson> }
-Entries is Json
-
-// Each elbow is read by itself, so that a damaged one doesn't take the others with it.
-pub fn recover_stock(saved: Text?) -> Stock {
-  text = saved else return example_stock
-  entries = json.try_decode<Entries>(text) else return Stock([])
-  Stock(entries.elbows.filter_map(entry => json.try_decode<Elbow>(entry.text())))
-}
+data StockEntries { elbows: List<json.RawJson> }
+StockEntries is Json
 
 data ObstacleEntries { obstacles: List<json.RawJson> }
 ObstacleEntries is Json
 
+pub fn recover_stock(saved: Text?) -> Stock {
+  text = saved else return example_stock
+  Stock(readable<Elbow>(json.try_decode<StockEntries>(text)?.elbows))
+}
+
 pub fn recover_obstacles(saved: Text?) -> Obstacles {
-  entries = json.try_decode<ObstacleEntries>(saved else "") else return Obstacles([])
-  Obstacles(entries.obstacles.filter_map(entry => json.try_decode<Obstacle>(entry.text())))
+  text = saved else return Obstacles([])
+  Obstacles(readable<Obstacle>(json.try_decode<ObstacleEntries>(text)?.obstacles))
+}
+
+// Each entry is read by itself, so that a damaged one doesn't take the others with it. `entries` is
+// none if even the list can't be read.
+fn readable<T: Json + Owned>(entries: List<json.RawJson>?) -> List<T> {
+  (entries else []).filter_map(entry => json.try_decode<T>(entry.text()))
 }
 
 const first_names: List<Text> = [

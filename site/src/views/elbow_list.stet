@@ -2,6 +2,7 @@ import icons { Icon }
 import ../angle { Angle, angle_text, radians }
 import ../elbow { Elbow }
 import ../route { Job, Reason, judge }
+import ../saves
 import ../state
 import ../summary { names }
 import ../words { say }
@@ -22,7 +23,7 @@ pub view ElbowList() {
     <p class="hint">
       {say(if state.elbows.is_empty() { :no_elbows } else { :stock_hint })}
     </p>
-    if state.is_stock_damaged {
+    if saves.is_stock_damaged {
       <p class="alert warning" role="status">{say(:stock_damaged)}</p>
     }
     <ul>

@@ -1,6 +1,7 @@
 import icons { Icon }
 import locale
 import widgets/toasts
+import ../saves
 import ../state
 import ../summary { as_message, heading }
 import ../words { say }
@@ -42,7 +43,7 @@ action copy_list() {
 
   route = state.route else return
   if await Clipboard.write(
-    as_message(route, state.diameter, is_obstacle_lost: state.is_obstacle_lost)
+    as_message(route, state.diameter, is_obstacle_lost: saves.is_obstacle_lost)
   ) {
     toasts.show(say(:copied), kind: :success)
   } else {

@@ -1,6 +1,7 @@
 import page
 import ../entry { Field, JobForm, read_length }
 import ../length { max_length }
+import ../saves
 import ../state
 import ../words { say }
 import ./number_field { NumberField }
@@ -9,7 +10,7 @@ pub view Measurements() {
   <section class="panel measurements">
     <h2>{say(:measure)}</h2>
     <p class="hint">{say(:measure_hint)}</p>
-    if state.is_form_damaged {
+    if saves.is_form_damaged {
       <p class="alert warning" role="status">{say(:form_damaged)}</p>
     }
     <div class="fields">

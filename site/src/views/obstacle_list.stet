@@ -1,5 +1,6 @@
 import icons { Icon }
 import ../obstacle { Obstacle }
+import ../saves
 import ../state
 import ../summary { faces_text, obstacle_lines }
 import ../words { say }
@@ -14,8 +15,8 @@ pub view ObstacleList() {
   <section class="panel obstacles" tabindex="-1">
     <header>
       <h2>{say(:obstacles)}</h2>
-      if state.can_undo_obstacles {
-        <button class="small ghost" on.click={state.undo_obstacles()}>{say(:undo)}</button>
+      if saves.can_undo_obstacles {
+        <button class="small ghost" on.click={saves.undo_obstacles()}>{say(:undo)}</button>
       }
       <button class="small" on.click={@editing = :new_obstacle}>
         <Icon name={icons.plus}/>{say(:add_obstacle)}
@@ -51,7 +52,7 @@ pub view ObstacleList() {
 }
 
 pub view LostObstacles() {
-  if state.is_obstacle_lost {
+  if saves.is_obstacle_lost {
     <p class="alert warning" role="status">{say(:obstacles_damaged)}</p>
   }
 }

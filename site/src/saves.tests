@@ -1,8 +1,8 @@
 // What's saved comes back as she left it, or else the page says that it hasn't.
 import test_tabs { BrowserTab, TabStorageArea, css, open_blank_tab, open_tab }
 import ./helpers {
-  Damage, add_elbow, add_obstacle, chosen, cuts, duct, marked, measure, obstacle_names, problems,
-  saved_step, slider,
+  Damage, add_elbow, add_obstacle, choose, chosen, cuts, duct, marked, measure, obstacle_names,
+  problems, saved_step, slider,
 }
 
 with test_tabs
@@ -50,11 +50,11 @@ test "she's told of any kind of damage to an elbow" {
 
 test "a saved elbow that's impossible is never planned with" {
   tab = open_tab("/")
-  stock = `{"elbows":[{"angle":"45.00","socket":22,"center_to_mouth":MOUTH}]}`
-  tab.store(:unsent, stock_key, stock.replace("MOUTH", "40"))
+  saved = `{"elbows":[{"angle":"45.00","socket":22,"center_to_mouth":MOUTH}]}`
+  tab.store(:unsent, stock_key, saved.replace("MOUTH", "40"))
   tab.reload()
   expect cuts(tab) == ["207", "318", "207"]
-  tab.store(:unsent, stock_key, stock.replace("MOUTH", "10"))
+  tab.store(:unsent, stock_key, saved.replace("MOUTH", "10"))
   tab.reload()
   expect tab.count(css(".choice")) == 0 and cuts(tab).is_empty()
 }
@@ -280,7 +280,7 @@ test "the warning of a lost elbow lasts until she next changes her elbows, in ei
   }
 
   tab.type("Room along the run", "900")
-  helpers.choose(tab, "90")
+  choose(tab, "90")
   for way_out in ["Cancel", "Save"] {
     tab.click("Edit the 90° elbow")
     tab.click(way_out)
@@ -304,7 +304,7 @@ test "all that she enters is saved where a killed browser won't lose it" {
   tab.click("Edit the 30° elbow")
   tab.type("Socket depth", "18")
   tab.click("Save")
-  helpers.choose(tab, "30")
+  choose(tab, "30")
   measure(tab, 300, 400, 1201)
   expect tab.stored_keys(:local).is_empty()
   tab.reload()
@@ -348,7 +348,7 @@ test "a slide that was saved before there were offcuts has none, and no warning"
 
 test "a damaged choice is dropped without a word, with its offcut" {
   tab = open_tab("/")
-  helpers.choose(tab, "90")
+  choose(tab, "90")
   tab.type("Offcut", "300")
   expect cuts(tab) == ["300", "216", "366"]
   saved = tab.stored(:unsent, choice_key) else panic("the choice wasn't saved")
@@ -357,6 +357,17 @@ test "a damaged choice is dropped without a word, with its offcut" {
   expect cuts(tab) == ["217", "338", "217"] and chosen(tab) == ["45° elbow"]
   expect tab.value("Offcut") == "" and marked(tab).is_empty()
   expect tab.count(css(".alert, .problem")) == 0
+}
+
+test "a damaged choice that comes while the page is open doesn't change the cuts" {
+  tab = if each(false, true) {
+    open_with_early_save(choice_key, `{"first_cut":100}`)
+  } else {
+    open_with_save(choice_key, `{"first_cut":100}`)
+  }
+
+  tab.store(:unsent, choice_key, `{"first_cut":1`)
+  expect cuts(tab) == ["100", "338", "334"] and tab.count(css(".alert")) == 0
 }
 
 test "two tabs share the offcut, and a slide in either empties it in both" {
