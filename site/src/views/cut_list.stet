@@ -1,12 +1,11 @@
-import browser
 import ../angle { angle_text }
 import ../route { Route }
 import ../state
-import ../stretch { Stretch }
-import ../summary { listed, names }
+import ../summary { names }
 import ../words { say }
 import ./obstacle_list { LostObstacles }
 import ./offcut_field { OffcutField }
+import ./slider { Slider }
 
 pub view CutList(route: Route) {
   (socket, end_socket) = (route.elbow.socket, route.job.end_socket)
@@ -77,123 +76,4 @@ view Bar(length: Int, start: Int, end: Int, longest: Int) {
     <rect class="socket" width={start} height="1"/>
     <rect class="socket" x={length - end} width={end} height="1"/>
   </svg>
-}
-
-// A finger on the slider, and where in the window it landed.
-data Finger { x: F64, y: F64, course: Course = :elsewhere }
-
-// A tap or a scroll never gets to `dragging`. A drag stays one, wherever it strays.
-type Course = elsewhere | sideways | dragging
-
-// In pixels. A finger that's held still wanders by less than this.
-const shortest_drag = 8.0
-
-fn Finger.move_to(edit self, x: F64, y: F64) {
-  if @course == :dragging { return }
-  is_sideways = (x - @x).abs() > max((y - @y).abs(), shortest_drag)
-  @course = if is_sideways { :sideways } else { :elsewhere }
-}
-
-view Slider(route: Route) {
-  var finger: Finger? = none
-  live is_stuck = route.shortest_straight() == route.longest_straight()
-  live blocked = route.places.blocked()
-  live is_centered = state.choice.first_cut is none and state.choice.offcut.length.is_empty()
-
-  // This disables its own button, so the focus has to move. A slider that's stuck can't take it.
-  fn center() {
-    state.slide(none)
-    Window.focus(if @is_stuck { "slide-controls" } else { "slide" })
-  }
-
-  // The browser moves the thumb as soon as a finger lands, and may go on as the page scrolls.
-  fn slide(first_cut: Int) {
-    if edit @finger is some(finger) {
-      if finger.course == :elsewhere { return }
-      finger.course = :dragging
-    }
-
-    state.slide(first_cut)
-  }
-
-  // Only touch events go on during a scroll. If they weren't passive, the slider could stop one.
-  fn watch_touches(slider: HTMLElement) {
-    slider.on_touchstart(event => note_touch(event), passive: true)
-    slider.on_touchend(event => note_touch(event), passive: true)
-    slider.on_touchcancel(event => note_touch(event), passive: true)
-  }
-
-  fn note_touch(event: TouchEvent) {
-    @finger = event.target_touches.first().map(at => Finger { x: at.client_x, y: at.client_y })
-  }
-
-  <div id="slide-controls" class="slider screen-only" tabindex="-1">
-    <label for="slide">{say(:slide)}</label>
-    <button class="small ghost" disabled={@is_centered} on.click={center()}>
-      {say(:center_it)}
-    </button>
-    <Blocked
-      stretches={@blocked}
-      shortest={route.shortest_straight()}
-      longest={route.longest_straight()}
-    />
-    <input
-      id="slide"
-      type="range"
-      dir="ltr"
-      aria-describedby="blocked-cuts"
-      min={route.shortest_straight()}
-      max={route.longest_straight()}
-      disabled={@is_stuck}
-      value={route.first.cut}
-      on.input={slide(value)}
-      on.keydown={jump(event)}
-      on.mount={watch_touches(element)}
-      on.pointermove={
-        if edit @finger is some(finger) { finger.move_to(event.client_x, event.client_y) }
-      }
-      on.pointercancel={if edit @finger is some(finger) { finger.course = :elsewhere }}
-    />
-    <p id="blocked-cuts" class="hint">
-      if not @blocked.is_empty() { {say(:blocked_cuts(listed(@blocked.map(stretch_text))))} }
-    </p>
-  </div>
-}
-
-// One step into a blocked stretch would only be moved back, so an arrow key goes to its far side.
-fn jump(event: KeyEvent) {
-  route = state.route else return
-  if event.alt or event.ctrl or event.meta { return }
-  next = match event.key {
-    "ArrowRight" | "ArrowUp" => route.places.clear_from(route.first.cut + 1)
-    "ArrowLeft" | "ArrowDown" => route.places.clear_back_from(route.first.cut - 1)
-    else => return
-  }
-
-  event.prevent_default()
-  if next is some(cut) { state.slide(cut) }
-}
-
-// It lies behind the slider's track.
-view Blocked(stretches: [Stretch], shortest: Int, longest: Int) {
-  <svg
-    class="blocked"
-    viewBox="{shortest} 0 {max(longest - shortest, 1)} 1"
-    preserveAspectRatio="none"
-    aria-hidden="true"
-  >
-    for stretch in stretches key stretch.from {
-      // It reaches to the clear place on either side, so that one blocked place has a width.
-      (from, to) = (max(stretch.from - 1, shortest), min(stretch.to + 1, longest))
-      <rect x={from} width={to - from} height="1"/>
-    }
-  </svg>
-}
-
-fn stretch_text(stretch: Stretch) -> Text {
-  if stretch.from == stretch.to {
-    "{stretch.from}"
-  } else {
-    say(:from_to(stretch.from, stretch.to))
-  }
 }
