@@ -1,5 +1,4 @@
 .fields { display: grid; grid-template-columns: repeat(auto-fit, minmax(7rem, 1fr)); gap: 12px; }
-.remove { margin-inline-end: auto; color: var(--refused); }
 
 svg { display: block; width: 100%; max-width: 22rem; margin-inline: auto; }
 path { fill: none; stroke: currentColor; stroke-linejoin: round; stroke-width: 1.5; }

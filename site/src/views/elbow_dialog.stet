@@ -1,10 +1,10 @@
-import widgets/dialog
 import ../angle { angle_text }
 import ../elbow { Elbow }
 import ../entry { ElbowForm, read_angle, read_length, read_socket }
 import ../length { max_length }
 import ../state
 import ../words { say }
+import ./edit_dialog { EditDialog }
 import ./number_field { NumberField }
 
 // Edits `original`, or adds an elbow if there's none.
@@ -24,34 +24,20 @@ pub view ElbowDialog(original: Elbow?, on.close) {
     on.close()
   }
 
-  // This kind stays open after a stray tap outside it, which would lose what she has typed.
-  <dialog.AlertDialog role="dialog" aria-label={@title} on.close={on.close()}>
-    <form on.submit={save()}>
-      <h2>{@title}</h2>
-      <Diagram/>
-      <p class="hint">{say(:elbow_hint)}</p>
-      <Fields draft={edit @draft} shows_problems={@was_submitted}/>
-      if @is_duplicate {
-        <p class="alert warning" role="alert">{say(:duplicate)}</p>
-      }
-      <footer>
-        if original is some(elbow) {
-          <button
-            type="button"
-            class="ghost remove"
-            on.click={
-              state.remove_elbow(elbow)
-              on.close()
-            }
-          >
-            {say(:remove)}
-          </button>
-        }
-        <button type="button" on.click={on.close()}>{say(:cancel)}</button>
-        <button class="primary">{say(:save)}</button>
-      </footer>
-    </form>
-  </dialog.AlertDialog>
+  <EditDialog
+    title={@title}
+    can_remove={original is not none}
+    on.save={save()}
+    on.remove={if original is some(elbow) { state.remove_elbow(elbow) }}
+    on.close={on.close()}
+  >
+    <Diagram/>
+    <p class="hint">{say(:elbow_hint)}</p>
+    <Fields draft={edit @draft} shows_problems={@was_submitted}/>
+    if @is_duplicate {
+      <p class="alert warning" role="alert">{say(:duplicate)}</p>
+    }
+  </EditDialog>
 }
 
 view Fields(edit draft: ElbowForm, shows_problems: Bool) {

@@ -1,6 +1,3 @@
-h2 { overflow-wrap: anywhere; }
-.remove { margin-inline-end: auto; color: var(--refused); }
-
 .name { display: grid; gap: 4px; }
 .name label { font-size: 0.875rem; font-weight: 500; }
 .name small { color: var(--refused); font-size: 0.78rem; }

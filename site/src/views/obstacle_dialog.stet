@@ -1,9 +1,9 @@
-import widgets/dialog
 import ../entry { FaceForm, FacesForm, ObstacleForm }
 import ../length { max_length }
 import ../obstacle { Obstacle, is_name }
 import ../state
 import ../words { say }
+import ./edit_dialog { EditDialog }
 import ./measurements { Either }
 import ./number_field { NumberField }
 
@@ -32,37 +32,20 @@ pub view ObstacleDialog(original: Obstacle?, on.close) {
     if @name_problem is not none { Window.focus("obstacle-name") }
   }
 
-  // This kind stays open after a stray tap outside it, which would lose what she has typed.
-  <dialog.AlertDialog role="dialog" aria-label={@title} on.close={on.close()}>
-    <form on.submit={save()}>
-      <h2>{@title}</h2>
-      <NameField
-        name={edit @draft.name}
-        problem={if @was_submitted { @name_problem } else { none }}
-      />
-      <p class="hint">{say(:obstacle_hint)}</p>
-      <Fields draft={edit @draft} shows_problems={@was_submitted}/>
-      if @was_submitted and @draft.has_no_faces() {
-        <p class="alert warning" role="alert">{say(:no_faces)}</p>
-      }
-      <footer>
-        if original is some(obstacle) {
-          <button
-            type="button"
-            class="ghost remove"
-            on.click={
-              state.remove_obstacle(obstacle.name)
-              on.close()
-            }
-          >
-            {say(:remove)}
-          </button>
-        }
-        <button type="button" on.click={on.close()}>{say(:cancel)}</button>
-        <button class="primary">{say(:save)}</button>
-      </footer>
-    </form>
-  </dialog.AlertDialog>
+  <EditDialog
+    title={@title}
+    can_remove={original is not none}
+    on.save={save()}
+    on.remove={if original is some(obstacle) { state.remove_obstacle(obstacle.name) }}
+    on.close={on.close()}
+  >
+    <NameField name={edit @draft.name} problem={if @was_submitted { @name_problem } else { none }}/>
+    <p class="hint">{say(:obstacle_hint)}</p>
+    <Fields draft={edit @draft} shows_problems={@was_submitted}/>
+    if @was_submitted and @draft.has_no_faces() {
+      <p class="alert warning" role="alert">{say(:no_faces)}</p>
+    }
+  </EditDialog>
 }
 
 view NameField(edit name: Text, problem: Text?) {
