@@ -40,6 +40,8 @@ body { background: var(--bench); }
 .panel :is(h2, p) { margin: 0; }
 .sums { --background: var(--sheet); }
 .hint { color: var(--muted-foreground); font-size: 0.85rem; line-height: 1.4; }
+/* This brings buttons level with the field beside them, below its label. */
+.level-with-field { margin-top: 1.5rem; }
 .notice { align-items: center; padding: 48px 24px; font-size: 1.05rem; text-align: center; }
 .notice p { max-width: 32rem; }
 .notice svg { width: 2.5rem; height: 2.5rem; color: var(--muted-foreground); }

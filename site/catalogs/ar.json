@@ -50,6 +50,7 @@
   "site/src/words.Say.clearance: Clearance": "الخلوص",
   "site/src/words.Say.clearance_hint: The gap to keep from obstacles. Allow for the fittings’ extra width.": "الفراغ الذي يُترك بين الماسورة والعوائق. احسبي فيه زيادة عرض الوصلات.",
   "site/src/words.Say.bad_length: Enter whole millimeters, from 0 to {most}.": "أدخلي مليمترات بلا كسور، من 0 إلى {most}.",
+  "site/src/words.Say.bad_positive_length: Enter whole millimeters, from 1 to {most}.": "أدخلي مليمترات بلا كسور، من 1 إلى {most}.",
   "site/src/words.Say.unfinished: Finish the measurements to see the route.": "أكملي القياسات ليظهر المسار.",
   "site/src/words.Say.form_damaged: Your saved measurements couldn’t be read. Enter them again.": "تعذّرت قراءة قياساتك المحفوظة. أدخليها من جديد.",
   "site/src/words.Say.obstacles: Obstacles": "العوائق",
@@ -170,7 +171,6 @@
   "site/src/words.Say.center_to_mouth: Center to mouth": "من المركز إلى الفوهة",
   "site/src/words.Say.elbow_hint: The angle is how far the pipe turns from straight ahead. The center is where the two pipes’ center lines meet.": "الزاوية هي مقدار انحراف الماسورة عن استقامتها. والمركز هو نقطة التقاء محورَي الماسورتين.",
   "site/src/words.Say.bad_angle: Enter an angle from 1 to 90, with up to two decimals.": "أدخلي زاوية من 1 إلى 90، بمنزلتين عشريتين على الأكثر.",
-  "site/src/words.Say.bad_socket: Enter whole millimeters, from 1 to {most}.": "أدخلي مليمترات بلا كسور، من 1 إلى {most}.",
   "site/src/words.Say.mouth_too_near: This can’t be less than the socket’s depth.": "لا يمكن أن يقلّ هذا عن عمق التجويف.",
   "site/src/words.Say.duplicate: You already have this elbow.": "هذا الكوع موجود لديكِ.",
   "site/src/words.Say.save: Save": "حفظ",

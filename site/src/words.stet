@@ -27,6 +27,7 @@ pub table Say                              | text: Literal? {
   clearance                                | `Clearance`
   clearance_hint                           | `The gap to keep from obstacles. Allow for the fittings’ extra width.`
   bad_length(most: Int)                    | `Enter whole millimeters, from 0 to {most}.`
+  bad_positive_length(most: Int)           | `Enter whole millimeters, from 1 to {most}.`
   unfinished                               | `Finish the measurements to see the route.`
   form_damaged                             | `Your saved measurements couldn’t be read. Enter them again.`
 
@@ -158,7 +159,6 @@ pub table Say                              | text: Literal? {
   center_to_mouth                          | `Center to mouth`
   elbow_hint                               | `The angle is how far the pipe turns from straight ahead. The center is where the two pipes’ center lines meet.`
   bad_angle                                | `Enter an angle from 1 to 90, with up to two decimals.`
-  bad_socket(most: Int)                    | `Enter whole millimeters, from 1 to {most}.`
   mouth_too_near                           | `This can’t be less than the socket’s depth.`
   duplicate                                | `You already have this elbow.`
   save                                     | `Save`

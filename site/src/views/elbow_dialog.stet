@@ -74,11 +74,11 @@ fn angle_problem(draft: ElbowForm) -> Text? {
 }
 
 fn socket_problem(draft: ElbowForm) -> Text? {
-  if read_socket(draft.socket) is none { say(:bad_socket(max_length)) } else { none }
+  if read_socket(draft.socket) is none { say(:bad_positive_length(max_length)) } else { none }
 }
 
 fn mouth_problem(draft: ElbowForm) -> Text? {
-  mouth = read_length(draft.center_to_mouth) else return say(:bad_socket(max_length))
+  mouth = read_length(draft.center_to_mouth) else return say(:bad_positive_length(max_length))
   if read_socket(draft.socket) is some(socket) and mouth < socket {
     say(:mouth_too_near)
   } else {

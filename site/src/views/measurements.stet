@@ -4,6 +4,8 @@ import ../length { max_length }
 import ../saves
 import ../state
 import ../words { say }
+import ./either { Either }
+import ./field_note { FieldNote }
 import ./number_field { NumberField }
 
 pub view Measurements() {
@@ -54,7 +56,10 @@ view LengthField(field: Field, label: Str, hint: Str = "") {
 }
 
 fn problem(form: JobForm, field: Field) -> Text? {
-  if field == :diameter and form.pipe_diameter() is none { return say(:bad_socket(max_length)) }
+  if field == :diameter and form.pipe_diameter() is none {
+    return say(:bad_positive_length(max_length))
+  }
+
   if read_length(form.text(field)) is none { say(:bad_length(max_length)) } else { none }
 }
 
@@ -63,6 +68,7 @@ view Sides(label: Str, first: Str, second: Str, is_first: Bool?, on.choose: Bool
 
   <div class="sides">
     <Either
+      class="level-with-field"
       label={label}
       first={first}
       second={second}
@@ -70,20 +76,6 @@ view Sides(label: Str, first: Str, second: Str, is_first: Bool?, on.choose: Bool
       aria-describedby="note-{@id}"
       on.choose={on.choose(value)}
     />
-    <small id="note-{@id}" class.problem={is_first is none} aria-live="polite">
-      if is_first is none { {say(:choose_one)} }
-    </small>
-  </div>
-}
-
-// Left stays on the left, whichever way the page's language is read.
-pub view Either(label: Str, first: Str, second: Str, is_first: Bool?, on.choose: Bool, ...div) {
-  <div class="segmented" role="group" aria-label={label} dir="ltr" ...>
-    <button type="button" aria-pressed={is_first == true} on.click={on.choose(true)}>
-      {first}
-    </button>
-    <button type="button" aria-pressed={is_first == false} on.click={on.choose(false)}>
-      {second}
-    </button>
+    <FieldNote id="note-{@id}" problem={if is_first is none { say(:choose_one) } else { none }}/>
   </div>
 }

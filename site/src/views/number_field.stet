@@ -1,6 +1,7 @@
 import page
+import ./field_note { FieldNote }
 
-// A labeled field with its unit. A problem takes the place of the hint.
+// A labeled field with its unit.
 pub view NumberField(
   label: Str,
   unit: Str,
@@ -26,8 +27,6 @@ pub view NumberField(
       />
       <span class="muted">{unit}</span>
     </div>
-    <small id="note-{@id}" class.problem={problem is not none} aria-live="polite">
-      {problem else hint}
-    </small>
+    <FieldNote id="note-{@id}" problem={problem} hint={hint}/>
   </div>
 }

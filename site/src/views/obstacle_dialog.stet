@@ -4,7 +4,8 @@ import ../obstacle { Obstacle, is_name }
 import ../state
 import ../words { say }
 import ./edit_dialog { EditDialog }
-import ./measurements { Either }
+import ./either { Either }
+import ./field_note { FieldNote }
 import ./number_field { NumberField }
 
 // Edits `original`, or adds an obstacle if there's none.
@@ -58,9 +59,7 @@ view NameField(edit name: Text, problem: Text?) {
       aria-describedby="obstacle-name-note"
       value={edit @name}
     />
-    <small id="obstacle-name-note" class.problem={problem is not none} aria-live="polite">
-      {problem else ""}
-    </small>
+    <FieldNote id="obstacle-name-note" problem={problem}/>
   </div>
 }
 
@@ -119,6 +118,7 @@ view Distance(label: Str, edit face: FaceForm, shows_problems: Bool) {
 
 view Side(label: Str, edit face: FaceForm, is_level: Bool) {
   <Either
+    class="level-with-field"
     label={say(:side_of(label))}
     first={say(if is_level { :down } else { :left })}
     second={say(if is_level { :up } else { :right })}

@@ -3,5 +3,5 @@
 /* The choice is beside the field, and a problem runs below both. It may name an obstacle. */
 .offcut :global(.number-field) { display: contents; }
 .offcut :global(:is(label, small)) { grid-column: 1 / -1; overflow-wrap: anywhere; }
-.offcut :global(.segmented) { grid-area: 2 / 2; margin-top: 0; }
+.offcut :global(.segmented) { grid-area: 2 / 2; }
 .offcut :global(.segmented button) { flex: auto; height: auto; padding-inline: 7px; font-size: 0.8rem; white-space: normal; }

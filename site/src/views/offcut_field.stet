@@ -4,7 +4,7 @@ import ../route { Route }
 import ../state
 import ../summary { names }
 import ../words { say }
-import ./measurements { Either }
+import ./either { Either }
 import ./number_field { NumberField }
 
 pub view OffcutField(route: Route) {
