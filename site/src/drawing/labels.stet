@@ -18,14 +18,14 @@ pub fn patches_along(from: Spot, to: Spot, radius: F64) -> List<Patch> {
 // `anchor` is the point that the label is about.
 pub data Placed { text: Text, ink: Ink, hue: Int, anchor: Spot, center: Spot, width: F64 }
 
-// The labels are already in the screen's coordinates, and earlier ones get the better places. But a
-// ruler's can only move up or down, so they go ahead of a triangle's. Obstacles' names go last.
+// The labels are already in the screen's coordinates, and of those whose kinds have the same turn,
+// the earlier get the better places.
 pub fn place_labels(labels: [Label], pipe: [Patch], frame: Spot) -> List<Placed> {
-  rulers = labels.filter(label => label.ink == :ruler)
+  rulers = labels.filter(label => label.kind == :ruler)
   columns = spread(rulers, frame.x)
   var placed = List<Placed>(), bottom = frame.y
-  for label in labels.sorted_by(it => (it.ink == :obstacle, it.away_from is not none)) {
-    keep_off = if label.ink is :piece | :end { pipe[..0] } else { pipe }
+  for label in labels.sorted_by(it => it.kind.turn) {
+    keep_off = if label.kind.may_cover_pipe { pipe[..0] } else { pipe }
     sides = other_sides(labels, label)
     column = rulers.find(label).map(at => columns[at])
     nearby = candidates(label, column).map(it => it.kept_in(frame))
@@ -35,7 +35,7 @@ pub fn place_labels(labels: [Label], pipe: [Patch], frame: Spot) -> List<Placed>
     }
 
     // There may be any number of names, so one that finds no room gets a row below the frame.
-    if free.is_empty() and label.ink == :obstacle {
+    if free.is_empty() and label.kind == :obstacle {
       bottom += label_height + 4.0
       free.push(Placed {
         ..nearby[0],
@@ -51,7 +51,7 @@ pub fn place_labels(labels: [Label], pipe: [Patch], frame: Spot) -> List<Placed>
 
 // A label that lay over another side of a triangle would seem to be about that one.
 fn other_sides(labels: [Label], label: Label) -> List<Patch> {
-  others = labels.filter(other => other != label and other.away_from is not none)
+  others = labels.filter(other => other != label and other.kind is :triangle(_))
   others.flat_map(other => patches_along(other.from.xy(), other.to.xy(), 1.0))
 }
 
@@ -98,16 +98,10 @@ fn candidates(label: Label, column: F64?) -> List<Placed> {
   found
 }
 
-// Only a triangle's label or an obstacle's may move level, since a ruler's would slide onto the
-// next span.
 fn directions(label: Label) -> List<Spot> {
   heading = (label.to - label.from).xy().normalize() else vec2(1.0, 0.0)
   square: List<Spot> = [vec2(heading.y, -heading.x), vec2(-heading.y, heading.x)]
-  if label.away_from is none and label.ink != :obstacle {
-    square
-  } else {
-    square + [vec2(1.0, 0.0), vec2(-1.0, 0.0)]
-  }
+  if label.kind.may_move_level { square + [vec2(1.0, 0.0), vec2(-1.0, 0.0)] } else { square }
 }
 
 // This is a guess from the number of letters, of which Arabic's are the narrower.
@@ -142,18 +136,24 @@ fn cost(candidate: Placed, label: Label, sides: [Patch], pipe: [Patch]) -> Int {
   middle = label.from.xy().mix(label.to.xy(), 0.5)
   leader = (candidate.center - candidate.anchor).length()
   distance = (leader + (candidate.anchor - middle).length()).to_int_clamped(0, 10_000)
-  if label.ink is :piece | :end { return distance }
-
-  // A name that pointed at the pipe wouldn't show which obstacle it's for.
-  if label.ink == :obstacle {
-    is_on_pipe = pipe.any(patch => (patch.center - candidate.anchor).length() < patch.radius + 4.0)
-    return distance + if is_on_pipe { 150 } else { 0 }
+  distance + match label.kind {
+    :mark => 0
+    :ruler => cost_of_covering(candidate, sides)
+    :triangle(inside) => {
+      is_inside = (candidate.center - candidate.anchor).dot(candidate.anchor - inside.xy()) <= 0.0
+      cost_of_covering(candidate, sides) + if is_inside { 70 } else { 0 }
+    }
+    // A name that pointed at the pipe wouldn't show which obstacle it's for.
+    :obstacle => if candidate.points_at(pipe) { 150 } else { 0 }
   }
+}
 
-  covered = sides.count(patch => candidate.covers(patch))
-  is_inside = label.away_from is some(inside)
-    and (candidate.center - candidate.anchor).dot(candidate.anchor - inside.xy()) <= 0.0
-  distance + 25 * covered + if is_inside { 70 } else { 0 }
+fn cost_of_covering(candidate: Placed, sides: [Patch]) -> Int {
+  25 * sides.count(patch => candidate.covers(patch))
+}
+
+fn Placed.points_at(self, patches: [Patch]) -> Bool {
+  patches.any(patch => (patch.center - @anchor).length() < patch.radius + 4.0)
 }
 
 fn Placed.is_clear_of(self, others: [Placed], patches: [Patch]) -> Bool {

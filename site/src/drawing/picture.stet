@@ -135,6 +135,6 @@ fn Lens.face(self, triangle: Triangle) -> Face {
 }
 
 fn Lens.label(self, label: Label) -> Label {
-  away_from = label.away_from.map(point => @place(point))
-  Label { ..label, from: @place(label.from), to: @place(label.to), away_from }
+  kind = if label.kind is :triangle(inside) { :triangle(@place(inside)) } else { label.kind }
+  Label { ..label, kind, from: @place(label.from), to: @place(label.to) }
 }

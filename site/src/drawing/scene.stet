@@ -24,16 +24,21 @@ pub data Triangle { ink: Ink, start: Point, corner: Point, end: Point }
 pub fn Triangle.points(self) -> List<Point> { [@start, @corner, @end] }
 pub fn Triangle.center(self) -> Point { (@start + @corner + @end) / 3.0 }
 
-// A label names the line from `from` to `to`. It goes on that line, unless it has a point to keep
-// away from. An obstacle's name has its block's `hue`.
-pub data Label {
-  text: Text,
-  ink: Ink,
-  from: Point,
-  to: Point,
-  away_from: Point? = none,
-  hue: Int = 0,
+// A label's kind decides where it goes. A `mark` is A, B or a piece's number. A `triangle` label is
+// for one of its sides or angles, and keeps away from a point on the inside.
+//
+// Labels are placed in order of `turn`. A ruler's keeps to its own column, or it would slide onto
+// the next span, and having so little choice it goes ahead of a triangle's.
+pub table LabelKind       | turn: Int | may_cover_pipe: Bool | may_move_level: Bool {
+  mark                    | 0         | true                 | false
+  ruler                   | 0         | false                | false
+  triangle(inside: Point) | 1         | false                | true
+  obstacle                | 2         | false                | true
 }
+
+// A label names the line from `from` to `to`. Its `ink` and `hue` only color it, and an obstacle's
+// name has its block's hue.
+pub data Label { text: Text, kind: LabelKind, ink: Ink, from: Point, to: Point, hue: Int = 0 }
 
 pub data Scene {
   solids: List<Solid> = [],
@@ -48,5 +53,5 @@ pub data Scene {
 pub fn Scene.measure(edit self, text: Str, from: Point, to: Point, level: Point) {
   (start, end) = (Point { ..level, x: from.x }, Point { ..level, x: to.x })
   @guides.push([from, start, end, to])
-  @labels.push(Label { text, ink: :ruler, from: start, to: end })
+  @labels.push(Label { text, kind: :ruler, ink: :ruler, from: start, to: end })
 }

@@ -57,15 +57,15 @@ pub fn across_scene(model: Model) -> Scene {
   barbs =
     [1.0 - head / 100.0, 1.0 + head / 100.0].map(out => model.turned_to(roll - head, out * reach))
   ends: List<Label> = [
-    Label { text: "A", ink: :end, from: a, to: a },
-    Label { text: "B", ink: :end, from: b, to: b },
+    Label { text: "A", kind: :mark, ink: :end, from: a, to: a },
+    Label { text: "B", kind: :mark, ink: :end, from: b, to: b },
   ]
   turn = Label {
     text: "{roll.to_fixed(1)}°",
+    kind: :triangle(a),
     ink: :across,
     from: arc[12],
     to: arc[12],
-    away_from: a,
   }
 
   Scene {
@@ -84,7 +84,16 @@ pub fn along_scene(model: Model) -> Scene {
   (start, end) = (along(0.0), corner + along(F64(route.advance)))
   triangle = Triangle { ink: :along, start, corner, end }
 
-  bend = Label { text: "{angle_text(route.elbow.angle)}°", ink: :ruler, from: end, to: end }
+  // The angle is no side's length, so it has a ruler's plain ink. It's placed as a ruler's label is
+  // too, which gives it first choice of a place, in the column of its corner.
+  bend = Label {
+    text: "{angle_text(route.elbow.angle)}°",
+    kind: :ruler,
+    ink: :ruler,
+    from: end,
+    to: end,
+  }
+
   shared =
     side(Triangle { ..triangle, ink: :across }, say(:true_offset_is(true_offset)), start, corner)
   Scene { triangles: [triangle], labels: [bend] + along_labels(model, triangle) + shared }
@@ -92,7 +101,7 @@ pub fn along_scene(model: Model) -> Scene {
 
 fn flat_scene(model: Model, offset: List<Label>) -> Scene {
   // The triangle across the run is seen edge on, so its label keeps clear of the other one.
-  labels = names(model) + offset.map(label => Label { ..label, away_from: model.second })
+  labels = names(model) + offset.map(label => Label { ..label, kind: :triangle(model.second) })
   Scene { solids: model.solids(), triangles: triangles(model), labels }
 }
 
@@ -101,6 +110,7 @@ fn add_obstacles(edit scene: Scene, model: Model, seen_along: Axis?) {
     block = block_of(model, zone.obstacle, seen_along)
     scene.labels.push(Label {
       text: short_name(zone.obstacle.name),
+      kind: :obstacle,
       ink: :obstacle,
       from: block.low,
       to: block.high,
@@ -131,11 +141,11 @@ fn triangles(model: Model) -> List<Triangle> { [model.along_triangle(), model.ac
 fn names(model: Model) -> List<Label> {
   (before, after) = (model.a - along(model.stub_length()), model.b + along(model.stub_length()))
   [
-    Label { text: "A", ink: :end, from: before, to: before },
-    Label { text: "B", ink: :end, from: after, to: after },
-    Label { text: "1", ink: :piece, from: model.a, to: model.first },
-    Label { text: "2", ink: :piece, from: model.first, to: model.second },
-    Label { text: "3", ink: :piece, from: model.second, to: model.b },
+    Label { text: "A", kind: :mark, ink: :end, from: before, to: before },
+    Label { text: "B", kind: :mark, ink: :end, from: after, to: after },
+    Label { text: "1", kind: :mark, ink: :piece, from: model.a, to: model.first },
+    Label { text: "2", kind: :mark, ink: :piece, from: model.first, to: model.second },
+    Label { text: "3", kind: :mark, ink: :piece, from: model.second, to: model.b },
   ]
 }
 
@@ -172,5 +182,5 @@ fn along_labels(model: Model, triangle: Triangle) -> List<Label> {
 // A side that has no length gets no label.
 fn side(triangle: Triangle, text: Str, from: Point, to: Point) -> List<Label> {
   if from == to { return [] }
-  [Label { text, ink: triangle.ink, from, to, away_from: triangle.center() }]
+  [Label { text, kind: :triangle(triangle.center()), ink: triangle.ink, from, to }]
 }
