@@ -3,7 +3,7 @@ import site
 import widgets/toasts
 import ./route { Route }
 import ./state
-import ./summary { names }
+import ./summary { obstacle_names }
 import ./views/cut_list { CutList }
 import ./views/double_tap { DoubleTapGuard }
 import ./views/elbow_list { ElbowList }
@@ -57,7 +57,7 @@ view NoRoute() {
     if state.job is some(job) and job.offset.is_zero() {
       hit = job.zones.filter(zone => zone.blocks_straight(job.room))
       if not hit.is_empty() {
-        <p class="alert danger">{say(:straight_hits(names(hit)))}</p>
+        <p class="alert danger">{say(:straight_hits(obstacle_names(hit)))}</p>
       }
     }
     <LostObstacles/>

@@ -214,7 +214,7 @@ pub fn remove_obstacle(tab: BrowserTab, name: Str) {
   tab.click("Remove")
 }
 
-pub fn obstacle_names(tab: BrowserTab) -> List<Text> { tab.texts(css(".obstacles strong")) }
+pub fn listed_obstacles(tab: BrowserTab) -> List<Text> { tab.texts(css(".obstacles strong")) }
 
 pub fn verdict_on(tab: BrowserTab, angle: Str) -> List<Text> {
   at = tab.texts(css(".choice strong")).find("{angle}° elbow") else panic("there's no such elbow")

@@ -1,7 +1,7 @@
 // What's saved comes back as she left it, or else the page says that it hasn't.
 import test_tabs { BrowserTab, TabStorageArea, css, open_blank_tab, open_tab }
 import ./helpers {
-  Damage, add_elbow, add_obstacle, choose, chosen, cuts, duct, marked, measure, obstacle_names,
+  Damage, add_elbow, add_obstacle, choose, chosen, cuts, duct, listed_obstacles, marked, measure,
   problems, saved_step, slider,
 }
 
@@ -211,7 +211,7 @@ test "a job that was saved before there was bare pipe has none, and no warning" 
   tab.store(each(TabStorageArea.unsent, TabStorageArea.local), form_key, saved)
   tab.reload()
   expect tab.value("Bare pipe") == "0" and cuts(tab) == ["44", "338", "44"]
-  expect tab.value("Clearance") == "10" and obstacle_names(tab).is_empty()
+  expect tab.value("Clearance") == "10" and listed_obstacles(tab).is_empty()
   expect tab.count(css(".alert, .problem")) == 0
 }
 
@@ -337,7 +337,7 @@ test "a job that was saved before there were obstacles has none, and no warning"
   sizes = `"room":"1201","end_socket":"22","bare_pipe":"5","diameter":""`
   tab = open_with_save(form_key, "\{{offset},{sizes}}")
   expect cuts(tab) == ["342", "691", "343"] and tab.value("Clearance") == "10"
-  expect obstacle_names(tab).is_empty() and tab.count(css(".alert")) == 0
+  expect listed_obstacles(tab).is_empty() and tab.count(css(".alert")) == 0
 }
 
 test "a slide that was saved before there were offcuts has none, and no warning" {
@@ -407,7 +407,7 @@ test "she's warned of an obstacle that can't be read, until she next changes the
   add_obstacle(tab, duct)
   expect not tab.is_visible(lost)
   tab.reload()
-  expect obstacle_names(tab) == ["Step", "Duct"] and not tab.is_visible(lost)
+  expect listed_obstacles(tab) == ["Step", "Duct"] and not tab.is_visible(lost)
 }
 
 test "she's warned even if no obstacle is left, or a name was saved twice" {
@@ -421,7 +421,7 @@ test "she's warned even if no obstacle is left, or a name was saved twice" {
   ] {
     tab.store(:unsent, obstacles_key, saved)
     tab.click("Copy the list")
-    expect obstacle_names(tab).size == kept and tab.texts(css(".cut-list .alert")) == [lost]
+    expect listed_obstacles(tab).size == kept and tab.texts(css(".cut-list .alert")) == [lost]
     expect (tab.copied() else "").contains(lost)
   }
 }

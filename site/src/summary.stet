@@ -63,7 +63,7 @@ pub fn tape_mark(offset: Offset, diameter: Diameter) -> Text {
   text.strip_suffix(".0") else text
 }
 
-pub fn names(zones: [Zone]) -> Text { listed(zones.map(zone => zone.obstacle.name)) }
+pub fn obstacle_names(zones: [Zone]) -> Text { listed(zones.map(zone => zone.obstacle.name)) }
 
 // Gives each face that isn't blank, as in "near 400, top 100 up".
 pub fn faces_text(obstacle: Obstacle) -> Text {

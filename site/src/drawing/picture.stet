@@ -17,9 +17,9 @@ pub fn extra_height(scene: Scene) -> F64 {
 }
 
 // `right_angle` is the small square that marks one.
-pub data Face { ink: Ink, points: Text, right_angle: Text }
+pub data FlatTriangle { ink: Ink, points: Text, right_angle: Text }
 
-// One side of a block.
+// One side of a block, which may be one of its obstacle's faces.
 pub data Pane { points: Text, is_face: Bool }
 
 // The tubes are in the order to paint them, from the back to the front. The blocks go behind them
@@ -28,7 +28,7 @@ pub data Picture {
   blocks: List<List<Pane>>,
   guides: List<Text>,
   arrows: List<Text>,
-  faces: List<Face>,
+  triangles: List<FlatTriangle>,
   tubes: List<Tube>,
   labels: List<Placed>,
 }
@@ -48,7 +48,7 @@ pub fn Picture.new(scene: Scene, camera: Camera, frame: Vec2<F64>) -> Picture {
     blocks: scene.blocks.map(block => lens.panes(block)),
     guides: scene.guides.map(line => lens.outline(line)),
     arrows: scene.arrows.map(line => lens.outline(line)),
-    faces: scene.triangles.map(triangle => lens.face(triangle)),
+    triangles: scene.triangles.map(triangle => lens.triangle(triangle)),
     tubes: solids.map(solid => Tube(solid)),
     labels: place_labels(scene.labels.map(label => lens.label(label)), keep_off, frame),
   }
@@ -125,13 +125,13 @@ fn Lens.solid(self, solid: Solid) -> Solid {
   Solid { ..solid, spine, radius: max(solid.radius * @scale, thinnest_radius) }
 }
 
-fn Lens.face(self, triangle: Triangle) -> Face {
+fn Lens.triangle(self, triangle: Triangle) -> FlatTriangle {
   corner = triangle.corner
   (back, on) = (triangle.start - corner, triangle.end - corner)
   size = min(14.0 / @scale, 0.4 * min(back.length(), on.length()))
   (one, other) = (back.normalize_or_zero() * size, on.normalize_or_zero() * size)
   right_angle = @outline([corner + one, corner + one + other, corner + other])
-  Face { ink: triangle.ink, points: @outline(triangle.points()), right_angle }
+  FlatTriangle { ink: triangle.ink, points: @outline(triangle.points()), right_angle }
 }
 
 fn Lens.label(self, label: Label) -> Label {

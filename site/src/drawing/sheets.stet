@@ -16,7 +16,7 @@ pub fn corner_scene(model: Model) -> Scene {
     solids: model.solids(),
     guides: model.box(),
     triangles: triangles(model),
-    labels: names(model) + sides,
+    labels: marks(model) + sides,
   }
 
   add_obstacles(edit scene, model, none)
@@ -101,7 +101,7 @@ pub fn along_scene(model: Model) -> Scene {
 
 fn flat_scene(model: Model, offset: List<Label>) -> Scene {
   // The triangle across the run is seen edge on, so its label keeps clear of the other one.
-  labels = names(model) + offset.map(label => Label { ..label, kind: :triangle(model.second) })
+  labels = marks(model) + offset.map(label => Label { ..label, kind: :triangle(model.second) })
   Scene { solids: model.solids(), triangles: triangles(model), labels }
 }
 
@@ -138,7 +138,7 @@ fn ruler_gap(model: Model) -> F64 { model.radius + 0.1 * model.b.length() }
 fn triangles(model: Model) -> List<Triangle> { [model.along_triangle(), model.across_triangle()] }
 
 // The pipes that are there already, and the pieces by their numbers in the cut list.
-fn names(model: Model) -> List<Label> {
+fn marks(model: Model) -> List<Label> {
   (before, after) = (model.a - along(model.stub_length()), model.b + along(model.stub_length()))
   [
     Label { text: "A", kind: :mark, ink: :end, from: before, to: before },

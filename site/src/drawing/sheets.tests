@@ -70,7 +70,7 @@ test "names and rulers are on the parts that they're about" {
   ]
   expect spans(side_scene(model)).last() == "room 1000: 0 to 1000"
   expect spans(along_scene(model)).first() == "45°: 500 to 500"
-  expect names(model)[0].from.x < 0.0 and names(model)[1].from.x > 1000.0
+  expect marks(model)[0].from.x < 0.0 and marks(model)[1].from.x > 1000.0
 }
 
 // Each label, with where its line starts and ends along the run.

@@ -1,7 +1,7 @@
 import ../angle { angle_text }
 import ../route { Route }
 import ../state
-import ../summary { names }
+import ../summary { obstacle_names }
 import ../words { say }
 import ./obstacle_list { LostObstacles }
 import ./offcut_field { OffcutField }
@@ -54,7 +54,7 @@ pub view CutList(route: Route) {
 fn moved_text(route: Route) -> Text {
   shift = route.first.cut - route.aim
   if shift == 0 { return "" }
-  hit = names(route.places.hit_at(route.aim))
+  hit = obstacle_names(route.places.hit_at(route.aim))
   say(if shift < 0 { :moved_toward_a(-shift, hit) } else { :moved_toward_b(shift, hit) })
 }
 

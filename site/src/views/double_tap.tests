@@ -1,7 +1,7 @@
 // The second of two taps that close a dialog lands on whatever was behind it.
 import test_tabs { BoundingBox, BrowserTab, css, wait }
 import ../helpers {
-  add_obstacle, all_that_is_saved, controls, cuts, draft_obstacle, marked, moved, obstacle_names,
+  add_obstacle, all_that_is_saved, controls, cuts, draft_obstacle, listed_obstacles, marked, moved,
   open_phone, step,
 }
 
@@ -58,7 +58,7 @@ test "two taps on an obstacle's Save or Cancel leave her offcut" {
   point = bring_behind(tab, tab.bounding_box(css(behind)), button)
   wait(gap)
   tap_at(tab, point, held: held)
-  expect obstacle_names(tab).join(",") == if label == "Save" { "Step" } else { "" }
+  expect listed_obstacles(tab).join(",") == if label == "Save" { "Step" } else { "" }
   expect has_her_offcut(tab)
 }
 

@@ -24,8 +24,8 @@
 .wall { fill-opacity: 0.16; stroke: currentColor; stroke-width: 1.5; }
 
 .arrow { fill: none; stroke: currentColor; stroke-width: 1.5; }
-.face { fill: none; stroke: currentColor; }
-.face polygon { fill: currentColor; fill-opacity: 0.16; stroke-width: 2; }
+.triangle { fill: none; stroke: currentColor; }
+.triangle polygon { fill: currentColor; fill-opacity: 0.16; stroke-width: 2; }
 
 .leader { fill: currentColor; stroke: currentColor; }
 .tag rect { fill: var(--sheet); stroke: currentColor; }

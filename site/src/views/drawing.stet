@@ -39,10 +39,10 @@ pub view Drawing(scene: Scene, camera: Camera, label: Str, tallest: F64) {
     for i, points in @picture.arrows key i {
       <polyline class="arrow" data-ink="across" points={points}/>
     }
-    for i, face in @picture.faces key i {
-      <g class="face" data-ink={face.ink}>
-        <polygon points={face.points}/>
-        <polyline points={face.right_angle}/>
+    for i, triangle in @picture.triangles key i {
+      <g class="triangle" data-ink={triangle.ink}>
+        <polygon points={triangle.points}/>
+        <polyline points={triangle.right_angle}/>
       </g>
     }
     for i, tube in @picture.tubes key i { <TubeShape tube={tube}/> }

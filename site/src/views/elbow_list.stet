@@ -4,7 +4,7 @@ import ../elbow { Elbow }
 import ../route { Job, Reason, judge }
 import ../saves
 import ../state
-import ../summary { names }
+import ../summary { obstacle_names }
 import ../words { say }
 import ./elbow_dialog { ElbowDialog }
 
@@ -84,7 +84,7 @@ fn explain(reason: Reason, job: Job) -> Text {
       say(if cut > 0 { :too_tight_bare(cut, needed) } else { :no_pipe_bare(needed) })
     :too_tight(cut, sockets) if cut > 0 => say(:too_tight(cut, sockets))
     :too_tight(_, sockets) => say(:no_pipe(sockets))
-    :blocked(zones) => say(:blocked(names(zones)))
+    :blocked(zones) => say(:blocked(obstacle_names(zones)))
   }
 }
 

@@ -1,7 +1,7 @@
 import test_tabs { css, open_tab }
 import ../helpers {
   add_obstacle, beam, click_beside_dialog, cuts, draft_obstacle, duct, fill_obstacle,
-  obstacle_names, problems, remove_obstacle, riser, step,
+  listed_obstacles, problems, remove_obstacle, riser, step,
 }
 
 with test_tabs
@@ -44,11 +44,11 @@ test "an impossible obstacle isn't saved, and the form says why" {
   fill_obstacle(tab, "Post", [("Left face", ""), ("Bottom face", "1 Up"), ("Top face", "5 Down")])
   expect problems(tab, inside: "dialog") == ["The top face can’t be below the bottom face."]
   tab.click("Cancel")
-  expect obstacle_names(tab) == ["Step"]
+  expect listed_obstacles(tab) == ["Step"]
 
   tab.click("Add an obstacle")
   fill_obstacle(tab, "Sheet", [("Near face", "300"), ("Far face", "300")])
-  expect obstacle_names(tab) == ["Step", "Sheet"] and tab.count(css("dialog")) == 0
+  expect listed_obstacles(tab) == ["Step", "Sheet"] and tab.count(css("dialog")) == 0
 }
 
 test "an edit starts from the obstacle's faces, and keeps its place in the list" {
@@ -59,7 +59,7 @@ test "an edit starts from the obstacle's faces, and keeps its place in the list"
     == ["Riser", "330", "80", ""]
   expect tab.texts(css("dialog [aria-pressed=true]")) == ["Left", "Left", "Down", "Up"]
   fill_obstacle(tab, "Post", [("Left face", "60 Right"), ("Right face", "90 Right")])
-  expect obstacle_names(tab) == ["Post", "Duct"] and cuts(tab) == ["217", "338", "217"]
+  expect listed_obstacles(tab) == ["Post", "Duct"] and cuts(tab) == ["217", "338", "217"]
   expect tab.is_visible("near 330, far 370, left face 60 right, right face 90 right")
 }
 
@@ -83,7 +83,7 @@ test "a click beside the dialog keeps what she has typed, and Escape throws it a
   expect ["Name", "Near face", "Top face"].map(field => tab.value(field)) == ["Step", "400", "100"]
 
   tab.press("escape")
-  expect tab.count(css("dialog")) == 0 and obstacle_names(tab).is_empty()
+  expect tab.count(css("dialog")) == 0 and listed_obstacles(tab).is_empty()
   expect cuts(tab) == ["217", "338", "217"]
   tab.click("Add an obstacle")
   expect tab.texts(css("dialog label")).map(field => tab.value(field)) == List.filled(7, "")
@@ -96,20 +96,20 @@ test "Undo takes back a removal, an edit and an addition in turn" {
   tab.click("Edit Step")
   fill_obstacle(tab, "Step", [("Near face", "380")])
   remove_obstacle(tab, "Step")
-  expect obstacle_names(tab) == ["Duct"] and cuts(tab) == ["217", "338", "217"]
+  expect listed_obstacles(tab) == ["Duct"] and cuts(tab) == ["217", "338", "217"]
 
   // This changes nothing, so it isn't a step.
   tab.click("Edit Duct")
   tab.click("Save")
 
   tab.click("Undo")
-  expect obstacle_names(tab) == ["Step", "Duct"] and cuts(tab) == ["136", "338", "298"]
+  expect listed_obstacles(tab) == ["Step", "Duct"] and cuts(tab) == ["136", "338", "298"]
   tab.click("Undo")
   expect cuts(tab) == ["156", "338", "278"]
   tab.click("Undo")
-  expect obstacle_names(tab) == ["Step"]
+  expect listed_obstacles(tab) == ["Step"]
   tab.press_in("Undo", "enter")
-  expect obstacle_names(tab).is_empty() and not tab.is_visible("Undo")
+  expect listed_obstacles(tab).is_empty() and not tab.is_visible("Undo")
   expect tab.count(css(":focus")) == 1
 }
 
@@ -130,9 +130,9 @@ test "two tabs keep each other's obstacles, and neither can undo the other's" {
   fill_obstacle(one, "Beam", [("Near face", "900")])
   expect problems(one, inside: "dialog") == ["You already have an obstacle with this name."]
   fill_obstacle(one, "Wall", [])
-  expect obstacle_names(other) == ["Step", "Beam", "Wall"] and not other.is_visible("Undo")
+  expect listed_obstacles(other) == ["Step", "Beam", "Wall"] and not other.is_visible("Undo")
   one.click("Undo")
-  expect obstacle_names(other) == ["Step", "Beam"] and not one.is_visible("Undo")
+  expect listed_obstacles(other) == ["Step", "Beam"] and not one.is_visible("Undo")
 }
 
 test "the page still keeps clear of obstacles when the browser can't save them" {
@@ -140,7 +140,7 @@ test "the page still keeps clear of obstacles when the browser can't save them" 
   add_obstacle(tab, duct)
   tab.set_storage_full(true)
   for obstacle in [step, beam] { add_obstacle(tab, obstacle) }
-  expect obstacle_names(tab) == ["Duct", "Step", "Beam"] and cuts(tab) == ["333", "216", "333"]
+  expect listed_obstacles(tab) == ["Duct", "Step", "Beam"] and cuts(tab) == ["333", "216", "333"]
   tab.click("Undo")
-  expect obstacle_names(tab) == ["Duct", "Step"]
+  expect listed_obstacles(tab) == ["Duct", "Step"]
 }

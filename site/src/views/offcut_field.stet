@@ -2,7 +2,7 @@ import ../entry { OffcutForm }
 import ../length { max_length }
 import ../route { Route }
 import ../state
-import ../summary { names }
+import ../summary { obstacle_names }
 import ../words { say }
 import ./either { Either }
 import ./number_field { NumberField }
@@ -34,6 +34,6 @@ fn problem(form: OffcutForm, route: Route) -> Text? {
   match try route.misfit(try form.offcut()) {
     :too_short(least) => say(:offcut_too_short(least))
     :too_long(most) => say(:offcut_too_long(most))
-    :hits(zones) => say(:offcut_hits(names(zones)))
+    :hits(zones) => say(:offcut_hits(obstacle_names(zones)))
   }
 }

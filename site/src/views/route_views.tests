@@ -98,7 +98,7 @@ test "in a short room, the top view's measurements are off the pipe and beside w
 
 // The centers of the two elbows, which are the ends of the travel.
 fn elbow_centers(tab: BrowserTab, sheet: Str) -> ((F64, F64), (F64, F64)) {
-  corners = points_of(tab, "{sheet} .face[data-ink=along] polygon")
+  corners = points_of(tab, "{sheet} .triangle[data-ink=along] polygon")
   (corners[0], corners[2])
 }
 
@@ -155,7 +155,7 @@ test "an obstacle that's far away is drawn at the edge, and each drawing says so
 const turntable = "Turn the drawing by dragging, or with the arrow keys"
 
 fn across_triangle(tab: BrowserTab) -> List<(F64, F64)> {
-  points_of(tab, ".corner .face[data-ink=across] polygon")
+  points_of(tab, ".corner .triangle[data-ink=across] polygon")
 }
 
 test "the corner view turns while it's dragged, and can be put back" {
