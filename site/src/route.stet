@@ -192,13 +192,12 @@ pub fn judge(job: Job, elbow: Elbow) -> Verdict {
     :offered(route) =>
       route.job == job and route.elbow == elbow and route.aims_for_middle() and route.offcut is none
     :rejected(reasons) => reasons.size > 0
-      and every reason in reasons { is_true(reason, job, elbow) }
   }
 
   // With no obstacles, an elbow only has to fit.
   claim if job.zones.is_empty() { (result is :offered(_)) == fits(job, elbow) }
 
-  // Each reason that's true is given, once. Pipes that are in line need no other.
+  // Each reason that's true is given, once, and no other. Pipes that are in line need no other.
   claim if result is :rejected(reasons) {
     if is_in_line(job) {
       reasons == [:in_line]
@@ -213,7 +212,7 @@ pub fn judge(job: Job, elbow: Elbow) -> Verdict {
   allowance = elbow.allowance()
   advance = job.offset.advance(elbow.angle)
   middle = piece(job.offset.travel(elbow.angle), allowance, allowance)
-  room_needed = advance + 2 * (allowance + elbow.socket + job.end_socket + job.bare_pipe)
+  room_needed = room_for(job, elbow, advance)
   shortest_middle = 2 * elbow.socket + job.bare_pipe
 
   var reasons = List<Reason>()
@@ -228,6 +227,11 @@ pub fn judge(job: Job, elbow: Elbow) -> Verdict {
   first = piece(cut + allowance, 0, allowance)
   last = piece(straight - first.center_to_center, allowance, 0)
   :offered(Route { job, elbow, advance, first, middle, last, places, aim })
+}
+
+// Beyond each elbow's mouth, there has to be room for the bare pipe and a coupling's socket.
+fn room_for(job: Job, elbow: Elbow, advance: Size) -> Int {
+  advance + 2 * (elbow.center_to_mouth + job.end_socket + job.bare_pipe)
 }
 
 fn piece(center_to_center: Int, start_allowance: Int, end_allowance: Int) -> Piece {
@@ -317,7 +321,7 @@ pub fn Route.is_offcut(self, straight: Straight) -> Bool { @offcut?.piece == str
 pub fn Route.room_needed(self) -> Int {
   claim result == least_room(@job, @elbow)
 
-  @advance + 2 * (@elbow.center_to_mouth + @job.end_socket + @job.bare_pipe)
+  room_for(@job, @elbow, @advance)
 }
 
 pub fn Route.total_cut(self) -> Int {

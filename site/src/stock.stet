@@ -85,15 +85,11 @@ spec fn is_preferred(one: Elbow, other: Elbow) -> Bool {
 // The route aims for the middle of the room.
 pub fn Stock.choose(self, job: Job, wanted: Elbow?) -> Route? {
   claim (result is none) == every elbow in @elbows { not works(job, elbow) }
-  claim if result is some(found) { found.job == job and @elbows.has(found.elbow) }
-  claim result?.offcut is none
-  claim if wanted is some(elbow) and @elbows.has(elbow) and works(job, elbow) {
-    result?.elbow == elbow
+  claim if result is some(found) {
+    found.job == job and @should_use(found.elbow, job, wanted) and found.aims_for_middle()
   }
 
-  claim if result is some(found) {
-    @should_use(found.elbow, job, wanted) and found.aims_for_middle()
-  }
+  claim result?.offcut is none
 
   var best: Route? = none
   for at, elbow in @elbows {
