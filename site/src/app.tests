@@ -1,8 +1,26 @@
 import test_tabs { BrowserTab, css, open_tab }
-import ./helpers { add_obstacle, cuts, measure, problems, slider, step }
+import ./helpers { add_elbow, add_obstacle, cuts, measure, problems, slider, step }
 import ./obstacle { Obstacle }
 
 with test_tabs
+
+test "the example in README.md runs as shown" {
+  tab = open_tab("/")
+  measure(tab, 300, 400, 1201)
+  tab.click("Right")
+  add_elbow(tab, "45", "25", "40")
+  expect tab.texts(css(".sums td:last-child")) == ["= 350", "= 707", "= 351"]
+  tab.click("Copy the list")
+  expect tab.copied() == """
+    Right 300 mm, Up 400 mm, in 1201 mm of room
+    For two 45° elbows (Socket 25 · center to mouth 40)
+    1. A to the first elbow: 335 mm
+    2. Between the elbows: 677 mm
+    3. Second elbow to B: 336 mm
+    Rotate the first elbow from the top, looking from A: 36.9° clockwise
+    Tape mark: 10.5 mm around the pipe from its top, for an outside diameter of 32 mm
+    """
+}
 
 test "a measurement that can't be read is pointed out until it's mended" {
   tab = open_tab("/")
